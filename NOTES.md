@@ -1,0 +1,22 @@
+# Notes
+
+## Open questions about the spec
+- **Which directions does the mirror swap?** We swap east and west, and keep north and south, as a
+  mirror that stands between the mazes would.
+- **Is walking into your own wall a move?** We say yes: you stay, your turn and a move are spent, and
+  your friend is still pulled. That lets a player wait on a plate or an exit on their own turn.
+- **Does a door stay open?** We say only while its plate is stood on. What counts is where the players
+  stand as a move begins, so one can go through a door as the other steps off its plate.
+- **What is "impossible"?** We say that no escape fits in the moves that are left. Only such a move can
+  be undone, and as often as it happens. So a game is never lost, and the result counts the undos.
+
+## Rules that must always hold
+1. Every pair of mazes that we're dealt can be escaped within the move allowance.
+2. We take turns. My step pulls my friend the mirrored way, and neither of us ever goes through a wall,
+   or through a door whose plate the other isn't on.
+3. We win when we stand on both exits at once, and only then.
+4. We're told that escape is impossible exactly when it is, and undo then puts us back exactly where
+   we were, with an escape still open.
+5. The shortest escape that ours is compared with really is the shortest.
+6. I'm never shown my friend's maze, or where they are in it.
+7. Neither of us gets more messages than our allowance before we've escaped.
