@@ -1,0 +1,3 @@
+# The Mirror Escape
+
+A TCP server for a game for two, which SPEC.md describes.

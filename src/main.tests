@@ -1,0 +1,95 @@
+// These tests run the real main on a simulated network and clock.
+import tasks
+import server/scenarios { checkpoint, close, send_sigterm, wait, write_bytes }
+
+const no_seat = "No room with that code has a free seat.\n"
+
+fn with_server(scenario: fn()) {
+  scenarios.run(main, settings: ["--listen", "127.0.0.1:8090"], scenario)
+}
+
+// Sends a line on the named connection, which stays open, and returns what arrives within a second.
+fn send(player: Str, line: Str) -> Text { write_bytes(player, "{line}\n", 1s).bytes().utf8_lossy() }
+
+fn receive(player: Str) -> Text { write_bytes(player, "", 1s).bytes().utf8_lossy() }
+
+// Returns the new room's code.
+fn open_room(player: Str) -> Text { send(player, "new").words().last() else panic("no reply") }
+
+test "a friend joins by the room's code, and a third player can't" with scenarios {
+  with_server(() => {
+    expect receive("ann").starts_with("THE MIRROR ESCAPE\n")
+    code = open_room("ann")
+    expect send("bob", "join AAAA-AAA0").ends_with(no_seat)
+    expect send("bob", "JOIN {code.lower_ascii()}\r").starts_with("You have joined your friend.\n")
+    expect receive("ann").starts_with("Your friend is here.\n")
+    expect send("eve", "join {code}").ends_with(no_seat)
+    expect send("ann", "new") == "You're in a room already.\n"
+  })
+}
+
+test "of several players who join at once, one gets the seat" with scenarios {
+  with_server(() => {
+    code = open_room("ann")
+    for i in 0..3 { _ = receive("guest-{i}") }
+    replies = simulate(only: [], () => tasks.map_index(3, i => send("guest-{i}", "join {code}")))
+    expect replies.count(reply => reply.starts_with("You have joined")) == 1
+    expect replies.count(reply => reply == no_seat) == 2
+  })
+}
+
+test "a seat is freed when its player goes, and a room when both have" with scenarios {
+  with_server(() => {
+    code = open_room("ann")
+    _ = send("bob", "join {code}")
+    close("ann")
+    expect receive("bob")
+      == "Your friend has left.\nWaiting for your friend, who should type: join {code}\n"
+    expect send("ann", "join {code}").contains("You have joined")
+
+    close("ann")
+    expect write_bytes("bob", "quit\n", 1s).is_closed()
+    expect send("eve", "join {code}").ends_with(no_seat)
+  })
+}
+
+test "a slip doesn't end the connection, in a room or outside one" with scenarios {
+  is_in_room = each(false, true)
+  with_server(() => {
+    _ = if is_in_room { open_room("ann") } else { receive("ann") }
+    expect send("ann", "dance").starts_with("That isn't a command.")
+    expect send("ann", "  ") == ""
+    expect send("ann", "x".repeat(5000)) == "That line is too long.\n"
+    expect send("ann", "quit") == "Goodbye.\n"
+  })
+}
+
+test "a web page can't post its way into a room" with scenarios {
+  with_server(() => {
+    _ = receive("browser")
+    reply = write_bytes("browser", "POST / HTTP/1.1\r\nHost: x\r\n\r\nnew\n", 1s)
+    expect reply.is_closed()
+    expect not reply.bytes().contains("Waiting")
+  })
+}
+
+test "a player may be silent for up to an hour" with scenarios {
+  with_server(() => {
+    _ = open_room("ann")
+    wait(59m)
+    expect receive("ann") == ""
+    wait(1m)
+    expect receive("ann") == "You've been silent for too long. Goodbye.\n"
+  })
+}
+
+test "a shutdown tells the players, and doesn't wait for them" with scenarios {
+  with_server(() => {
+    _ = open_room("ann")
+    since = checkpoint()
+    send_sigterm()
+    expect since.exit_codes() == [0]
+    expect checkpoint().at - since.at < 1000
+    expect receive("ann") == "The server is shutting down. Goodbye.\n"
+  })
+}

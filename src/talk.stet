@@ -1,0 +1,101 @@
+// Handles one connection: first at the door, where the player picks a room, and then in that room.
+import net
+import tasks
+import server/auth_throttle
+import server/listener
+import ./command
+import ./lobby { Member }
+
+const max_line_size = 1024
+
+const welcome = """
+    THE MIRROR ESCAPE
+    Type "new" to open a room, or "join CODE" to join your friend's.
+    """
+
+pub const options: listener.Options = listener.Options {
+  idle_timeout: 1h,  // Players wait for each other, and think.
+  shutdown_timeout: 4s,
+  files_per_connection: 0,
+  memory_per_connection: 160 << 10,  // a full outbox, one that's being sent, and a game
+  limits: tasks.Limits { cpu: :per_slice(10s), memory: 2 << 20 },
+}
+
+pub fn handle_connection(edit connection: listener.Connection) {
+  connection.send("{welcome}\n")
+  member = find_room(edit connection) else return
+  play(edit connection, member)
+}
+
+// Returns none if the player quits first.
+fn find_room(edit connection: listener.Connection) -> Member? {
+  loop {
+    connection.mark_idle()
+    line = connection.read_line(max_line_size) catch :too_long {
+      skip_long_line(edit connection)
+      continue
+    }
+
+    match command.parse(line) {
+      :new => return lobby.open_room()
+      :join(code) => match take auth_throttle.attempt(
+        auth_throttle.from_conn(connection.socket),
+        () => lobby.join(code),
+      ) {
+        :valid(member) => return member
+        :invalid => connection.send("No room with that code has a free seat.\n")
+        :try_later => connection.send("Too many wrong codes. Try again later.\n")
+      }
+      :quit => {
+        connection.send("Goodbye.\n")
+        return none
+      }
+      none => reject(edit connection, line)
+    }
+  }
+}
+
+fn play(edit connection: listener.Connection, member: Member) {
+  loop {
+    outbox = member.take_outbox()
+    connection.send(outbox.text)
+    if outbox.is_last { return }
+
+    connection.mark_idle()
+    input = connection.read_line_or(
+      max_line_size,
+      member.notify(),
+      () => member.has_output(),
+    ) catch :too_long {
+      skip_long_line(edit connection)
+      continue
+    }
+
+    line = input else continue
+    match command.parse(line) {
+      :new | :join(_) => connection.send("You're in a room already.\n")
+      :quit => return connection.send("Goodbye.\n")
+      none => reject(edit connection, line)
+    }
+  }
+}
+
+// People type these lines, so a slip doesn't end the connection.
+fn reject(edit connection: listener.Connection, line: [u8]) {
+  if not line.trim().is_empty() { connection.send("That isn't a command.\n") }
+}
+
+fn skip_long_line(edit connection: listener.Connection) {
+  connection.skip_line()
+  connection.send("That line is too long.\n")
+}
+
+// The listener calls this whenever a connection ends, unless handle_connection returned normally.
+pub fn send_goodbye(socket: net.Conn, reason: listener.EndReason) {
+  match reason {
+    :full => _ = Net.write(socket, "The server is full. Try again later.\n")
+    :idle => _ = Net.write(socket, "You've been silent for too long. Goodbye.\n")
+    :draining => _ = Net.write(socket, "The server is shutting down. Goodbye.\n")
+    :too_long | :stopped(_) | :closed | :aborted => {}
+  }
+}
