@@ -62,3 +62,41 @@ pub fn Pair.after(self, from: Position, move: Direction) -> Position {
     right: @mazes.right.walk(from.right, seen_from(:right, move), @pressed_by(:left, from)),
   }
 }
+
+// Returns where a series of moves leads.
+pub spec fn end_of(pair: Pair, from: Position, route: [Direction]) -> Position {
+  first = route.first() else return from
+  end_of(pair, pair.after(from, first), route[1..])
+}
+
+pub proof fn one_more_move(pair: Pair, from: Position, route: [Direction], move: Direction) {
+  claim end_of(pair, from, route + [move]) == pair.after(end_of(pair, from, route), move)
+
+  if route.first() is some(first) {
+    one_more_move(pair, pair.after(from, first), route[1..], move)
+  }
+}
+
+// Whether the players can stand on both exits at once within that many moves.
+pub spec fn can_escape(pair: Pair, from: Position, moves: Int) -> Bool {
+  if moves < 0 { return false }
+  from == pair.exits()
+    or can_escape(pair, pair.after(from, :north), moves - 1)
+    or can_escape(pair, pair.after(from, :south), moves - 1)
+    or can_escape(pair, pair.after(from, :east), moves - 1)
+    or can_escape(pair, pair.after(from, :west), moves - 1)
+}
+
+// `can_escape` overlooks no route.
+pub proof fn every_route_counts(pair: Pair, from: Position, route: [Direction], moves: Int) {
+  require end_of(pair, from, route) == pair.exits(), route.size <= moves
+  claim can_escape(pair, from, moves)
+
+  if route.first() is some(first) {
+    every_route_counts(pair, pair.after(from, first), route[1..], moves - 1)
+  }
+}
+
+pub proof fn a_spare_move_is_harmless(pair: Pair, from: Position, moves: Int) {
+  claim if can_escape(pair, from, moves) { can_escape(pair, from, moves + 1) }
+}
