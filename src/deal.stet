@@ -1,0 +1,114 @@
+// Deals pairs of mazes. Chance proposes them, and the solver decides.
+import random { Rng }
+import ./chart { Chart }
+import ./maze { Cell, CellIndex, Letter, Maze, Side, cell_count }
+import ./mirror { Pair, can_escape }
+import ./seat { Both }
+
+pub const move_allowance = 50  // for both players together
+
+// How long a deal's shortest escape may be. The rest of the allowance is for playing blind.
+const min_escape = 12
+const max_escape = 18
+
+// Without a few loops, a maze is mostly dead ends, and nearly every pull is a bump.
+const loop_count = 4
+
+// A solved pair of mazes that's fit to be played.
+pub type Deal { pub readonly chart: Chart }
+  claim can_escape(@chart.pair, @chart.pair.start(), move_allowance)
+
+// Returns none if the pair can't be escaped within the allowance.
+pub fn Deal.of(pair: Pair) -> Deal? {
+  chart = Chart(pair)
+  if chart.has_escape(pair.start(), move_allowance) { Deal { chart } } else { none }
+}
+
+pub fn Deal.fewest_moves(self) -> Size {
+  claim never panics
+  claim every moves: Int {
+    can_escape(@chart.pair, @chart.pair.start(), moves) == (moves >= result)
+  }
+
+  @chart.distance(@chart.pair.start()) else panic("a deal can be escaped")
+}
+
+pub fn Deal.from_seed(seed: Int) -> Deal {
+  var rng = random.new(seed)
+  loop {
+    left = random_maze(edit rng, doors: [:a, :b], plates: [:c, :d])
+    right = random_maze(edit rng, doors: [:c, :d], plates: [:a, :b])
+    deal = Deal.of(Pair { mazes: Both { left, right } }) else continue
+    if min_escape <= deal.fewest_moves() <= max_escape { return deal }
+  }
+}
+
+// The side between two neighbors. `far` is east or south of `near`.
+data Border { near: CellIndex, far: CellIndex, is_east: Bool }
+
+fn all_borders() -> List<Border> {
+  var borders = List<Border>()
+  for near in 0..cell_count {
+    for is_east in [true, false] {
+      far = Cell.at(near).neighbor(if is_east { :east } else { :south }) else continue
+      borders.push(Border { near, far: far.index(), is_east })
+    }
+  }
+
+  borders
+}
+
+fn set_side(edit built: Maze, border: Border, side: Side) {
+  edit sides = if border.is_east { built.east_sides } else { built.south_sides }
+  sides[border.near] = side
+}
+
+// Builds a maze in two parts, one with the start and one with the exit. Only doors join them, so
+// each player needs the other.
+fn random_maze(edit rng: Rng, doors: [Letter; 2], plates: [Letter; 2]) -> Maze {
+  spots = rng.sample(List.filled_by(cell_count, index => Cell.at(index)), 2 + plates.size)
+  var built = Maze { start: spots[0], exit: spots[1] }
+  for at, letter in plates { built.plates[spots[2 + at].index()] = letter }
+
+  var walls = carve(edit built, edit rng)
+  for _ in 0..loop_count {
+    if walls.inner.pop() is some(border) { set_side(edit built, border, :gap) }
+  }
+
+  // One door leads to the exit. The other may be a second way there, a shortcut or a false lead.
+  letters = rng.sample(doors, doors.size)
+  gate = walls.dividing.pop() else panic("the two parts touch")
+  spare = rng.choice(walls.dividing + walls.inner) else panic("the two parts touch at least twice")
+  set_side(edit built, gate, :door(letters[0]))
+  set_side(edit built, spare, :door(letters[1]))
+  built
+}
+
+// The walls between a maze's two parts, and those inside either, in a random order.
+data Walls { dividing: List<Border>, inner: List<Border> }
+
+// Knocks down walls until every cell has one path to the start or else to the exit. This is
+// Kruskal's algorithm, except that it never joins those two.
+fn carve(edit built: Maze, edit rng: Rng) -> Walls {
+  var borders = all_borders(), standing = List<Border>()
+  var parts = List.filled_by(cell_count, index => index)
+  rng.shuffle(edit borders)
+  for border in borders {
+    (near, far) = (parts[border.near], parts[border.far])
+    ends = [parts[built.start.index()], parts[built.exit.index()]]
+    if near == far or (ends.has(near) and ends.has(far)) {
+      standing.push(border)
+      continue
+    }
+
+    set_side(edit built, border, :gap)
+    for edit part in parts {
+      if part == far { part = near }
+    }
+  }
+
+  Walls {
+    dividing: standing.filter(wall => parts[wall.near] != parts[wall.far]),
+    inner: standing.filter(wall => parts[wall.near] == parts[wall.far]),
+  }
+}

@@ -1,0 +1,65 @@
+// A slow model of the spec's rules. It knows only the pictures that players are shown, and calls
+// none of the program's code.
+
+pub type Spot = (Int, Int)  // a line of a picture, and a column in it
+pub type Spots = (Spot, Spot)
+
+pub data Model { left: List<Text>, right: List<Text> }
+
+// The texts may have other lines around their pictures.
+pub fn Model.new(left: Str, right: Str) -> Model {
+  Model { left: picture_lines(left), right: picture_lines(right) }
+}
+
+pub fn picture_lines(text: Str) -> List<Text> {
+  var picture = List<Text>()
+  for line in text.lines() {
+    if line.starts_with("+") or line.starts_with("|") { picture.push(line) }
+  }
+
+  picture
+}
+
+fn find(picture: [Text], mark: u8) -> Spot {
+  for y, line in picture {
+    if line.bytes.find(mark) is some(x) { return (y, x / 4 * 4 + 2) }
+  }
+
+  panic("the picture lacks a mark")
+}
+
+pub fn Model.players(self) -> Spots { (find(@left, '@'), find(@right, '@')) }
+
+pub fn Model.exits(self) -> Spots { (find(@left, 'X'), find(@right, 'X')) }
+
+fn walk(picture: [Text], from: Spot, down: Int, across: Int, friends_floor: u8) -> Spot {
+  between = picture[from.0 + down][from.1 + 2 * across]
+  is_open = between == ' ' or (between is 'A'..='D' and between.lower_ascii() == friends_floor)
+  if is_open { (from.0 + 2 * down, from.1 + 4 * across) } else { from }
+}
+
+// `way` is n, s, e or w, as the left player goes.
+pub fn Model.after(self, spots: Spots, way: u8) -> Spots {
+  (left, right) = spots
+  down = if way == 's' { 1 } else if way == 'n' { -1 } else { 0 }
+  across = if way == 'e' { 1 } else if way == 'w' { -1 } else { 0 }
+  (
+    walk(@left, left, down, across, @right[right.0][right.1]),
+    walk(@right, right, down, -across, @left[left.0][left.1]),
+  )
+}
+
+// Searches forward, breadth first. Returns a letter for each move.
+pub fn Model.shortest_route(self, from: Spots) -> Text? {
+  exits = @exits()
+  var seen = Set.of([from]), queue = Deque<(Spots, Text)>()
+  queue.push_back((from, ""))
+  loop {
+    (spots, route) = try queue.pop_front()
+    if spots == exits { return route }
+    for way in "nsew".bytes {
+      next = @after(spots, way)
+      if seen.add(next) { queue.push_back((next, "{route}{Char(way)}")) }
+    }
+  }
+}
