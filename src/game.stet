@@ -1,0 +1,119 @@
+// The rules of one game.
+import ./deal { Deal, move_allowance }
+import ./maze { Direction }
+import ./mirror { Pair, Position, can_escape, end_of, is_fair_move, seen_from }
+import ./seat { Seat }
+import ./view { View }
+
+// All that a move changes.
+pub data Progress { position: Position, turn: Seat, route: List<Direction> }
+
+pub fn Progress.moves_left(self) -> Int { move_allowance - @route.size }
+
+// The moves that were counted fit in the allowance, and lead to where the players stand.
+spec fn is_earned(pair: Pair, progress: Progress) -> Bool {
+  progress.route.size <= move_allowance
+    and end_of(pair, pair.start(), progress.route) == progress.position
+}
+
+spec fn is_winnable(pair: Pair, progress: Progress) -> Bool {
+  can_escape(pair, progress.position, move_allowance - progress.route.size)
+}
+
+// A game is stuck when no escape fits in the moves that are left.
+pub type Status = playing | stuck | escaped
+
+pub type Refusal = not_your_turn | must_undo | game_over | nothing_to_undo
+
+pub type Game {
+  deal: Frozen<Deal>,
+  pub readonly now: Progress,
+  previous: Progress,
+  pub readonly undos: Int = 0,
+}
+  claim is_earned(@deal.chart.pair, @now) and is_earned(@deal.chart.pair, @previous)
+  // The players are never stranded: one undo always gives them an escape again.
+  claim is_winnable(@deal.chart.pair, @previous)
+
+pub fn Game.new(take dealt: Deal) -> Game {
+  claim result.now.position == dealt.chart.pair.start() and result.now.route.is_empty()
+  claim is_winnable(result.deal.chart.pair, result.now)
+
+  start = Progress { position: dealt.chart.pair.start(), turn: :left, route: [] }
+  Game { deal: Frozen.of(dealt), now: start, previous: start }
+}
+
+fn Game.pair(self) -> read Pair { @deal.chart.pair }
+
+pub fn Game.view(self, viewer: Seat) -> View { View(@pair(), @now.position, viewer) }
+
+pub fn Game.status(self) -> Status {
+  claim (result is :escaped)
+    == (@now.position.left == @pair().mazes.left.exit
+      and @now.position.right == @pair().mazes.right.exit)
+  claim (result is :stuck) == not is_winnable(@pair(), @now)
+
+  if @now.position == @pair().exits() { return :escaped }
+  if @deal.chart.has_escape(@now.position, @now.moves_left()) { :playing } else { :stuck }
+}
+
+// Whether there would be no escape even with unlimited moves.
+pub fn Game.is_shut_in(self) -> Bool { @deal.chart.distance(@now.position) is none }
+
+// `way` is the direction as the mover sees it.
+pub fn Game.step(edit self, mover: Seat, way: Direction) {
+  claim succeeds == ((old self).status() is :playing and mover == old @now.turn)
+  claim if fails { identical(self, old self) }
+  claim if succeeds {
+    is_fair_move(@pair(), old @now.position, mover, way, @now.position)
+      and @now.turn != mover
+      and @now.route.size == old @now.route.size + 1
+      and identical(self, Game { ..old self, now: @now, previous: old @now })
+  }
+
+  match @status() {
+    :escaped => fail Refusal.game_over
+    :stuck => fail Refusal.must_undo
+    :playing => if mover != @now.turn { fail Refusal.not_your_turn }
+  }
+
+  move = seen_from(mover, way)
+  proof mirror.one_more_move(@pair(), @pair().start(), @now.route, move)
+  next = Progress {
+    position: @pair().after(@now.position, move),
+    turn: mover.other(),
+    route: @now.route + [move],
+  }
+
+  @previous = replace(edit @now, next)
+}
+
+// Takes back the move that made escape impossible.
+pub fn Game.undo(edit self) {
+  claim succeeds == ((old self).status() is :stuck)
+  claim if fails { identical(self, old self) }
+  claim if succeeds {
+    identical(self, Game { ..old self, now: old @previous, undos: old @undos + 1 })
+      and is_winnable(@pair(), @now)
+  }
+
+  if @status() is not :stuck { fail Refusal.nothing_to_undo }
+  @now = @previous
+  @undos += 1
+}
+
+// Returns a shortest escape from the start. It would spoil the game, so it's none until the end.
+pub fn Game.shortest_route(self) -> List<Direction>? {
+  claim (result is not none) == (@status() is :escaped)
+  claim if result is some(best) {
+    end_of(@pair(), @pair().start(), best) == @pair().exits()
+      and not can_escape(@pair(), @pair().start(), best.size - 1)
+  }
+
+  // The players are never told that they beat the shortest escape.
+  claim if result is some(best) { best.size <= @now.route.size }
+
+  if @status() is not :escaped { return none }
+  proof mirror.every_route_counts(@pair(), @pair().start(), @now.route, @now.route.size)
+  @deal.chart.shortest_route(@pair().start())
+}
