@@ -1,6 +1,10 @@
 // What a player can type.
+import ./maze { Direction }
 
-pub type Command = new | join(code: Text) | quit
+pub type Command = new | join(code: Text) | quit | act(Action)
+
+// The commands that need a room.
+pub type Action = step(Direction) | undo | look
 
 // Returns none if the line isn't a command. Case and the spaces around words don't matter.
 pub fn parse(line: [u8]) -> Command? {
@@ -14,13 +18,25 @@ pub fn parse(line: [u8]) -> Command? {
 }
 
 table parse_word(word: Str) -> Command? {
-  "new"  => :new
-  "quit" => :quit
-  else   => none
+  "new"          => :new
+  "quit"         => :quit
+  "n" or "north" => :act(:step(:north))
+  "s" or "south" => :act(:step(:south))
+  "e" or "east"  => :act(:step(:east))
+  "w" or "west"  => :act(:step(:west))
+  "undo"         => :act(:undo)
+  "look"         => :act(:look)
+  else           => none
 }
 
 expect parse(" NEW ") == :new
 expect parse("join  abcd-2345") == :join("ABCD-2345")
+expect parse("West") == :act(:step(:west))
 expect parse("join") is none
 expect parse("new game") is none
 expect parse([0xff]) is none
+
+test "a direction can be typed by its name or its letter" {
+  way = each(Direction.all)
+  expect parse(way.name) == :act(:step(way)) and parse(way.name[..1]) == :act(:step(way))
+}

@@ -1,6 +1,7 @@
 // The rooms, which are all that connections share. A connection reaches its own through a Member.
 import shared_state { SharedState, Table, Tx, Visitor }
 import tasks
+import ./command { Action }
 import ./room { Outbox, Room }
 import ./seat { Seat }
 
@@ -64,6 +65,13 @@ fn leave(code: Str, seat: Seat) {
 }
 
 fn changes_to(code: Str) -> tasks.Notify { room_changed.derive_from_text(code) }
+
+pub fn Member.act(self, action: Action) {
+  shared_state.change(Shared, (lobby, tx) => {
+    lobby.rooms.at_to_edit(@code).act(@seat, action)
+    tx.wake_all(changes_to(@code))
+  })
+}
 
 // This is woken whenever the member may have new output.
 pub fn Member.notify(self) -> tasks.Notify { changes_to(@code) }

@@ -1,6 +1,7 @@
 // These tests run the real main on a simulated network and clock.
 import tasks
 import server/scenarios { checkpoint, close, send_sigterm, wait, write_bytes }
+import ./model { Model, picture_lines }
 
 const no_seat = "No room with that code has a free seat.\n"
 
@@ -91,5 +92,50 @@ test "a shutdown tells the players, and doesn't wait for them" with scenarios {
     expect since.exit_codes() == [0]
     expect checkpoint().at - since.at < 1000
     expect receive("ann") == "The server is shutting down. Goodbye.\n"
+  })
+}
+
+// Seats two players in a new room, and returns what they were shown.
+fn start_game(host: Str, guest: Str) -> Model {
+  guests_view = send(guest, "join {open_room(host)}")
+  Model(receive(host), guests_view)
+}
+
+// Has ann and bob escape by a shortest route. Returns all that each was sent meanwhile.
+fn escape(drawn: Model) -> [Text; 2] {
+  route = drawn.shortest_route(drawn.players()) else panic("the deal has no escape")
+  players = ["ann", "bob"]
+  var heard: [Text; 2] = ["", ""]
+  for turn in 0..route.size {
+    (mover, friend) = (turn % 2, 1 - turn % 2)
+    heard[mover].add(send(players[mover], model.typed(route, turn)))
+    heard[friend].add(receive(players[friend]))
+  }
+
+  heard
+}
+
+test "two friends escape, and another room hears nothing of it" with scenarios {
+  with_server(() => {
+    _ = start_game("cat", "dan")
+    for heard in escape(start_game("ann", "bob")) {
+      expect heard.count("You both escaped") == 1 and heard.contains("You matched it!")
+    }
+
+    expect receive("cat") == "" and receive("dan") == ""
+  })
+}
+
+test "a player who loses their connection comes back to the same game" with scenarios {
+  with_server(() => {
+    _ = start_game("ann", "bob")
+    _ = send("ann", "e")
+    last_seen = receive("bob")
+    close("bob")
+    code = receive("ann").words().last() else panic("ann wasn't told")
+    expect send("bob", "look").ends_with("First type \"new\", or \"join CODE\".\n")
+    seen_again = send("bob", "join {code}")
+    expect picture_lines(seen_again) == picture_lines(last_seen)
+    expect seen_again.lines().last() == last_seen.lines().last()
   })
 }

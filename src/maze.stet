@@ -31,6 +31,8 @@ pub fn Cell.neighbor(self, direction: Direction) -> Cell? {
 // A plate opens the door with the same letter, which is in the other maze.
 pub type Letter = a | b | c | d
 
+pub fn Letter.door_name(self) -> Text { @name.upper_ascii() }
+
 // What lies between two cells.
 pub type Side = gap | wall | door(Letter)
 

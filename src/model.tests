@@ -63,3 +63,9 @@ pub fn Model.shortest_route(self, from: Spots) -> Text? {
     }
   }
 }
+
+// What to type for a route's move number `turn`, from 0. The right player makes the odd ones.
+pub fn typed(route: Str, turn: Int) -> Text {
+  way = route[turn..turn + 1]
+  if turn % 2 == 0 { way } else if way == "e" { "w" } else if way == "w" { "e" } else { way }
+}

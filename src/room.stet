@@ -1,5 +1,10 @@
-// A room seats two friends, and collects what each has yet to be sent.
+// A room seats two friends, runs their game, and collects what each has yet to be sent.
+import ./command { Action }
+import ./deal { Deal }
+import ./game { Game }
+import ./maze { Direction }
 import ./seat { Both, Seat }
+import ./story
 
 const max_outbox_size = 64 << 10  // A player who falls further behind than this is disconnected.
 
@@ -8,7 +13,8 @@ pub data Outbox { text: Text = "", is_last: Bool = false }
 
 type Player { outbox: Outbox = Outbox {} }
 
-pub type Room { code: Text, players: Both<Player?> }
+// There is no game until the second player first arrives.
+pub type Room { code: Text, players: Both<Player?>, game: Game? = none }
 
 // Opens a room, with its first player in the left seat.
 pub fn Room.new(code: Str) -> Room {
@@ -34,12 +40,53 @@ pub fn Room.enter(edit self) -> Seat? {
   @players.at(free) = Player {}
   @tell(free, "You have joined your friend.")
   @tell(free.other(), "Your friend is here.")
+  if @game is none { @game = random_game() }
+  @introduce_game()
   free
+}
+
+fn random_game() -> Game { Game(Deal.from_seed(Random.below(Int.max_value()))) }
+
+fn Room.current_game(self) -> edit Game { @game else panic("a room that has been full has a game") }
+
+fn Room.introduce_game(edit self) {
+  for reader in Seat.all { @tell(reader, story.opening(@current_game(), reader)) }
 }
 
 pub fn Room.leave(edit self, leaver: Seat) {
   @players.at(leaver) = none
   @tell(leaver.other(), "Your friend has left.\n{@invitation()}")
+}
+
+// While a seat is empty the game is paused, and the other player can only look at it.
+pub fn Room.act(edit self, actor: Seat, action: Action) {
+  may_act = if action is :look { @game is not none } else { @free_seat() is none }
+  if not may_act { return @tell(actor, @invitation()) }
+  @perform(actor, action) catch reason { @tell(actor, story.refusal(reason)) }
+}
+
+fn Room.perform(edit self, actor: Seat, action: Action) {
+  match action {
+    :step(way) => @step(actor, way)
+    :undo => @undo(actor)
+    :look => @tell(actor, story.scene(@current_game(), actor))
+  }
+}
+
+fn Room.step(edit self, mover: Seat, way: Direction) {
+  before = Both { left: @current_game().view(:left), right: @current_game().view(:right) }
+  @current_game().step(mover, way)
+  for reader in Seat.all {
+    @tell(reader, story.latest_move(@current_game(), reader, before.at(reader)))
+  }
+}
+
+fn Room.undo(edit self, actor: Seat) {
+  @current_game().undo()
+  for reader in Seat.all {
+    who = if reader == actor { "You take" } else { "Your friend takes" }
+    @tell(reader, "{who} back the last move.\n{story.scene(@current_game(), reader)}")
+  }
 }
 
 // Queues a line for the player in that seat, if there is one.

@@ -46,6 +46,7 @@ fn find_room(edit connection: listener.Connection) -> Member? {
         :invalid => connection.send("No room with that code has a free seat.\n")
         :try_later => connection.send("Too many wrong codes. Try again later.\n")
       }
+      :act(_) => connection.send("First type \"new\", or \"join CODE\".\n")
       :quit => {
         connection.send("Goodbye.\n")
         return none
@@ -73,6 +74,7 @@ fn play(edit connection: listener.Connection, member: Member) {
 
     line = input else continue
     match command.parse(line) {
+      :act(action) => member.act(action)
       :new | :join(_) => connection.send("You're in a room already.\n")
       :quit => return connection.send("Goodbye.\n")
       none => reject(edit connection, line)

@@ -60,7 +60,7 @@ fn View.side_mark(self, side: Side) -> Text {
   match side {
     :gap => " "
     :wall => "|"
-    :door(letter) => if side.is_open(@open_door) { ":" } else { letter.name.upper_ascii() }
+    :door(letter) => if side.is_open(@open_door) { ":" } else { letter.door_name() }
   }
 }
 

@@ -1,0 +1,115 @@
+import ./mirror { Pair }
+import ./samples { left_picture, pair_with_trap, right_picture, sample_pair }
+
+fn room_with(pair: Pair) -> Room {
+  Room {
+    code: "CODE",
+    players: Both { left: Player {}, right: Player {} },
+    game: Game(Deal.of(pair) else panic("the pair has no escape")),
+  }
+}
+
+// Returns what each player is sent in answer to the line.
+fn Room.hear(edit self, actor: Seat, line: Str) -> Both<Text> {
+  :act(action) = command.parse(line) else panic("that isn't an action")
+  @act(actor, action)
+  Both { left: @collect(:left), right: @collect(:right) }
+}
+
+fn Room.collect(edit self, reader: Seat) -> Text {
+  if @has_output(reader) { @take_outbox(reader).text } else { "" }
+}
+
+// Types each word for the player whose turn it is, and returns the answers to the last.
+fn Room.play(edit self, words: Str) -> Both<Text> {
+  var heard = Both<Text> { left: "", right: "" }
+  for word in words.words() { heard = @hear(@current_game().now.turn, word) }
+  heard
+}
+
+test "only the player who looks, or is refused, hears of it" {
+  var room = room_with(sample_pair())
+  expect room.hear(:left, "look")
+    == Both { left: "\n{left_picture}\n50 moves left. Your turn.\n", right: "" }
+  expect room.hear(:right, "look").right.contains(right_picture)
+  expect room.hear(:right, "n") == Both { left: "", right: "It's your friend's turn.\n" }
+}
+
+test "each player is told of a move from their own side" {
+  var room = room_with(sample_pair())
+  var heard = room.play("e")
+  expect heard.left.starts_with("You step east.\n\n")
+  expect heard.right.starts_with("Your friend pulls you west.\n\n")
+
+  heard = room.play("s")
+  expect heard.left.starts_with("Your friend pulls you south, but a wall stops you.\n\n")
+  expect heard.right.starts_with("You step south, but door C stops you.\n\n")
+
+  heard = room.play("e")
+  expect heard.left.contains("\nPlate c sinks, and holds your friend's door C open.\n")
+  expect heard.right.contains("\nDoor C swings open.\n")
+  expect room.play("s").right
+    .starts_with("You step south.\nDoor C slams shut.\nYou're on your exit.\n")
+}
+
+test "an escape is compared with the shortest" {
+  var room = room_with(sample_pair())
+  heard = room.play("s n e w s s")
+  comparison = "in 6 moves with 0 undos!\nThe shortest escape is 4 moves. You took 2 more.\n"
+  expect heard.left.contains(comparison) and heard.right.contains(comparison)
+  expect heard.left.contains("  yours:    s n e e s s\n  shortest: e e s s\n")
+  expect heard.right.contains("  yours:    s n w w s s\n  shortest: w w s s\n")
+}
+
+test "both are told of a fatal move, and either can undo it" {
+  var room = room_with(pair_with_trap())
+  before = Both { left: room.hear(:left, "look").left, right: room.hear(:right, "look").right }
+  warned = room.play("s")
+  undone = room.hear(each(Seat.all), "undo")
+  for reader in Seat.all {
+    expect warned.at(reader).contains("That move made escape impossible: no way out remains.")
+    expect undone.at(reader).ends_with(before.at(reader))
+  }
+
+  expect room.play("n ".repeat(47)).left.contains("impossible: too few moves are left.")
+}
+
+test "nothing that a player is sent shows their friend's walls or bumps" {
+  reader = each(Seat.all)
+  var altered = sample_pair()
+  edit below_start =
+    altered.mazes.at(reader.other()).south_sides[if reader is :left { 4 } else { 0 }]
+  below_start = if below_start is :wall { :gap } else { :wall }
+
+  var one = room_with(sample_pair()), another = room_with(altered)
+  one.introduce_game()
+  another.introduce_game()
+  for word in "s look undo n e w s s look".words() {
+    expect one.play(word).at(reader) == another.play(word).at(reader)
+  }
+}
+
+test "the game waits while a seat is empty" {
+  waiting = "Waiting for your friend, who should type: join CODE\n"
+  var unplayed = Room("CODE")
+  expect unplayed.hear(:left, each("n", "undo", "look")).left == waiting.repeat(2)
+
+  var room = room_with(sample_pair())
+  room.leave(:right)
+  _ = room.take_outbox(:left)
+  expect room.hear(:left, "e").left == waiting
+  expect room.hear(:left, "look").left.contains(left_picture)
+}
+
+test "a player who stops reading is cut off, and their friend isn't" {
+  var room = room_with(pair_with_trap())
+  for _ in 0..200 {
+    room.act(:left, :step(:south))
+    room.act(:left, :undo)
+    expect not room.take_outbox(:left).is_last
+  }
+
+  unread = room.take_outbox(:right)
+  expect unread.is_last and unread.text.size < 65 << 10
+  expect unread.text.ends_with("You fell too far behind. Goodbye.\n")
+}

@@ -1,0 +1,98 @@
+// Puts a game into words for one of its players.
+import ./deal { move_allowance }
+import ./game { Game, Refusal }
+import ./maze { Direction }
+import ./mirror { seen_from }
+import ./seat { Seat }
+import ./view { View, legend }
+
+pub fn opening(game: Game, reader: Seat) -> Text {
+  """
+      Stand on both exits at once, within {move_allowance} moves. Take turns to type n, s, e or w.
+      Each step pulls the other player the same way, but with east and west swapped.
+      {legend}
+      {scene(game, reader)}
+      """
+}
+
+// The reader's maze, and what they can do next.
+pub fn scene(game: Game, reader: Seat) -> Text {
+  prompt = match game.status() {
+    :playing => whose_turn(game, reader)
+    :stuck => dead_end(game)
+    :escaped => verdict(game, reader)
+  }
+
+  "\n{game.view(reader).picture()}\n{prompt}"
+}
+
+fn whose_turn(game: Game, reader: Seat) -> Text {
+  turn = if game.now.turn == reader { "Your turn." } else { "Your friend's turn." }
+  "{game.now.moves_left().with_noun("move", "moves")} left. {turn}"
+}
+
+fn dead_end(game: Game) -> Text {
+  reason = if game.is_shut_in() { "no way out remains" } else { "too few moves are left" }
+  "That move made escape impossible: {reason}. Type \"undo\"."
+}
+
+// Compares the players' escape with the shortest one.
+fn verdict(game: Game, reader: Seat) -> Text {
+  best = game.shortest_route() else panic("the players have escaped")
+  taken = game.now.route
+  extra = taken.size - best.size
+  comparison = if extra == 0 { "You matched it!" } else { "You took {extra} more." }
+  """
+      You both escaped, in {taken.size} moves with {game.undos.with_noun("undo", "undos")}!
+      The shortest escape is {best.size} moves. {comparison}
+      From your side of the mirror:
+        yours:    {spelled(taken, reader)}
+        shortest: {spelled(best, reader)}
+      """
+}
+
+fn spelled(route: [Direction], reader: Seat) -> Text {
+  route.map(move => seen_from(reader, move).letter).join(" ")
+}
+
+// Tells what the latest move did to the reader, who saw `before` until then.
+pub fn latest_move(game: Game, reader: Seat, before: View) -> Text {
+  way = seen_from(reader, game.now.route.last() else panic("a move was made"))
+  after = game.view(reader)
+  effort = if game.now.turn == reader { "Your friend pulls you" } else { "You step" }
+  outcome = if after.cell != before.cell {
+    "."
+  } else if before.maze.side(before.cell, way) is :door(letter) {
+    ", but door {letter.door_name()} stops you."
+  } else {
+    ", but a wall stops you."
+  }
+
+  "{effort} {way.name}{outcome}{changes(before, after)}\n{scene(game, reader)}"
+}
+
+fn changes(before: View, after: View) -> Text {
+  var news = ""
+  if after.open_door != before.open_door {
+    if before.open_door is some(letter) { news.add("\nDoor {letter.door_name()} slams shut.") }
+    if after.open_door is some(letter) { news.add("\nDoor {letter.door_name()} swings open.") }
+  }
+
+  if after.cell != before.cell {
+    if after.cell == after.maze.exit { news.add("\nYou're on your exit.") }
+    if after.maze.plate(after.cell) is some(letter) {
+      news.add(
+        "\nPlate {letter.name} sinks, and holds your friend's door {letter.door_name()} open."
+      )
+    }
+  }
+
+  news
+}
+
+pub table refusal(reason: Refusal) -> Str {
+  :not_your_turn   => "It's your friend's turn."
+  :must_undo       => "There's no escape from here. Type \"undo\"."
+  :game_over       => "You have already escaped."
+  :nothing_to_undo => "Only a move that made escape impossible can be undone."
+}
