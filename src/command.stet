@@ -4,7 +4,7 @@ import ./maze { Direction }
 pub type Command = new | join(code: Text) | quit | act(Action)
 
 // The commands that need a room.
-pub type Action = step(Direction) | undo | look
+pub type Action = step(Direction) | undo | look | say(Text)
 
 // Returns none if the line isn't a command. Case and the spaces around words don't matter.
 pub fn parse(line: [u8]) -> Command? {
@@ -13,6 +13,7 @@ pub fn parse(line: [u8]) -> Command? {
   argument = rest else return parse_word(verb)
   match verb {
     "join" => :join(argument.trim().upper_ascii())
+    "say" => :act(:say(argument.trim()))
     else => none
   }
 }
@@ -32,6 +33,8 @@ table parse_word(word: Str) -> Command? {
 expect parse(" NEW ") == :new
 expect parse("join  abcd-2345") == :join("ABCD-2345")
 expect parse("West") == :act(:step(:west))
+expect parse("SAY  Go  North ") == :act(:say("Go  North"))
+expect parse("say  ") is none
 expect parse("join") is none
 expect parse("new game") is none
 expect parse([0xff]) is none

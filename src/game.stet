@@ -2,8 +2,10 @@
 import ./deal { Deal, move_allowance }
 import ./maze { Direction }
 import ./mirror { Pair, Position, can_escape, end_of, is_fair_move, seen_from }
-import ./seat { Seat }
+import ./seat { Both, Seat }
 import ./view { View }
+
+pub const message_allowance = 6  // for each player
 
 // All that a move changes.
 pub data Progress { position: Position, turn: Seat, route: List<Direction> }
@@ -23,13 +25,17 @@ spec fn is_winnable(pair: Pair, progress: Progress) -> Bool {
 // A game is stuck when no escape fits in the moves that are left.
 pub type Status = playing | stuck | escaped
 
-pub type Refusal = not_your_turn | must_undo | game_over | nothing_to_undo
+pub type Refusal = not_your_turn | must_undo | game_over | nothing_to_undo | out_of_messages
 
 pub type Game {
   deal: Frozen<Deal>,
   pub readonly now: Progress,
   previous: Progress,
   pub readonly undos: Int = 0,
+  pub readonly messages_left: Both<Size> = Both {
+    left: message_allowance,
+    right: message_allowance,
+  },
 }
   claim is_earned(@deal.chart.pair, @now) and is_earned(@deal.chart.pair, @previous)
   // The players are never stranded: one undo always gives them an escape again.
@@ -38,6 +44,7 @@ pub type Game {
 pub fn Game.new(take dealt: Deal) -> Game {
   claim result.now.position == dealt.chart.pair.start() and result.now.route.is_empty()
   claim is_winnable(result.deal.chart.pair, result.now)
+  claim every player: Seat { result.messages_left.at(player) == message_allowance }
 
   start = Progress { position: dealt.chart.pair.start(), turn: :left, route: [] }
   Game { deal: Frozen.of(dealt), now: start, previous: start }
@@ -100,6 +107,22 @@ pub fn Game.undo(edit self) {
   if @status() is not :stuck { fail Refusal.nothing_to_undo }
   @now = @previous
   @undos += 1
+}
+
+// Pays for a message. Once the players have escaped, talk is free.
+pub fn Game.spend_message(edit self, sender: Seat) {
+  claim succeeds == ((old self).status() is :escaped or (old @messages_left).at(sender) > 0)
+  claim if succeeds and @status() is not :escaped {
+    @messages_left.at(sender) == (old @messages_left).at(sender) - 1
+      and @messages_left.at(sender.other()) == (old @messages_left).at(sender.other())
+      and identical(self, Game { ..old self, messages_left: @messages_left })
+  } else {
+    identical(self, old self)
+  }
+
+  if @status() is :escaped { return }
+  if @messages_left.at(sender) == 0 { fail Refusal.out_of_messages }
+  @messages_left.at(sender) -= 1
 }
 
 // Returns a shortest escape from the start. It would spoil the game, so it's none until the end.

@@ -139,3 +139,22 @@ test "a player who loses their connection comes back to the same game" with scen
     expect seen_again.lines().last() == last_seen.lines().last()
   })
 }
+
+test "players who send everything at once still take turns, and get six messages" with scenarios {
+  with_server(() => {
+    _ = start_game("ann", "bob")
+    burst = "say hi\nn\nundo\n".repeat(8)
+    replies = simulate(only: [], () => tasks.map(["ann", "bob"], player => send(player, burst)))
+    for at, player in ["ann", "bob"] {
+      heard = replies[at] + receive(player)
+      expect heard.count("Your friend says: hi") == 6 and heard.count("no messages left") == 2
+
+      var is_own_turn = player == "ann"
+      for line in heard.lines() {
+        is_move = line.starts_with("You step") or line.starts_with("Your friend pulls")
+        if is_move { expect line.starts_with("You step") == is_own_turn }
+        if is_move or line.ends_with("back the last move.") { is_own_turn = not is_own_turn }
+      }
+    }
+  })
+}

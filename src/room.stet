@@ -6,6 +6,8 @@ import ./maze { Direction }
 import ./seat { Both, Seat }
 import ./story
 
+// A limit on the number of messages means little without one on their length.
+pub const max_message_chars = 120
 const max_outbox_size = 64 << 10  // A player who falls further behind than this is disconnected.
 
 // If `is_last` is set, the player's connection ends after the text is sent.
@@ -69,6 +71,7 @@ fn Room.perform(edit self, actor: Seat, action: Action) {
   match action {
     :step(way) => @step(actor, way)
     :undo => @undo(actor)
+    :say(message) => @say(actor, message)
     :look => @tell(actor, story.scene(@current_game(), actor))
   }
 }
@@ -87,6 +90,26 @@ fn Room.undo(edit self, actor: Seat) {
     who = if reader == actor { "You take" } else { "Your friend takes" }
     @tell(reader, "{who} back the last move.\n{story.scene(@current_game(), reader)}")
   }
+}
+
+fn Room.say(edit self, sender: Seat, message: Str) {
+  // The friend hears only a message that its sender has paid for.
+  claim before Room.tell(_, reader, _) {
+    reader == sender or Game.spend_message(sender: sender) returned _
+  }
+
+  if message.char_count() > max_message_chars {
+    return @tell(sender, "Not sent: a message can have at most {max_message_chars} characters.")
+  }
+
+  // These could redraw the friend's terminal, or pass for the server's own words.
+  if message.char_list().any(char => char.is_unsafe_to_print()) {
+    return @tell(sender, "Not sent: a message can't have control characters.")
+  }
+
+  @current_game().spend_message(sender)
+  @tell(sender.other(), "Your friend says: {message}")
+  @tell(sender, "Sent. {story.messages_left(@current_game(), sender)}")
 }
 
 // Queues a line for the player in that seat, if there is one.

@@ -29,8 +29,11 @@ fn Room.play(edit self, words: Str) -> Both<Text> {
 
 test "only the player who looks, or is refused, hears of it" {
   var room = room_with(sample_pair())
-  expect room.hear(:left, "look")
-    == Both { left: "\n{left_picture}\n50 moves left. Your turn.\n", right: "" }
+  expect room.hear(:left, "look") == Both {
+    left: "\n{left_picture}\n50 moves left. You have 6 messages. Your turn.\n",
+    right: "",
+  }
+
   expect room.hear(:right, "look").right.contains(right_picture)
   expect room.hear(:right, "n") == Both { left: "", right: "It's your friend's turn.\n" }
 }
@@ -92,7 +95,7 @@ test "nothing that a player is sent shows their friend's walls or bumps" {
 test "the game waits while a seat is empty" {
   waiting = "Waiting for your friend, who should type: join CODE\n"
   var unplayed = Room("CODE")
-  expect unplayed.hear(:left, each("n", "undo", "look")).left == waiting.repeat(2)
+  expect unplayed.hear(:left, each("n", "undo", "look", "say hi")).left == waiting.repeat(2)
 
   var room = room_with(sample_pair())
   room.leave(:right)
@@ -112,4 +115,30 @@ test "a player who stops reading is cut off, and their friend isn't" {
   unread = room.take_outbox(:right)
   expect unread.is_last and unread.text.size < 65 << 10
   expect unread.text.ends_with("You fell too far behind. Goodbye.\n")
+}
+
+test "each player has six messages, which neither an undo nor rejoining gives back" {
+  var room = room_with(pair_with_trap())
+  sender = each(Seat.all)
+  _ = room.play("s")
+  for _ in 0..6 {
+    expect room.hear(sender, "say hi").at(sender.other()) == "Your friend says: hi\n"
+  }
+
+  room.leave(sender)
+  expect room.enter() == sender
+  _ = room.play("undo")
+  refused = room.hear(sender, "say hi")
+  expect refused.at(sender) == "You have no messages left.\n" and refused.at(sender.other()) == ""
+  expect room.hear(sender.other(), "say hi").at(sender.other()) == "Sent. You have 5 messages.\n"
+
+  _ = room.play("e w s s")
+  expect room.hear(sender, "say phew").at(sender.other()) == "Your friend says: phew\n"
+}
+
+test "a message that's too long or unsafe is neither sent nor counted" {
+  var room = room_with(sample_pair())
+  refused = room.hear(:left, "say {each("é".repeat(121), "a\rYou both escaped", "{Char(27)}[2J")}")
+  expect refused.left.starts_with("Not sent") and refused.right == ""
+  expect room.hear(:left, "say {"é".repeat(120)}").left == "Sent. You have 5 messages.\n"
 }

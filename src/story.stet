@@ -10,6 +10,7 @@ pub fn opening(game: Game, reader: Seat) -> Text {
   """
       Stand on both exits at once, within {move_allowance} moves. Take turns to type n, s, e or w.
       Each step pulls the other player the same way, but with east and west swapped.
+      Type "say" and a message to tell your friend what you need.
       {legend}
       {scene(game, reader)}
       """
@@ -28,7 +29,13 @@ pub fn scene(game: Game, reader: Seat) -> Text {
 
 fn whose_turn(game: Game, reader: Seat) -> Text {
   turn = if game.now.turn == reader { "Your turn." } else { "Your friend's turn." }
-  "{game.now.moves_left().with_noun("move", "moves")} left. {turn}"
+  moves = game.now.moves_left().with_noun("move", "moves")
+  "{moves} left. {messages_left(game, reader)} {turn}"
+}
+
+pub fn messages_left(game: Game, reader: Seat) -> Text {
+  if game.status() is :escaped { return "You can talk freely now." }
+  "You have {game.messages_left.at(reader).with_noun("message", "messages")}."
 }
 
 fn dead_end(game: Game) -> Text {
@@ -95,4 +102,5 @@ pub table refusal(reason: Refusal) -> Str {
   :must_undo       => "There's no escape from here. Type \"undo\"."
   :game_over       => "You have already escaped."
   :nothing_to_undo => "Only a move that made escape impossible can be undone."
+  :out_of_messages => "You have no messages left."
 }
