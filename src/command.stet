@@ -1,10 +1,10 @@
 // What a player can type.
 import ./maze { Direction }
 
-pub type Command = new | join(code: Text) | quit | act(Action)
+pub type Command = new | join(code: Text) | help | quit | act(Action)
 
 // The commands that need a room.
-pub type Action = step(Direction) | undo | look | say(Text)
+pub type Action = step(Direction) | undo | look | say(Text) | again
 
 // Returns none if the line isn't a command. Case and the spaces around words don't matter.
 pub fn parse(line: [u8]) -> Command? {
@@ -20,6 +20,7 @@ pub fn parse(line: [u8]) -> Command? {
 
 table parse_word(word: Str) -> Command? {
   "new"          => :new
+  "help"         => :help
   "quit"         => :quit
   "n" or "north" => :act(:step(:north))
   "s" or "south" => :act(:step(:south))
@@ -27,6 +28,7 @@ table parse_word(word: Str) -> Command? {
   "w" or "west"  => :act(:step(:west))
   "undo"         => :act(:undo)
   "look"         => :act(:look)
+  "again"        => :act(:again)
   else           => none
 }
 

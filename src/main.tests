@@ -59,6 +59,7 @@ test "a slip doesn't end the connection, in a room or outside one" with scenario
   with_server(() => {
     _ = if is_in_room { open_room("ann") } else { receive("ann") }
     expect send("ann", "dance").starts_with("That isn't a command.")
+    expect send("ann", "help").contains("send one of your 6 messages, of up to 120 characters")
     expect send("ann", "  ") == ""
     expect send("ann", "x".repeat(5000)) == "That line is too long.\n"
     expect send("ann", "quit") == "Goodbye.\n"
@@ -115,13 +116,16 @@ fn escape(drawn: Model) -> [Text; 2] {
   heard
 }
 
-test "two friends escape, and another room hears nothing of it" with scenarios {
+test "two friends escape twice, and another room hears nothing of it" with scenarios {
   with_server(() => {
     _ = start_game("cat", "dan")
     for heard in escape(start_game("ann", "bob")) {
       expect heard.count("You both escaped") == 1 and heard.contains("You matched it!")
     }
 
+    _ = send("ann", "again")
+    bobs_view = send("bob", "again")
+    expect escape(Model(receive("ann"), bobs_view)).all(heard => heard.contains("You matched it!"))
     expect receive("cat") == "" and receive("dan") == ""
   })
 }

@@ -13,7 +13,7 @@ const max_outbox_size = 64 << 10  // A player who falls further behind than this
 // If `is_last` is set, the player's connection ends after the text is sent.
 pub data Outbox { text: Text = "", is_last: Bool = false }
 
-type Player { outbox: Outbox = Outbox {} }
+type Player { outbox: Outbox = Outbox {}, wants_new_game: Bool = false }
 
 // There is no game until the second player first arrives.
 pub type Room { code: Text, players: Both<Player?>, game: Game? = none }
@@ -28,6 +28,10 @@ pub fn Room.new(code: Str) -> Room {
 fn Room.invitation(self) -> Text { "Waiting for your friend, who should type: join {@code}" }
 
 pub fn Room.is_empty(self) -> Bool { @players.left is none and @players.right is none }
+
+fn Room.player(self, taken: Seat) -> edit Player {
+  @players.at(taken) else panic("the seat is taken")
+}
 
 fn Room.free_seat(self) -> Seat? {
   if @players.left is none { :left } else if @players.right is none { :right } else { none }
@@ -71,6 +75,7 @@ fn Room.perform(edit self, actor: Seat, action: Action) {
   match action {
     :step(way) => @step(actor, way)
     :undo => @undo(actor)
+    :again => @ask_for_new_game(actor)
     :say(message) => @say(actor, message)
     :look => @tell(actor, story.scene(@current_game(), actor))
   }
@@ -79,6 +84,7 @@ fn Room.perform(edit self, actor: Seat, action: Action) {
 fn Room.step(edit self, mover: Seat, way: Direction) {
   before = Both { left: @current_game().view(:left), right: @current_game().view(:right) }
   @current_game().step(mover, way)
+  @player(mover).wants_new_game = false
   for reader in Seat.all {
     @tell(reader, story.latest_move(@current_game(), reader, before.at(reader)))
   }
@@ -112,9 +118,25 @@ fn Room.say(edit self, sender: Seat, message: Str) {
   @tell(sender, "Sent. {story.messages_left(@current_game(), sender)}")
 }
 
+// It takes both players to leave a game for a new one. A request lapses if its maker plays on.
+fn Room.ask_for_new_game(edit self, asker: Seat) {
+  if not @player(asker.other()).wants_new_game {
+    has_asked = replace(edit @player(asker).wants_new_game, true)
+    if not has_asked {
+      @tell(asker.other(), `Your friend wants new mazes. Type "again" to agree.`)
+    }
+
+    return @tell(asker, `Waiting for your friend to type "again" too.`)
+  }
+
+  @player(asker.other()).wants_new_game = false
+  @game = random_game()
+  @introduce_game()
+}
+
 // Queues a line for the player in that seat, if there is one.
-fn Room.tell(edit self, listener: Seat, line: Str) {
-  edit player = @players.at(listener) else return
+fn Room.tell(edit self, reader: Seat, line: Str) {
+  edit player = @players.at(reader) else return
   edit outbox = player.outbox
   if outbox.is_last { return }
   outbox.is_last = outbox.text.size + line.size > max_outbox_size
@@ -122,11 +144,10 @@ fn Room.tell(edit self, listener: Seat, line: Str) {
   outbox.text.push('\n')
 }
 
-pub fn Room.has_output(self, listener: Seat) -> Bool {
-  @players.at(listener) is some(player) and not player.outbox.text.is_empty()
+pub fn Room.has_output(self, reader: Seat) -> Bool {
+  @players.at(reader) is some(player) and not player.outbox.text.is_empty()
 }
 
-pub fn Room.take_outbox(edit self, listener: Seat) -> Outbox {
-  edit player = @players.at(listener) else panic("only a seated player collects output")
-  replace(edit player.outbox, Outbox {})
+pub fn Room.take_outbox(edit self, reader: Seat) -> Outbox {
+  replace(edit @player(reader).outbox, Outbox {})
 }

@@ -95,7 +95,8 @@ test "nothing that a player is sent shows their friend's walls or bumps" {
 test "the game waits while a seat is empty" {
   waiting = "Waiting for your friend, who should type: join CODE\n"
   var unplayed = Room("CODE")
-  expect unplayed.hear(:left, each("n", "undo", "look", "say hi")).left == waiting.repeat(2)
+  expect unplayed.hear(:left, each("n", "undo", "look", "say hi", "again")).left
+    == waiting.repeat(2)
 
   var room = room_with(sample_pair())
   room.leave(:right)
@@ -141,4 +142,18 @@ test "a message that's too long or unsafe is neither sent nor counted" {
   refused = room.hear(:left, "say {each("é".repeat(121), "a\rYou both escaped", "{Char(27)}[2J")}")
   expect refused.left.starts_with("Not sent") and refused.right == ""
   expect room.hear(:left, "say {"é".repeat(120)}").left == "Sent. You have 5 messages.\n"
+}
+
+test "new mazes take both players, and come with full allowances" {
+  asked = "Your friend wants new mazes. Type \"again\" to agree.\n"
+  var room = room_with(sample_pair())
+  _ = room.hear(:left, "say this is too hard")
+  expect room.hear(:left, "again").right == asked
+  expect room.hear(:left, "again").right == ""
+
+  _ = room.play("e")
+  expect room.hear(:right, "again").left == asked
+  expect room.hear(:left, "again").left
+    .ends_with("50 moves left. You have 6 messages. Your turn.\n")
+  expect room.hear(:left, "again").right == asked
 }

@@ -55,6 +55,7 @@ fn verdict(game: Game, reader: Seat) -> Text {
       From your side of the mirror:
         yours:    {spelled(taken, reader)}
         shortest: {spelled(best, reader)}
+      Type "again" for new mazes, or "quit".
       """
 }
 

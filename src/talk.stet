@@ -4,13 +4,36 @@ import tasks
 import server/auth_throttle
 import server/listener
 import ./command
+import ./deal { move_allowance }
+import ./game { message_allowance }
 import ./lobby { Member }
+import ./room { max_message_chars }
+import ./view { legend }
 
 const max_line_size = 1024
 
 const welcome = """
     THE MIRROR ESCAPE
-    Type "new" to open a room, or "join CODE" to join your friend's.
+    You and a friend are trapped in two mazes, and each can see only their own.
+    Type "new" to open a room, "join CODE" to join your friend's, or "help".
+    """
+
+const help: Text = """
+    You and your friend win by standing on both exits at once, within {move_allowance} moves.
+    You take turns. A step pulls the other player too, with east and west swapped.
+    A wall stops only the one who meets it, even on their own turn, so bump into
+    walls to get out of step. A door is open while your friend is on its plate.
+
+    {legend}
+
+      new         open a room
+      join CODE   take the free seat in a room, or come back to yours
+      n s e w     step north (up), south (down), east (right) or west (left)
+      say TEXT    send one of your {message_allowance} messages, of up to {max_message_chars} characters
+      undo        take back a move that made escape impossible
+      look        see your maze
+      again       get new mazes, once you've both asked
+      quit        leave
     """
 
 pub const options: listener.Options = listener.Options {
@@ -46,6 +69,7 @@ fn find_room(edit connection: listener.Connection) -> Member? {
         :invalid => connection.send("No room with that code has a free seat.\n")
         :try_later => connection.send("Too many wrong codes. Try again later.\n")
       }
+      :help => connection.send("{help}\n")
       :act(_) => connection.send("First type \"new\", or \"join CODE\".\n")
       :quit => {
         connection.send("Goodbye.\n")
@@ -75,6 +99,7 @@ fn play(edit connection: listener.Connection, member: Member) {
     line = input else continue
     match command.parse(line) {
       :act(action) => member.act(action)
+      :help => connection.send("{help}\n")
       :new | :join(_) => connection.send("You're in a room already.\n")
       :quit => return connection.send("Goodbye.\n")
       none => reject(edit connection, line)
@@ -84,7 +109,7 @@ fn play(edit connection: listener.Connection, member: Member) {
 
 // People type these lines, so a slip doesn't end the connection.
 fn reject(edit connection: listener.Connection, line: [u8]) {
-  if not line.trim().is_empty() { connection.send("That isn't a command.\n") }
+  if not line.trim().is_empty() { connection.send("That isn't a command. Try \"help\".\n") }
 }
 
 fn skip_long_line(edit connection: listener.Connection) {
