@@ -60,8 +60,8 @@ test "an escape is compared with the shortest" {
   heard = room.play("s n e w s s")
   comparison = "in 6 moves with 0 undos!\nThe shortest escape is 4 moves. You took 2 more.\n"
   expect heard.left.contains(comparison) and heard.right.contains(comparison)
-  expect heard.left.contains("  yours:    s n e e s s\n  shortest: e e s s\n")
-  expect heard.right.contains("  yours:    s n w w s s\n  shortest: w w s s\n")
+  expect heard.left.contains("  yours:    snees s\n  shortest: eess\n")
+  expect heard.right.contains("  yours:    snwws s\n  shortest: wwss\n")
 }
 
 test "both are told of a fatal move, and either can undo it" {
@@ -156,4 +156,11 @@ test "new mazes take both players, and come with full allowances" {
   expect room.hear(:left, "again").left
     .ends_with("50 moves left. You have 6 messages. Your turn.\n")
   expect room.hear(:left, "again").right == asked
+}
+
+test "the opening and the longest escape fit in 80 columns" {
+  var room = room_with(sample_pair())
+  room.introduce_game()
+  text = room.collect(:left) + room.play("n ".repeat(46) + "e w s s").left
+  expect text.contains("in 50 moves") and text.lines().all(line => line.size <= 80)
 }

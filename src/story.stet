@@ -10,6 +10,7 @@ pub fn opening(game: Game, reader: Seat) -> Text {
   """
       Stand on both exits at once, within {move_allowance} moves. Take turns to type n, s, e or w.
       Each step pulls the other player the same way, but with east and west swapped.
+      A door is open only while your friend stands on its plate, in their maze.
       Type "say" and a message to tell your friend what you need.
       {legend}
       {scene(game, reader)}
@@ -59,8 +60,10 @@ fn verdict(game: Game, reader: Seat) -> Text {
       """
 }
 
+// Writes the moves in fives, so that the longest route fits on a line.
 fn spelled(route: [Direction], reader: Seat) -> Text {
-  route.map(move => seen_from(reader, move).letter).join(" ")
+  letters = route.map(move => seen_from(reader, move).letter)
+  letters.chunks(5).map(five => five.join("")).join(" ")
 }
 
 // Tells what the latest move did to the reader, who saw `before` until then.
