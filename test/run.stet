@@ -1,9 +1,10 @@
-// Checks the built server on real sockets, with many rooms open at once.
+// Checks the built server on real sockets, with many games at once and the largest inputs.
 //
 // It runs in an empty folder, with the program's path in PROGRAM and a free port in PORT.
 import exec
 import net
 import settings
+import tasks
 import unix
 
 const room_count = 200
@@ -16,6 +17,45 @@ fn read_until(client: net.Conn, wanted: Str) -> Text {
   }
 
   text
+}
+
+// Reads a picture and the prompt below it.
+fn read_scene(client: net.Conn) -> Text {
+  var text = ""
+  while not ["turn.\n", "\"undo\".\n", "\"quit\".\n"].any(end => text.ends_with(end)) {
+    text.add(read_until(client, "\n"))
+  }
+
+  text
+}
+
+fn send_largest_inputs(host: net.Conn, guest: net.Conn) {
+  host.add("{"x".repeat(1 << 20)}\n".bytes)
+  _ = read_until(host, "That line is too long.")
+
+  message = "🪞".repeat(120)
+  host.add("say {message}\n".bytes)
+  _ = read_until(host, "Sent.")
+  _ = read_until(guest, "Your friend says: {message}")
+}
+
+// Moves at random, and undoes when told to. If the warnings are right, that always gets out.
+fn blunder_out(host: net.Conn, guest: net.Conn) {
+  var moves = 0
+  while moves < 50 {
+    line = "{["n", "s", "e", "w"][Random.below(4)]}\n"
+    if moves % 2 == 0 { host.add(line.bytes) } else { guest.add(line.bytes) }
+    scenes = [read_scene(host), read_scene(guest)]
+    if scenes.all(scene => scene.contains("You both escaped")) { return }
+    if scenes.all(scene => scene.contains("made escape impossible")) {
+      guest.add("undo\n".bytes)
+      _ = [read_scene(host), read_scene(guest)]
+    } else {
+      moves += 1
+    }
+  }
+
+  panic("the moves ran out with no warning")
 }
 
 fn main() {
@@ -38,7 +78,11 @@ fn main() {
     guests[room].add("join {invitation.words().last() else panic("no code")}\n".bytes)
   }
 
-  for host in hosts { _ = read_until(host, "Your friend is here.") }
+  _ = tasks.map_index(room_count, room => {
+    _ = [read_scene(hosts[room]), read_scene(guests[room])]
+    send_largest_inputs(hosts[room], guests[room])
+    blunder_out(hosts[room], guests[room])
+  })
 
   // On Windows, :term is a kill.
   stopped = exec.stop(server, :term, 10s)
