@@ -65,7 +65,13 @@ pub fn Game.status(self) -> Status {
 }
 
 // Whether there would be no escape even with unlimited moves.
-pub fn Game.is_shut_in(self) -> Bool { @deal.chart.distance(@now.position) is none }
+pub fn Game.is_shut_in(self) -> Bool {
+  claim if result {
+    every moves: Int { not can_escape(@pair(), @now.position, moves) }
+  }
+
+  @deal.chart.distance(@now.position) is none
+}
 
 // `way` is the direction as the mover sees it.
 pub fn Game.step(edit self, mover: Seat, way: Direction) {
