@@ -20,3 +20,18 @@
 5. The shortest escape that ours is compared with really is the shortest.
 6. I'm never shown my friend's maze, or where they are in it.
 7. Neither of us gets more messages than our allowance before we've escaped.
+
+## Other rules
+- Whoever opened the room has the left seat, which moves first in every game.
+- Either player may undo or send a message, whoever's turn it is. An undo gives back the move and the
+  turn, but no message. No other move is accepted until the fatal one is undone.
+- A player isn't told whether their friend bumped. They do see their own doors open and shut.
+- Doors cut each maze's start off from its exit, and a deal's shortest escape is 12 to 18 moves.
+- A message that's too long, or has a control character, is neither sent nor counted.
+- A request for new mazes lapses when its maker steps or leaves.
+- While a seat is empty the game is paused, and anyone with the room's code may take that seat.
+- A public address that tries many wrong codes has to wait before it can try more.
+- Commands and codes ignore case. A line that isn't a command, or is over 1,024 bytes, is refused, and
+  the connection stays open.
+- A player is disconnected after an hour of silence, or once 64 KB of output is queued for them, or a
+  write to them has been blocked for a minute.
