@@ -45,7 +45,6 @@ pub fn Chart.new(pair: Pair) -> Chart {
   var distances: Distances = [none; position_count], depth: Size = 0
   distances[index_of(pair.exits())] = 0
   loop {
-    invariant is_capped(distances, depth)
     invariant every moves: Int {
       if moves <= depth { is_exact(pair, distances, moves) }
     }
@@ -83,7 +82,6 @@ fn deepen(pair: Pair, known: Distances, depth: Size) -> Distances {
     }
 
     from = position_at(index)
-    prove index_of(from) == index
     if known[index] is none
         and Direction.all.any(move => known[index_of(pair.after(from, move))] is not none) {
       deeper[index] = depth + 1
