@@ -64,6 +64,20 @@ test "an escape is compared with the shortest" {
   expect heard.right.contains("  yours:    snwws s\n  shortest: wwss\n")
 }
 
+test "the result counts both players' undos, but not those that were refused" {
+  (undos, words) = each((0, "0 undos"), (1, "1 undo"), (3, "3 undos"))
+  var room = room_with(pair_with_trap())
+  for done in 0..undos {
+    _ = room.play("s")
+    _ = room.hear(Seat.all[done % 2], "undo")
+  }
+
+  heard = room.play("undo e w s s")
+  for reader in Seat.all {
+    expect heard.at(reader).contains("in 4 moves with {words}!\n")
+  }
+}
+
 test "both are told of a fatal move, and either can undo it" {
   var room = room_with(pair_with_trap())
   before = Both { left: room.hear(:left, "look").left, right: room.hear(:right, "look").right }
