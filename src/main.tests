@@ -1,4 +1,6 @@
 // These tests run the real main on a simulated network and clock.
+import fake_net
+import net
 import tasks
 import server/scenarios { checkpoint, close, send_sigterm, wait, write_bytes }
 import ./model { Model, picture_lines }
@@ -51,6 +53,39 @@ test "a seat is freed when its player goes, and a room when both have" with scen
     close("ann")
     expect write_bytes("bob", "quit\n", 1s).is_closed()
     expect send("eve", "join {code}").ends_with(no_seat)
+  })
+}
+
+// A scene's named connections have no address, so nothing limits their wrong codes.
+fn connect_from(address: Str) -> net.Conn {
+  fake_net.at(address)
+  net.connect("127.0.0.1", 8090)
+}
+
+// Like `send`, on such a connection.
+fn ask(client: net.Conn, line: Str) -> Text {
+  client.add("{line}\n".bytes)
+  wait(100ms)
+  (client.next() else panic("the server hung up")).utf8_lossy()
+}
+
+test "after 30 wrong codes a public address has to wait, even with the right one" with scenarios {
+  must_wait = "Too many wrong codes. Try again later.\n"
+  with_server(() => {
+    (anns_code, cats_code) = (open_room("ann"), open_room("cat"))
+    guesser = connect_from(fake_net.nth_address(1))  // The odd ones are public.
+    expect ask(guesser, "join AAAA-AAA0\n".repeat(30) + "join {anns_code}")
+      .ends_with(no_seat.repeat(30) + must_wait)
+
+    // A new connection doesn't start the count again, and another address has its own.
+    same_guesser = connect_from(fake_net.nth_address(1))
+    expect ask(same_guesser, "join {anns_code}").ends_with(must_wait)
+    stranger = connect_from(fake_net.nth_address(3))
+    expect ask(stranger, "join {cats_code}").contains("You have joined")
+    expect receive("ann") == ""
+
+    wait(2s)
+    expect ask(guesser, "join {anns_code}").starts_with("You have joined")
   })
 }
 
