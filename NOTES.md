@@ -9,6 +9,9 @@
   stand as a move begins, so one can go through a door as the other steps off its plate.
 - **What is "impossible"?** We say that no escape fits in the moves that are left. Only such a move can
   be undone, and as often as it happens. So a game is never lost, and the result counts the undos.
+- **Who may take an empty seat?** We say only whoever has its key, since "each can see only their own"
+  maze, and both know the room's code. So a player who loses their key as well as their connection
+  can't come back, and the two have to open a new room.
 
 ## Rules that must always hold
 1. Every pair of mazes that we're dealt can be escaped within the move allowance.
@@ -29,9 +32,10 @@
 - Doors cut each maze's start off from its exit, and a deal's shortest escape is 12 to 18 moves.
 - A message that's too long, or has a control character, is neither sent nor counted.
 - A request for new mazes lapses when its maker steps or leaves.
-- While a seat is empty the game is paused, and anyone with the room's code may take that seat.
-- A public address that tries many wrong codes has to wait before it can try more.
-- Commands and codes ignore case. A line that isn't a command, or is over 1,024 bytes, is refused, and
-  the connection stays open.
+- While a seat is empty the game is paused. The code alone only seats the friend who first arrives.
+  After that it takes a seat's own key, which stays the same for as long as the room lasts.
+- A public address that tries many wrong codes or keys has to wait before it can try more.
+- Commands, codes and keys ignore case. A line that isn't a command, or is over 1,024 bytes, is
+  refused, and the connection stays open.
 - A player is disconnected after an hour of silence, or once 64 KB of output is queued for them, or a
   write to them has been blocked for a minute.

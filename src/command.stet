@@ -1,7 +1,7 @@
 // What a player can type.
 import ./maze { Direction }
 
-pub type Command = new | join(code: Text) | help | quit | act(Action)
+pub type Command = new | join(code: Text, key: Text?) | help | quit | act(Action)
 
 // The commands that need a room.
 pub type Action = step(Direction) | undo | look | say(Text) | again
@@ -12,7 +12,10 @@ pub fn parse(line: [u8]) -> Command? {
   verb = word.lower_ascii()
   argument = rest else return parse_word(verb)
   match verb {
-    "join" => :join(argument.trim().upper_ascii())
+    "join" => {
+      (code, key) = argument.trim().cut(' ')
+      :join(code.upper_ascii(), key.map(typed => typed.trim().upper_ascii()))
+    }
     "say" => :act(:say(argument.trim()))
     else => none
   }
@@ -33,7 +36,8 @@ table parse_word(word: Str) -> Command? {
 }
 
 expect parse(" NEW ") == :new
-expect parse("join  abcd-2345") == :join("ABCD-2345")
+expect parse("join  abcd-2345") == :join("ABCD-2345", none)
+expect parse("join abcd-2345  wxyz-6789") == :join("ABCD-2345", "WXYZ-6789")
 expect parse("West") == :act(:step(:west))
 expect parse("SAY  Go  North ") == :act(:say("Go  North"))
 expect parse("say  ") is none

@@ -3,9 +3,9 @@ import shared_state { SharedState, Table, Tx, Visitor }
 import tasks
 import ./command { Action }
 import ./room { Outbox, Room }
-import ./seat { Seat }
+import ./seat { Both, Seat }
 
-// A code is read out or retyped, so it's short, and has no 0, O, 1 or I to mix up.
+// A code or a key is read out or retyped, so it's short, and has no 0, O, 1 or I to mix up.
 const code_letters = "ABCDEFGHJKLMNPQRSTUVWXYZ23456789"
 const code_size = 8
 const room_changed = tasks.Notify.new()
@@ -32,27 +32,34 @@ fn random_code() -> Text {
   code
 }
 
+fn random_keys() -> Both<Text> {
+  loop {
+    keys = Both { left: random_code(), right: random_code() }
+    if keys.left != keys.right { return keys }
+  }
+}
+
 pub fn open_room() -> Member {
   code = shared_state.change(Shared, (lobby, _) => {
     var unused = random_code()
     while lobby.rooms.has(unused) { unused = random_code() }
-    lobby.rooms.put(unused, Room(unused))
+    lobby.rooms.put(unused, Room(unused, random_keys()))
     unused
   })
 
   Member { code, seat: :left }
 }
 
-// Returns none if no room has that code and a free seat.
-pub fn join(code: Str) -> Member? {
-  seat = try shared_state.change(Shared, (lobby, tx) => lobby.enter(edit tx, code))
+// Returns none if no room has that code and a free seat for the caller.
+pub fn join(code: Str, key: Text?) -> Member? {
+  seat = try shared_state.change(Shared, (lobby, tx) => lobby.enter(edit tx, code, key))
   Member { code, seat }
 }
 
-fn Lobby.enter(edit self, edit tx: Tx, code: Str) -> Seat? {
+fn Lobby.enter(edit self, edit tx: Tx, code: Str, key: Text?) -> Seat? {
   edit room = @rooms.get_to_edit(code) else return none
   tx.wake_all(changes_to(code))
-  room.enter()
+  room.enter(key)
 }
 
 fn leave(code: Str, seat: Seat) {

@@ -5,7 +5,11 @@ import tasks
 import server/scenarios { checkpoint, close, send_sigterm, wait, write_bytes }
 import ./model { Model, picture_lines }
 
-const no_seat = "No room with that code has a free seat.\n"
+const no_seat = """
+    No room with that code has a free seat for you.
+    To come back to a game, type "join CODE KEY", with the key that you were given.
+
+    """
 
 fn with_server(scenario: fn()) {
   scenarios.run(main, settings: ["--listen", "127.0.0.1:8090"], scenario)
@@ -18,6 +22,12 @@ fn receive(player: Str) -> Text { write_bytes(player, "", 1s).bytes().utf8_lossy
 
 // Returns the new room's code.
 fn open_room(player: Str) -> Text { send(player, "new").words().last() else panic("no reply") }
+
+// Finds the key that a player is given as their first game begins.
+fn key_in(opening: Str) -> Text {
+  notice = opening.lines().first_where(line => line.starts_with("Keep this")) else panic("no key")
+  notice.words().last() else panic("no key")
+}
 
 test "a friend joins by the room's code, and a third player can't" with scenarios {
   with_server(() => {
@@ -45,14 +55,36 @@ test "a seat is freed when its player goes, and a room when both have" with scen
   with_server(() => {
     code = open_room("ann")
     _ = send("bob", "join {code}")
+    key = key_in(receive("ann"))
     close("ann")
     expect receive("bob")
-      == "Your friend has left.\nWaiting for your friend, who should type: join {code}\n"
-    expect send("ann", "join {code}").contains("You have joined")
+      == "Your friend has left.\n"
+        + "Waiting for your friend, who should type \"join {code}\" and their own key.\n"
+    expect send("ann", "join {code} {key}").contains("You have joined")
 
     close("ann")
     expect write_bytes("bob", "quit\n", 1s).is_closed()
     expect send("eve", "join {code}").ends_with(no_seat)
+    expect send("ann", "join {code} {key}").ends_with(no_seat)
+  })
+}
+
+test "a player can't take their friend's empty seat with anything they know" with scenarios {
+  (spy, friend) = each((0, 1), (1, 0))
+  names = ["ann", "bob"]
+  with_server(() => {
+    code = open_room("ann")
+    bobs_opening = send("bob", "join {code}")
+    openings = [receive("ann"), bobs_opening]
+    (own_key, friends_key) = (key_in(openings[spy]), key_in(openings[friend]))
+    close(names[friend])
+    expect not (openings[spy] + receive(names[spy])).contains(friends_key)
+
+    _ = receive("second")
+    for guess in ["", own_key, code] { expect send("second", "join {code} {guess}") == no_seat }
+    expect receive(names[spy]) == ""
+    expect picture_lines(send(names[friend], "join {code} {friends_key}"))
+      == picture_lines(openings[friend])
   })
 }
 
@@ -167,13 +199,14 @@ test "two friends escape twice, and another room hears nothing of it" with scena
 
 test "a player who loses their connection comes back to the same game" with scenarios {
   with_server(() => {
-    _ = start_game("ann", "bob")
+    code = open_room("ann")
+    key = key_in(send("bob", "join {code}"))
     _ = send("ann", "e")
     last_seen = receive("bob")
     close("bob")
-    code = receive("ann").words().last() else panic("ann wasn't told")
+    expect receive("ann").contains(code)
     expect send("bob", "look").ends_with("First type \"new\", or \"join CODE\".\n")
-    seen_again = send("bob", "join {code}")
+    seen_again = send("bob", "join {code} {key}")
     expect picture_lines(seen_again) == picture_lines(last_seen)
     expect seen_again.lines().last() == last_seen.lines().last()
   })

@@ -15,40 +15,78 @@ pub data Outbox { text: Text = "", is_last: Bool = false }
 
 type Player { outbox: Outbox = Outbox {}, wants_new_game: Bool = false }
 
-// There is no game until the second player first arrives.
-pub type Room { code: Text, players: Both<Player?>, game: Game? = none }
+// There is no game until the second player first arrives. Both players know the code, so from then
+// on it takes a seat's own key to sit there. Otherwise one could look at the other's maze.
+pub type Room { code: Text, keys: Both<Text>, players: Both<Player?>, game: Game? = none }
+  claim @keys.left != @keys.right
 
 // Opens a room, with its first player in the left seat.
-pub fn Room.new(code: Str) -> Room {
-  var room = Room { code, players: Both { left: Player {}, right: none } }
-  room.tell(:left, room.invitation())
+pub fn Room.new(code: Str, keys: Both<Text>) -> Room {
+  proved require keys.left != keys.right
+
+  var room = Room { code, keys, players: Both { left: Player {}, right: none } }
+  room.tell(:left, room.waiting_notice())
   room
 }
 
-fn Room.invitation(self) -> Text { "Waiting for your friend, who should type: join {@code}" }
+fn Room.waiting_notice(self) -> Text {
+  if @game is none {
+    return "Waiting for your friend, who should type: join {@code}"
+  }
+
+  "Waiting for your friend, who should type \"join {@code}\" and their own key."
+}
 
 pub fn Room.is_empty(self) -> Bool { @players.left is none and @players.right is none }
+
+fn Room.is_full(self) -> Bool { @players.left is not none and @players.right is not none }
 
 fn Room.player(self, taken: Seat) -> edit Player {
   @players.at(taken) else panic("the seat is taken")
 }
 
-fn Room.free_seat(self) -> Seat? {
-  if @players.left is none { :left } else if @players.right is none { :right } else { none }
+// Returns the seat that a caller with the room's code and this key is entitled to.
+fn Room.seat_for(self, key: Text?) -> Seat? {
+  if @game is none {
+    return if key is none { :right } else { none }
+  }
+
+  if key == @keys.left { :left } else if key == @keys.right { :right } else { none }
 }
 
-// Seats a newcomer. Returns none if the room is full.
-pub fn Room.enter(edit self) -> Seat? {
+// Seats the invited friend, who has no key yet, or a player who comes back with theirs. Returns
+// none if there's no free seat for the caller.
+pub fn Room.enter(edit self, key: Text?) -> Seat? {
   // Nobody's seat is given away while they're in it.
   claim if result is some(given) { (old @players).at(given) is none }
 
-  free = try @free_seat()
-  @players.at(free) = Player {}
-  @tell(free, "You have joined your friend.")
-  @tell(free.other(), "Your friend is here.")
-  if @game is none { @game = random_game() }
+  // Once there's a maze to hide, an empty seat goes to whoever has its key, and nobody else.
+  claim if old @game is not none {
+    every wanted: Seat {
+      (result == wanted) == ((old @players).at(wanted) is none and key == @keys.at(wanted))
+    }
+  }
+
+  // A player's own key never gets them their friend's seat.
+  claim if result is some(given) { key != @keys.at(given.other()) }
+  claim if result is none { identical(self, old self) }
+
+  own = try @seat_for(key)
+  if @players.at(own) is not none { return none }
+  @players.at(own) = Player {}
+  @tell(own, "You have joined your friend.")
+  @tell(own.other(), "Your friend is here.")
+  if @game is none {
+    @game = random_game()
+    for reader in Seat.all { @tell(reader, @key_notice(reader)) }
+  }
+
   @introduce_game()
-  free
+  own
+}
+
+fn Room.key_notice(self, reader: Seat) -> Text {
+  "Keep this to yourself. If you're cut off, type: join {@code} {@keys.at(reader)}"
 }
 
 fn random_game() -> Game { Game(Deal.from_seed(Random.below(Int.max_value()))) }
@@ -61,13 +99,13 @@ fn Room.introduce_game(edit self) {
 
 pub fn Room.leave(edit self, leaver: Seat) {
   @players.at(leaver) = none
-  @tell(leaver.other(), "Your friend has left.\n{@invitation()}")
+  @tell(leaver.other(), "Your friend has left.\n{@waiting_notice()}")
 }
 
 // While a seat is empty the game is paused, and the other player can only look at it.
 pub fn Room.act(edit self, actor: Seat, action: Action) {
-  may_act = if action is :look { @game is not none } else { @free_seat() is none }
-  if not may_act { return @tell(actor, @invitation()) }
+  may_act = if action is :look { @game is not none } else { @is_full() }
+  if not may_act { return @tell(actor, @waiting_notice()) }
   @perform(actor, action) catch reason { @tell(actor, story.refusal(reason)) }
 }
 

@@ -1,9 +1,12 @@
 import ./mirror { Pair }
 import ./samples { left_picture, pair_with_trap, right_picture, sample_pair }
 
+const sample_keys: Both<Text> = Both { left: "LEFT", right: "RIGHT" }
+
 fn room_with(pair: Pair) -> Room {
   Room {
     code: "CODE",
+    keys: sample_keys,
     players: Both { left: Player {}, right: Player {} },
     game: Game(Deal.of(pair) else panic("the pair has no escape")),
   }
@@ -108,14 +111,15 @@ test "nothing that a player is sent shows their friend's walls or bumps" {
 
 test "the game waits while a seat is empty" {
   waiting = "Waiting for your friend, who should type: join CODE\n"
-  var unplayed = Room("CODE")
+  var unplayed = Room("CODE", sample_keys)
   expect unplayed.hear(:left, each("n", "undo", "look", "say hi", "again")).left
     == waiting.repeat(2)
 
   var room = room_with(sample_pair())
   room.leave(:right)
   _ = room.take_outbox(:left)
-  expect room.hear(:left, "e").left == waiting
+  expect room.hear(:left, "e").left
+    == "Waiting for your friend, who should type \"join CODE\" and their own key.\n"
   expect room.hear(:left, "look").left.contains(left_picture)
 }
 
@@ -141,7 +145,7 @@ test "each player has six messages, which neither an undo nor rejoining gives ba
   }
 
   room.leave(sender)
-  expect room.enter() == sender
+  expect room.enter(sample_keys.at(sender)) == sender
   _ = room.play("undo")
   refused = room.hear(sender, "say hi")
   expect refused.at(sender) == "You have no messages left.\n" and refused.at(sender.other()) == ""

@@ -18,6 +18,11 @@ const welcome = """
     Type "new" to open a room, "join CODE" to join your friend's, or "help".
     """
 
+const no_seat = """
+    No room with that code has a free seat for you.
+    To come back to a game, type "join CODE KEY", with the key that you were given.
+    """
+
 const help: Text = """
     You and your friend win by standing on both exits at once, within {move_allowance} moves.
     You take turns. A step pulls the other player too, with east and west swapped.
@@ -27,7 +32,7 @@ const help: Text = """
     {legend}
 
       new         open a room
-      join CODE   take the free seat in a room, or come back to yours
+      join CODE   join your friend's room. To come back to a game, add your key
       n s e w     step north (up), south (down), east (right) or west (left)
       say TEXT    send one of your {message_allowance} messages, of up to {max_message_chars} characters
       undo        take back a move that made escape impossible
@@ -61,12 +66,12 @@ fn find_room(edit connection: listener.Connection) -> Member? {
 
     match command.parse(line) {
       :new => return lobby.open_room()
-      :join(code) => match take auth_throttle.attempt(
+      :join(code, key) => match take auth_throttle.attempt(
         auth_throttle.from_conn(connection.socket),
-        () => lobby.join(code),
+        () => lobby.join(code, key),
       ) {
         :valid(member) => return member
-        :invalid => connection.send("No room with that code has a free seat.\n")
+        :invalid => connection.send("{no_seat}\n")
         :try_later => connection.send("Too many wrong codes. Try again later.\n")
       }
       :help => connection.send("{help}\n")
@@ -100,7 +105,7 @@ fn play(edit connection: listener.Connection, member: Member) {
     match command.parse(line) {
       :act(action) => member.act(action)
       :help => connection.send("{help}\n")
-      :new | :join(_) => connection.send("You're in a room already.\n")
+      :new | :join(_, _) => connection.send("You're in a room already.\n")
       :quit => return connection.send("Goodbye.\n")
       none => reject(edit connection, line)
     }
