@@ -41,8 +41,16 @@ pub type Game {
   // The players are never stranded: one undo always gives them an escape again.
   claim is_winnable(@deal.chart.pair, @previous)
 
+// This is the same game as `earlier`: it has the same mazes, and no message has been given back.
+pub spec fn Game.continues(self, earlier: Game) -> Bool {
+  @pair() == earlier.pair() and every player: Seat {
+    @messages_left.at(player) <= earlier.messages_left.at(player)
+  }
+}
+
 pub fn Game.new(take dealt: Deal) -> Game {
   claim result.now.position == dealt.chart.pair.start() and result.now.route.is_empty()
+  claim result.now.turn == :left and result.undos == 0
   claim is_winnable(result.deal.chart.pair, result.now)
   claim every player: Seat { result.messages_left.at(player) == message_allowance }
 

@@ -19,6 +19,21 @@ type Player { outbox: Outbox = Outbox {}, wants_new_game: Bool = false }
 // on it takes a seat's own key to sit there. Otherwise one could look at the other's maze.
 pub type Room { code: Text, keys: Both<Text>, players: Both<Player?>, game: Game? = none }
   claim @keys.left != @keys.right
+  // A second request for new mazes settles the first.
+  claim not (@players.left?.wants_new_game == true and @players.right?.wants_new_game == true)
+  // Only `again` can lose a game, and `act` says when. The last two here change nothing themselves.
+  claim every method except [act, perform, ask_for_new_game, player, current_game] {
+    @keeps_game_of(old self)
+  }
+
+spec fn Room.keeps_game_of(self, earlier: Room) -> Bool {
+  if earlier.game is some(before) { @game is some(after) and after.continues(before) }
+}
+
+// Whether the player in that seat has a request for new mazes open.
+spec fn Room.has_asked(self, asker: Seat) -> Bool {
+  @players.at(asker) is some(player) and player.wants_new_game
+}
 
 // Opens a room, with its first player in the left seat.
 pub fn Room.new(code: Str, keys: Both<Text>) -> Room {
@@ -70,6 +85,8 @@ pub fn Room.enter(edit self, key: Text?) -> Seat? {
   // A player's own key never gets them their friend's seat.
   claim if result is some(given) { key != @keys.at(given.other()) }
   claim if result is none { identical(self, old self) }
+  claim if old @game is not none { identical(@game, old @game) }
+  claim every asker: Seat { @has_asked(asker) == (old self).has_asked(asker) }
 
   own = try @seat_for(key)
   if @players.at(own) is not none { return none }
@@ -98,12 +115,39 @@ fn Room.introduce_game(edit self) {
 }
 
 pub fn Room.leave(edit self, leaver: Seat) {
+  claim identical(@game, old @game)
+
+  // The leaver's request lapses, and their friend's doesn't.
+  claim every asker: Seat {
+    @has_asked(asker) == (asker != leaver and (old self).has_asked(asker))
+  }
+
   @players.at(leaver) = none
   @tell(leaver.other(), "Your friend has left.\n{@waiting_notice()}")
 }
 
 // While a seat is empty the game is paused, and the other player can only look at it.
 pub fn Room.act(edit self, actor: Seat, action: Action) {
+  spec asks = action is :again and (old self).is_full()
+  spec is_agreed = asks and (old self).has_asked(actor.other())
+  claim if not (old self).is_full() { identical(@game, old @game) }
+
+  // One player alone can't throw the game away, and an agreement is good for just one new game.
+  claim if is_agreed {
+    @game is some(fresh)
+      and fresh.now.route.is_empty()
+      and every asker: Seat { not @has_asked(asker) }
+  } else {
+    @keeps_game_of(old self)
+  }
+
+  // Nobody is taken to have asked who didn't type "again" themselves, or who has stepped since.
+  claim every asker: Seat {
+    if @has_asked(asker) { (old self).has_asked(asker) or (asks and asker == actor) }
+  }
+
+  claim if action is :step(_) and @has_asked(actor) { identical(@game, old @game) }
+
   may_act = if action is :look { @game is not none } else { @is_full() }
   if not may_act { return @tell(actor, @waiting_notice()) }
   @perform(actor, action) catch reason { @tell(actor, story.refusal(reason)) }
@@ -158,9 +202,16 @@ fn Room.say(edit self, sender: Seat, message: Str) {
 
 // It takes both players to leave a game for a new one. A request lapses if its maker plays on.
 fn Room.ask_for_new_game(edit self, asker: Seat) {
+  claim not @has_asked(asker.other())
+  claim if (old self).has_asked(asker.other()) {
+    @game is some(fresh) and fresh.now.route.is_empty() and not @has_asked(asker)
+  } else {
+    identical(@game, old @game) and @has_asked(asker)
+  }
+
   if not @player(asker.other()).wants_new_game {
-    has_asked = replace(edit @player(asker).wants_new_game, true)
-    if not has_asked {
+    is_repeat = replace(edit @player(asker).wants_new_game, true)
+    if not is_repeat {
       @tell(asker.other(), `Your friend wants new mazes. Type "again" to agree.`)
     }
 
