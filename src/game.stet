@@ -62,6 +62,26 @@ fn Game.pair(self) -> read Pair { @deal.chart.pair }
 
 pub fn Game.view(self, viewer: Seat) -> View { View(@pair(), @now.position, viewer) }
 
+// The two games agree on all that the viewer may learn. This doesn't call `view`, or a mistake
+// there would change the rule along with the code.
+pub spec fn Game.looks_like(self, another: Game, viewer: Seat) -> Bool {
+  friend = viewer.other()
+  @pair().mazes.at(viewer) == another.pair().mazes.at(viewer)
+    and @now.position.at(viewer) == another.now.position.at(viewer)
+    and @pair().mazes.at(friend).plate(@now.position.at(friend))
+      == another.pair().mazes.at(friend).plate(another.now.position.at(friend))
+    and @now.turn == another.now.turn
+    and @now.route == another.now.route
+    and @undos == another.undos
+    and @messages_left == another.messages_left
+    and @status() == another.status()
+    and match @status() {
+      :playing => true
+      :stuck => @is_shut_in() == another.is_shut_in()
+      :escaped => @shortest_route() == another.shortest_route()
+    }
+}
+
 pub fn Game.status(self) -> Status {
   claim (result is :escaped)
     == (@now.position.left == @pair().mazes.left.exit
@@ -74,11 +94,11 @@ pub fn Game.status(self) -> Status {
 
 // Whether there would be no escape even with unlimited moves.
 pub fn Game.is_shut_in(self) -> Bool {
-  claim if result {
-    every moves: Int { not can_escape(@pair(), @now.position, moves) }
-  }
+  claim result == every moves: Int { not can_escape(@pair(), @now.position, moves) }
 
-  @deal.chart.distance(@now.position) is none
+  distance = @deal.chart.distance(@now.position)
+  prove if distance is some(fewest) { can_escape(@pair(), @now.position, fewest) }
+  distance is none
 }
 
 // `way` is the direction as the mover sees it.

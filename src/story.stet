@@ -6,6 +6,15 @@ import ./mirror { seen_from }
 import ./seat { Seat }
 import ./view { View, legend }
 
+// The words around a picture give away no more of the friend's side than the game is meant to.
+pub proof fn words_hide_friend(reader: Seat, one: Game, another: Game, before: View) {
+  require one.looks_like(another, reader)
+  claim opening(one, reader) == opening(another, reader)
+  claim scene(one, reader) == scene(another, reader)
+  claim latest_move(one, reader, before) == latest_move(another, reader, before)
+  claim messages_left(one, reader) == messages_left(another, reader)
+}
+
 pub fn opening(game: Game, reader: Seat) -> Text {
   """
       Stand on both exits at once, within {move_allowance} moves. Take turns to type n, s, e or w.
