@@ -124,6 +124,7 @@ pub fn Chart.has_escape(self, from: Position, moves: Int) -> Bool {
 // Returns one of the shortest escapes, or none if there's no escape.
 pub fn Chart.shortest_route(self, from: Position) -> List<Direction>? {
   claim never panics
+  claim terminates
   claim if result is some(found) {
     end_of(@pair, from, found) == @pair.exits() and not can_escape(@pair, from, found.size - 1)
   } else {
@@ -135,6 +136,7 @@ pub fn Chart.shortest_route(self, from: Position) -> List<Direction>? {
   while position != @pair.exits() {
     invariant end_of(@pair, from, route) == position
     invariant can_escape(@pair, position, fewest - route.size)
+    decreases fewest - route.size
 
     moves_after = fewest - route.size - 1
     move = Direction.all.first_where(way => @has_escape(@pair.after(position, way), moves_after))

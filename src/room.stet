@@ -1,4 +1,6 @@
 // A room seats two friends, runs their game, and collects what each has yet to be sent.
+part privacy
+
 import ./command { Action }
 import ./deal { Deal }
 import ./game { Game }
@@ -167,9 +169,8 @@ fn Room.step(edit self, mover: Seat, way: Direction) {
   before = Both { left: @current_game().view(:left), right: @current_game().view(:right) }
   @current_game().step(mover, way)
   @player(mover).wants_new_game = false
-  for reader in Seat.all {
-    @tell(reader, story.latest_move(@current_game(), reader, before.at(reader)))
-  }
+  @tell(:left, story.latest_move(@current_game(), :left, before.left))
+  @tell(:right, story.latest_move(@current_game(), :right, before.right))
 }
 
 fn Room.undo(edit self, actor: Seat) {

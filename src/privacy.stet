@@ -1,0 +1,131 @@
+// Proves that a room tells a player nothing of their friend's maze, place or key, beyond what
+// `Game.looks_like` lists. Nothing calls this code.
+part of room
+
+// Two rooms in which the same things happen. The reader's friend may have another maze, place and
+// key in each.
+pub type Twins { one: Room, another: Room, reader: Seat }
+  claim every method { hides_friend(old self, self) }
+
+// If the rooms look alike before and after something happens, the reader is sent the same text.
+spec fn hides_friend(before: Twins, after: Twins) -> Bool {
+  if before.look_alike() and before.read_alike() and after.look_alike() { after.read_alike() }
+}
+
+spec fn Twins.look_alike(self) -> Bool {
+  @one.code == @another.code
+    and @one.keys.at(@reader) == @another.keys.at(@reader)
+    and @seat_alike(:left)
+    and @seat_alike(:right)
+    and match (@one.game, @another.game) {
+      (some(here), some(there)) => here.looks_like(there, @reader)
+      (none, none) => true
+      else => false
+    }
+}
+
+// Returns the rooms' games, if both have one and they look alike.
+spec fn Twins.alike_games(self) -> (Game, Game)? {
+  (here, there) = (try @one.game, try @another.game)
+  if here.looks_like(there, @reader) { (here, there) } else { none }
+}
+
+spec fn Twins.seat_alike(self, which: Seat) -> Bool {
+  (@one.players.at(which) is none) == (@another.players.at(which) is none)
+    and @one.has_asked(which) == @another.has_asked(which)
+}
+
+spec fn Twins.read_alike(self) -> Bool {
+  @one.players.at(@reader)?.outbox == @another.players.at(@reader)?.outbox
+}
+
+// The rooms' keys may differ, so a caller who has a seat's key in one has it in the other too.
+pub fn Twins.enter(edit self, key: Text?, other_key: Text?) {
+  proved require (key is none) == (other_key is none)
+  proved require every own: Seat {
+    (key == @one.keys.at(own)) == (other_key == @another.keys.at(own))
+  }
+
+  given = @one.enter(key)
+  also_given = @another.enter(other_key)
+  prove if (old self).look_alike() { given == also_given }
+  proof {
+    if @alike_games() is some((here, there)) {
+      story.words_hide_friend(@reader, here, there, here.view(@reader))
+    }
+  }
+}
+
+pub fn Twins.leave(edit self, leaver: Seat) {
+  @one.leave(leaver)
+  @another.leave(leaver)
+}
+
+// One proof for all the actions would be too large, so each has its own.
+pub fn Twins.act(edit self, actor: Seat, action: Action) {
+  match action {
+    :step(way) => @step(actor, way)
+    :undo => @undo(actor)
+    :look => @look(actor)
+    :say(message) => @say(actor, message)
+    :again => @again(actor)
+  }
+}
+
+fn Twins.step(edit self, actor: Seat, way: Direction) {
+  prove if @alike_games() is some((here, there)) { here.view(@reader) == there.view(@reader) }
+  @one.act(actor, :step(way))
+  @another.act(actor, :step(way))
+  proof {
+    if old @one.game is some(earlier) and @alike_games() is some((here, there)) {
+      story.words_hide_friend(@reader, here, there, earlier.view(@reader))
+    }
+  }
+}
+
+fn Twins.undo(edit self, actor: Seat) {
+  @one.act(actor, :undo)
+  @another.act(actor, :undo)
+  proof {
+    if @alike_games() is some((here, there)) {
+      story.words_hide_friend(@reader, here, there, here.view(@reader))
+    }
+  }
+}
+
+fn Twins.look(edit self, actor: Seat) {
+  @one.act(actor, :look)
+  @another.act(actor, :look)
+  proof {
+    if @alike_games() is some((here, there)) {
+      story.words_hide_friend(@reader, here, there, here.view(@reader))
+    }
+  }
+}
+
+fn Twins.say(edit self, actor: Seat, message: Str) {
+  @one.act(actor, :say(message))
+  @another.act(actor, :say(message))
+  proof {
+    if @alike_games() is some((here, there)) {
+      story.words_hide_friend(@reader, here, there, here.view(@reader))
+    }
+  }
+}
+
+fn Twins.again(edit self, actor: Seat) {
+  @one.act(actor, :again)
+  @another.act(actor, :again)
+  proof {
+    if @alike_games() is some((here, there)) {
+      story.words_hide_friend(@reader, here, there, here.view(@reader))
+    }
+  }
+
+  prove if not (old @one).is_full() { hides_friend(old self, self) }
+  prove if not (old @one).has_asked(actor.other()) { hides_friend(old self, self) }
+  prove hides_friend(old self, self) by {
+    unfold Room.ask_for_new_game
+    unfold Room.introduce_game
+  }
+}
