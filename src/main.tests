@@ -4,6 +4,9 @@ import net
 import tasks
 import server/scenarios { checkpoint, close, send_sigterm, wait, write_bytes }
 import ./model { Model, picture_lines }
+import ./referee { Heard, Referee }
+
+const names: List<Text> = ["ann", "bob"]
 
 const no_seat = """
     No room with that code has a free seat for you.
@@ -71,7 +74,6 @@ test "a seat is freed when its player goes, and a room when both have" with scen
 
 test "a player can't take their friend's empty seat with anything they know" with scenarios {
   (spy, friend) = each((0, 1), (1, 0))
-  names = ["ann", "bob"]
   with_server(() => {
     code = open_room("ann")
     bobs_opening = send("bob", "join {code}")
@@ -229,4 +231,124 @@ test "players who send everything at once still take turns, and get six messages
       }
     }
   })
+}
+
+type Player = Int where 0 <= it <= 1
+type Way = n | s | e | w
+
+type Event =
+  | step(Player, Way)
+  | undo(Player)
+  | look(Player)
+  | say(Player)
+  | again(Player)
+  | leave(Player)  // If someone is away already, they come back instead.
+  | reconnect(Player)
+  | blunder(Way)  // They repeat this move until the game is decided.
+  | finish        // They take a shortest way out from where they are.
+
+type Events = List<Event> where it.size <= 24
+
+// Ann and bob, in a room on the real server, with a referee who checks all that they're sent.
+data Friends { code: Text, keys: [Text; 2], judge: Referee }
+
+fn Friends.new() -> Friends {
+  code = open_room("ann")
+  bobs_opening = send("bob", "join {code}")
+  openings = [receive("ann"), bobs_opening]
+  Friends { code, keys: [key_in(openings[0]), key_in(openings[1])], judge: Referee(openings) }
+}
+
+fn Friends.hear(self, actor: Player, line: Str) -> Heard {
+  var heard: Heard = ["", ""]
+  heard[actor] = send(names[actor], line)
+  if @judge.away != 1 - actor { heard[1 - actor] = receive(names[1 - actor]) }
+  heard
+}
+
+fn Friends.play(edit self, event: Event) {
+  match event {
+    :step(actor, _) | :undo(actor) | :look(actor) | :say(actor) | :again(actor)
+        if @judge.away == actor => {
+      @come_back()
+      @play(event)
+    }
+    :step(actor, way) => @step(actor, way.name)
+    :undo(actor) => @judge.undo(actor, @hear(actor, "undo"))
+    :look(actor) => @judge.look(actor, @hear(actor, "look"))
+    :say(actor) => @judge.say(actor, "hi", @hear(actor, "say hi"))
+    :again(actor) => @judge.again(actor, @hear(actor, "again"))
+    :leave(actor) => if @judge.away is none { @leave(actor) } else { @come_back() }
+    :reconnect(actor) => {
+      if @judge.away is none { @leave(actor) }
+      @come_back()
+    }
+    :blunder(way) => @follow(way.name.repeat(50))
+    :finish => {
+      if @judge.round.outlook is :too_slow | :shut_in {
+        @come_back()
+        @play(:undo(0))
+      }
+
+      @follow(@judge.round.drawn.shortest_route(@judge.round.spots()) else panic("no way out"))
+    }
+  }
+}
+
+fn Friends.step(edit self, mover: Player, way: Str) { @judge.step(mover, way, @hear(mover, way)) }
+
+fn Friends.follow(edit self, route: Str) {
+  @come_back()
+  for at in 0..route.size {
+    if @judge.round.outlook is not :open { return }
+    mover = @judge.round.turn()
+    @step(mover, model.as_seen_by(mover, route[at..at + 1]))
+  }
+}
+
+// Whoever stays tries for the empty seat at once.
+fn Friends.leave(edit self, leaver: Player) {
+  close(names[leaver])
+  @judge.leave(leaver, receive(names[1 - leaver]))
+  expect send("spy", "join {@code}\njoin {@code} {@keys[1 - leaver]}").ends_with(no_seat.repeat(2))
+}
+
+fn Friends.come_back(edit self) {
+  away = @judge.away else return
+  @judge.come_back(@hear(away, "join {@code} {@keys[away]}"))
+}
+
+fn play_out(events: [Event]) {
+  with_server(() => {
+    var friends = Friends()
+    for event in events { friends.play(event) }
+  })
+}
+
+test "any mix of play, leaving and new mazes agrees with the referee" (events: Events)
+    with scenarios {
+  play_out(events)
+}
+
+test "a request for new mazes lapses when its maker leaves, but not when their friend does"
+    with scenarios {
+  (asker, leaver) = (each(0..2), each(0..2))
+  play_out([:step(0, :e), :again(asker), :reconnect(leaver), :again(1 - asker), :again(asker)])
+}
+
+test "a dead end, spent messages and a result all outlast a lost connection" with scenarios {
+  play_out(
+    List.filled(7, Event.say(1))
+      + [
+        :blunder(:n),
+        :step(0, :s),
+        :leave(0),
+        :undo(1),
+        :look(1),
+        :undo(0),
+        :reconnect(1),
+        :say(1),
+      ]
+      + [:finish, :reconnect(0), :step(1, :s), :undo(1), :say(1), :again(1), :again(0), :finish]
+  )
 }

@@ -49,6 +49,28 @@ pub fn Model.after(self, spots: Spots, way: u8) -> Spots {
   )
 }
 
+// Returns where a route leads from the start.
+pub fn Model.end_of(self, route: Str) -> Spots {
+  var spots = @players()
+  for way in route.bytes { spots = @after(spots, way) }
+  spots
+}
+
+// Returns what the left player (0) or the right one (1) should be shown when they stand there.
+pub fn Model.picture(self, player: Int, spots: Spots) -> Text {
+  (own, theirs) = if player == 0 { spots } else { (spots.1, spots.0) }
+  pictures = [@left, @right]
+  var lines = pictures[player].map(line => line.replace("@", " "))
+  floor = lines[own.0]
+  x = if floor[own.1] == ' ' { own.1 } else { own.1 - 1 }
+  lines[own.0] = "{floor[..x]}@{floor[x + 1..]}"
+
+  plate = pictures[1 - player][theirs.0][theirs.1]
+  if plate is not 'a'..='d' { return lines.join("\n") }
+  door = "{Char(plate)}".upper_ascii()
+  lines.join("\n").replace("-{door}-", "...").replace(door, ":")
+}
+
 // Searches forward, breadth first. Returns a letter for each move.
 pub fn Model.shortest_route(self, from: Spots) -> Text? {
   exits = @exits()
@@ -65,7 +87,9 @@ pub fn Model.shortest_route(self, from: Spots) -> Text? {
 }
 
 // What to type for a route's move number `turn`, from 0. The right player makes the odd ones.
-pub fn typed(route: Str, turn: Int) -> Text {
-  way = route[turn..turn + 1]
-  if turn % 2 == 0 { way } else if way == "e" { "w" } else if way == "w" { "e" } else { way }
+pub fn typed(route: Str, turn: Int) -> Text { as_seen_by(turn % 2, route[turn..turn + 1]) }
+
+// Turns the left player's moves into that player's, or back.
+pub fn as_seen_by(player: Int, route: Str) -> Text {
+  if player == 0 { route } else { route.replace("e", "W").replace("w", "e").lower_ascii() }
 }

@@ -1,0 +1,166 @@
+// A slow model of a room, which judges what its two players are sent. Like model.tests, it calls
+// none of the program's code. Player 0 opened the room, and player 1 joined it.
+import ./model { Model, Spots, as_seen_by }
+
+// What each player was sent in answer to one thing that happened.
+pub type Heard = [Text; 2]
+
+pub type Outlook = open | too_slow | shut_in | escaped
+
+// One pair of mazes, and the play in it. `route` has a letter for each move, as player 0 sees it.
+pub data Round {
+  drawn: Model,
+  route: Text = "",
+  undos: Int = 0,
+  messages: [Int; 2] = [6, 6],
+  outlook: Outlook = :open,
+}
+
+pub fn Round.spots(self) -> Spots { @drawn.end_of(@route) }
+
+pub fn Round.turn(self) -> Int { @route.size % 2 }
+
+fn Round.move(edit self, way: Str) {
+  @route.add(way)
+  @outlook = match @drawn.shortest_route(@spots())?.size {
+    none => :shut_in
+    some(0) => :escaped
+    some(needed) => if @route.size + needed <= 50 { :open } else { :too_slow }
+  }
+}
+
+// Checks the picture that a text ends with, and the words below it.
+fn Round.check_scene(self, reader: Int, text: Str) {
+  (_, below) = text.cut_text("\n{@drawn.picture(reader, @spots())}\n")
+  prompt = below else panic("player {reader} wasn't shown their maze as it stands:\n{text}")
+  match @outlook {
+    :open => {
+      moves = (50 - @route.size).with_noun("move", "moves")
+      turn = if reader == @turn() { "Your turn." } else { "Your friend's turn." }
+      expect prompt == "{moves} left. {@allowance(reader)} {turn}\n"
+    }
+    :too_slow | :shut_in => {
+      reason = if @outlook is :shut_in { "no way out remains" } else { "too few moves are left" }
+      expect prompt == "That move made escape impossible: {reason}. Type \"undo\".\n"
+    }
+    :escaped => @check_result(reader, prompt.lines())
+  }
+}
+
+fn Round.allowance(self, reader: Int) -> Text {
+  if @outlook is :escaped { return "You can talk freely now." }
+  "You have {@messages[reader].with_noun("message", "messages")}."
+}
+
+fn Round.check_result(self, reader: Int, lines: [Str]) {
+  fewest = @drawn.shortest_route(@drawn.players())?.size else panic("the deal has no escape")
+  comparison = if @route.size == fewest {
+    "You matched it!"
+  } else {
+    "You took {@route.size - fewest} more."
+  }
+
+  expect lines[0]
+    == "You both escaped, in {@route.size} moves with {@undos.with_noun("undo", "undos")}!"
+  expect lines[1] == "The shortest escape is {fewest} moves. {comparison}"
+  expect as_seen_by(reader, lines[3].replace(" ", "").trim_prefix("yours:")) == @route
+  best = as_seen_by(reader, lines[4].replace(" ", "").trim_prefix("shortest:"))
+  expect best.size == fewest and @drawn.end_of(best) == @drawn.exits()
+}
+
+// Each method follows one thing that a player did, and checks what both were sent.
+pub type Referee { pub readonly round: Round, pub readonly away: Int? = none, asker: Int? = none }
+
+pub fn Referee.new(openings: Heard) -> Referee {
+  round = Round { drawn: Model(openings[0], openings[1]) }
+  for reader, text in openings { round.check_scene(reader, text) }
+  Referee { round }
+}
+
+fn check_words(heard: Heard, actor: Int, reply: Str, friend_hears: Str = "") {
+  expect heard[actor] == "{reply}\n"
+  expect heard[1 - actor].trim_suffix("\n") == friend_hears
+}
+
+fn check_paused(heard: Heard, actor: Int) {
+  expect heard[actor].starts_with("Waiting for your friend, who") and heard[actor].count("\n") == 1
+}
+
+pub fn Referee.step(edit self, mover: Int, way: Str, heard: Heard) {
+  if @away is not none { return check_paused(heard, mover) }
+  if @round.outlook is :escaped {
+    return check_words(heard, mover, "You have already escaped.")
+  }
+
+  if @round.outlook is not :open {
+    return check_words(heard, mover, `There's no escape from here. Type "undo".`)
+  }
+
+  if mover != @round.turn() { return check_words(heard, mover, "It's your friend's turn.") }
+
+  before = @round.spots()
+  @round.move(as_seen_by(mover, way))
+  after = @round.spots()
+  if @asker == mover { @asker = none }
+  expect heard[mover].starts_with("You step {way}")
+  expect heard[1 - mover].starts_with("Your friend pulls you {as_seen_by(1, way)}")
+  expect heard[0].contains("stops you") == (after.0 == before.0)
+  expect heard[1].contains("stops you") == (after.1 == before.1)
+  for reader, text in heard { @round.check_scene(reader, text) }
+}
+
+pub fn Referee.undo(edit self, actor: Int, heard: Heard) {
+  if @away is not none { return check_paused(heard, actor) }
+  if @round.outlook is :open | :escaped {
+    return check_words(heard, actor, "Only a move that made escape impossible can be undone.")
+  }
+
+  @round.route.truncate(@round.route.size - 1)
+  @round.outlook = :open
+  @round.undos += 1
+  expect heard[actor].starts_with("You take back")
+    and heard[1 - actor].starts_with("Your friend takes back")
+  for reader, text in heard { @round.check_scene(reader, text) }
+}
+
+pub fn Referee.look(self, actor: Int, heard: Heard) {
+  @round.check_scene(actor, heard[actor])
+  expect heard[1 - actor] == ""
+}
+
+pub fn Referee.say(edit self, sender: Int, message: Str, heard: Heard) {
+  if @away is not none { return check_paused(heard, sender) }
+  if @round.outlook is not :escaped {
+    if @round.messages[sender] == 0 {
+      return check_words(heard, sender, "You have no messages left.")
+    }
+
+    @round.messages[sender] -= 1
+  }
+
+  check_words(heard, sender, "Sent. {@round.allowance(sender)}", "Your friend says: {message}")
+}
+
+pub fn Referee.again(edit self, actor: Int, heard: Heard) {
+  if @away is not none { return check_paused(heard, actor) }
+  if @asker == 1 - actor {
+    expect Model(heard[0], heard[1]) != @round.drawn
+    self = Referee(heard)
+    return
+  }
+
+  request = if @asker == actor { "" } else { `Your friend wants new mazes. Type "again" to agree.` }
+  check_words(heard, actor, `Waiting for your friend to type "again" too.`, request)
+  @asker = actor
+}
+
+pub fn Referee.leave(edit self, leaver: Int, friend_hears: Str) {
+  @away = leaver
+  if @asker == leaver { @asker = none }
+  expect friend_hears.starts_with("Your friend has left.\n") and friend_hears.count("\n") == 2
+}
+
+pub fn Referee.come_back(edit self, heard: Heard) {
+  @away = none
+  for reader, text in heard { @round.check_scene(reader, text) }
+}
