@@ -34,6 +34,8 @@ pub fn Deal.fewest_moves(self) -> Size {
 }
 
 pub fn Deal.from_seed(seed: Int) -> Deal {
+  claim 12 <= result.fewest_moves() <= 18
+
   var rng = random.new(seed)
   loop {
     left = random_maze(edit rng, doors: [:a, :b], plates: [:c, :d])

@@ -57,6 +57,14 @@ pub data Maze {
 pub fn Maze.plate(self, cell: Cell) -> Letter? { @plates[cell.index()] }
 
 pub fn Maze.side(self, cell: Cell, direction: Direction) -> Side {
+  // The grid is walled in, and two neighbors find the same thing between them.
+  claim match direction {
+    :north => result == if cell.row == 0 { :wall } else { @south_sides[cell.index() - width] }
+    :south => result == if cell.row == width - 1 { :wall } else { @south_sides[cell.index()] }
+    :west => result == if cell.column == 0 { :wall } else { @east_sides[cell.index() - 1] }
+    :east => result == if cell.column == width - 1 { :wall } else { @east_sides[cell.index()] }
+  }
+
   beyond = cell.neighbor(direction) else return :wall
   match direction {
     :north => @south_sides[beyond.index()]

@@ -150,6 +150,20 @@ pub fn Room.act(edit self, actor: Seat, action: Action) {
 
   claim if action is :step(_) and @has_asked(actor) { identical(@game, old @game) }
 
+  // Whatever a player does, their friend hears of it only if it's a move, an undo, a first request
+  // for new mazes, or a message that was paid for.
+  claim if not identical(@players.at(actor.other()), (old @players).at(actor.other())) {
+    match action {
+      :look => false
+      :again => not (old self).has_asked(actor)
+      :step(_) | :undo => not identical(@game, old @game)
+      :say(_) => old @game is some(before)
+        and @game is some(after)
+        and (before.status() is :escaped
+          or after.messages_left.at(actor) < before.messages_left.at(actor))
+    }
+  }
+
   may_act = if action is :look { @game is not none } else { @is_full() }
   if not may_act { return @tell(actor, @waiting_notice()) }
   @perform(actor, action) catch reason { @tell(actor, story.refusal(reason)) }
