@@ -90,6 +90,36 @@ test "a player can't take their friend's empty seat with anything they know" wit
   })
 }
 
+test "of several who try for an empty seat at once, one with its key gets it" with scenarios {
+  with_server(() => {
+    code = open_room("ann")
+    bobs_key = key_in(send("bob", "join {code}"))
+    keys = [key_in(receive("ann")), bobs_key, bobs_key]
+    close("bob")
+    for i in 0..3 { _ = receive("guest-{i}") }
+    replies =
+      simulate(only: [], () => tasks.map_index(3, i => send("guest-{i}", "join {code} {keys[i]}")))
+    expect replies.count(reply => reply.starts_with("You have joined")) == 1
+    expect replies[0] == no_seat and replies.count(reply => reply == no_seat) == 2
+  })
+}
+
+test "no two codes or keys are alike, and a key is no use in another room" with scenarios {
+  with_server(() => {
+    (code, other_code) = (open_room("ann"), open_room("cat"))
+    openings = [
+      send("bob", "join {code}"),
+      receive("ann"),
+      send("dan", "join {other_code}"),
+      receive("cat"),
+    ]
+    keys = openings.map(opening => key_in(opening))
+    expect Set.of(keys + [code, other_code]).size == 6
+    close("bob")
+    expect send("eve", "join {code} {keys[2]}").ends_with(no_seat)
+  })
+}
+
 // A scene's named connections have no address, so nothing limits their wrong codes.
 fn connect_from(address: Str) -> net.Conn {
   fake_net.at(address)
@@ -130,6 +160,8 @@ test "a slip doesn't end the connection, in a room or outside one" with scenario
     expect send("ann", "dance").starts_with("That isn't a command.")
     expect send("ann", "help").contains("send one of your 6 messages, of up to 120 characters")
     expect send("ann", "  ") == ""
+    expect send("ann", "help".pad_end(1024)).contains("send one of your")
+    expect send("ann", "help".pad_end(1025)) == "That line is too long.\n"
     expect send("ann", "x".repeat(5000)) == "That line is too long.\n"
     expect send("ann", "quit") == "Goodbye.\n"
   })
@@ -151,6 +183,34 @@ test "a player may be silent for up to an hour" with scenarios {
     expect receive("ann") == ""
     wait(1m)
     expect receive("ann") == "You've been silent for too long. Goodbye.\n"
+  })
+}
+
+// Has ann and bob escape, so that talk is free, and has her send more than he has room for.
+fn flood_bob() {
+  _ = escape(start_game("ann", "bob"))
+  for _ in 0..6 {
+    expect send("ann", "say {"🪞".repeat(120)}\n".repeat(80))
+      == "Sent. You can talk freely now.\n".repeat(80)
+  }
+}
+
+test "a player who has fallen too far behind is disconnected" with scenarios {
+  with_server(() => {
+    flood_bob()
+    backlog = write_bytes("bob", "", 1s)
+    expect backlog.bytes().ends_with("You fell too far behind. Goodbye.\n") and backlog.is_closed()
+    expect receive("ann").starts_with("Your friend has left.")
+  })
+}
+
+test "a player who reads nothing is disconnected after a minute" with scenarios {
+  with_server(() => {
+    flood_bob()
+    wait(55s)
+    expect receive("ann") == ""
+    wait(10s)
+    expect receive("ann").starts_with("Your friend has left.")
   })
 }
 
