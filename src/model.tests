@@ -71,6 +71,20 @@ pub fn Model.picture(self, player: Int, spots: Spots) -> Text {
   lines.join("\n").replace("-{door}-", "...").replace(door, ":")
 }
 
+fn Model.mark_near(self, player: Int, spots: Spots, down: Int, across: Int) -> Text {
+  (y, x) = if player == 0 { spots.0 } else { spots.1 }
+  lines = if player == 0 { @left } else { @right }
+  "{Char(lines[y + down][x + 2 * across])}"
+}
+
+// Returns the mark that a player stands on.
+pub fn Model.floor(self, player: Int, spots: Spots) -> Text { @mark_near(player, spots, 0, 0) }
+
+// Returns the mark for the wall, door or gap beside a player. `way` is as that player sees it.
+pub fn Model.ahead(self, player: Int, spots: Spots, way: Str) -> Text {
+  @mark_near(player, spots, way.count("s") - way.count("n"), way.count("e") - way.count("w"))
+}
+
 // Searches forward, breadth first. Returns a letter for each move.
 pub fn Model.shortest_route(self, from: Spots) -> Text? {
   exits = @exits()

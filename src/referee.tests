@@ -29,6 +29,33 @@ fn Round.move(edit self, way: Str) {
   }
 }
 
+// What the latest move, which was made from `before`, did to the reader.
+fn Round.news(self, reader: Int, before: Spots) -> Text {
+  way = as_seen_by(reader, @route.last_bytes(1))
+  var news: Text = ["north", "south", "east", "west"].first_where(name => name.starts_with(way))
+    else panic("no move")
+  (held_before, held_now) = (@drawn.floor(1 - reader, before), @drawn.floor(1 - reader, @spots()))
+  ahead = @drawn.ahead(reader, before, way)
+  has_moved = ahead == " " or ahead.lower_ascii() == held_before
+  obstacle = if "ABCD".contains(ahead) { "door {ahead}" } else { "a wall" }
+  news.add(if has_moved { "." } else { ", but {obstacle} stops you." })
+
+  if held_now != held_before {
+    if is_plate(held_before) { news.add("\nDoor {held_before.upper_ascii()} slams shut.") }
+    if is_plate(held_now) { news.add("\nDoor {held_now.upper_ascii()} swings open.") }
+  }
+
+  floor = @drawn.floor(reader, @spots())
+  if has_moved and floor == "X" { news.add("\nYou're on your exit.") }
+  if has_moved and is_plate(floor) {
+    news.add("\nPlate {floor} sinks, and holds your friend's door {floor.upper_ascii()} open.")
+  }
+
+  news
+}
+
+fn is_plate(mark: Str) -> Bool { "abcd".contains(mark) }
+
 // Checks the picture that a text ends with, and the words below it.
 fn Round.check_scene(self, reader: Int, text: Str) {
   (_, below) = text.cut_text("\n{@drawn.picture(reader, @spots())}\n")
@@ -100,13 +127,12 @@ pub fn Referee.step(edit self, mover: Int, way: Str, heard: Heard) {
 
   before = @round.spots()
   @round.move(as_seen_by(mover, way))
-  after = @round.spots()
   if @asker == mover { @asker = none }
-  expect heard[mover].starts_with("You step {way}")
-  expect heard[1 - mover].starts_with("Your friend pulls you {as_seen_by(1, way)}")
-  expect heard[0].contains("stops you") == (after.0 == before.0)
-  expect heard[1].contains("stops you") == (after.1 == before.1)
-  for reader, text in heard { @round.check_scene(reader, text) }
+  for reader, text in heard {
+    effort = if reader == mover { "You step" } else { "Your friend pulls you" }
+    expect text.starts_with("{effort} {@round.news(reader, before)}\n\n+")
+    @round.check_scene(reader, text)
+  }
 }
 
 pub fn Referee.undo(edit self, actor: Int, heard: Heard) {
