@@ -143,12 +143,12 @@ pub fn Room.act(edit self, actor: Seat, action: Action) {
     @keeps_game_of(old self)
   }
 
-  // Nobody is taken to have asked who didn't type "again" themselves, or who has stepped since.
-  claim every asker: Seat {
-    if @has_asked(asker) { (old self).has_asked(asker) or (asks and asker == actor) }
+  // Otherwise a request stands from its maker's own "again" until their own next move.
+  claim if not is_agreed {
+    has_moved = action is :step(_) and not identical(@game, old @game)
+    @has_asked(actor) == (asks or ((old self).has_asked(actor) and not has_moved))
+      and @has_asked(actor.other()) == (old self).has_asked(actor.other())
   }
-
-  claim if action is :step(_) and @has_asked(actor) { identical(@game, old @game) }
 
   // Whatever a player does, their friend hears of it only if it's a move, an undo, a first request
   // for new mazes, or a message that was paid for.
@@ -253,5 +253,7 @@ pub fn Room.has_output(self, reader: Seat) -> Bool {
 }
 
 pub fn Room.take_outbox(edit self, reader: Seat) -> Outbox {
+  claim (old @players).at(reader)?.outbox == result
+
   replace(edit @player(reader).outbox, Outbox {})
 }
