@@ -73,6 +73,7 @@ fn deepen(pair: Pair, known: Distances, depth: Size) -> Distances {
 
   var deeper = known
   for index in 0..position_count {
+    // So far, just the positions that need exactly one more move have been added.
     invariant every at in 0..position_count {
       if at < index and known[at] is none and can_escape(pair, position_at(at), depth + 1) {
         deeper[at] is some(fewest) and fewest == depth + 1

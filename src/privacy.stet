@@ -106,21 +106,11 @@ fn Twins.look(edit self, actor: Seat) {
 fn Twins.say(edit self, actor: Seat, message: Str) {
   @one.act(actor, :say(message))
   @another.act(actor, :say(message))
-  proof {
-    if @alike_games() is some((here, there)) {
-      story.words_hide_friend(@reader, here, there, here.view(@reader))
-    }
-  }
 }
 
 fn Twins.again(edit self, actor: Seat) {
   @one.act(actor, :again)
   @another.act(actor, :again)
-  proof {
-    if @alike_games() is some((here, there)) {
-      story.words_hide_friend(@reader, here, there, here.view(@reader))
-    }
-  }
 
   prove if not (old @one).is_full() { hides_friend(old self, self) }
   prove if not (old @one).has_asked(actor.other()) { hides_friend(old self, self) }
