@@ -23,6 +23,7 @@
 5. The shortest escape that ours is compared with really is the shortest.
 6. I'm never shown my friend's maze, or where they are in it.
 7. Neither of us gets more messages than our allowance before we've escaped.
+8. Neither of us can swap our game for a new one alone.
 
 ## Other rules
 - Whoever opened the room has the left seat, which moves first in every game.

@@ -40,8 +40,8 @@ Nothing is saved. A room lasts until both players have left, or the server stops
 ## What's proved, and what's only tested
 
 - **Every deal can be escaped in 50 moves.** Proved: each random pair is checked by a solver that's
-  proved exact, and only one that passes can become a game. That the dealer soon finds one is only
-  tested.
+  proved exact, and only one that passes can become a game. That the dealer soon finds one, and that
+  it needs both players' plates, is only tested.
 - **Moves are fair.** It's proved that turns alternate, that the friend is pulled the mirrored way, and
   that each goes one cell unless a wall or a shut door is there. That those are the walls and doors in
   the picture is only tested, against a model that reads the pictures.
@@ -49,11 +49,25 @@ Nothing is saved. A room lasts until both players have left, or the server stops
 - **A game is judged impossible exactly when no escape fits in the moves left.** Proved, and so is that
   undo then restores the positions, the turn and the move count, with an escape open again.
 - **The shortest escape works, and none is shorter.** Proved.
-- **Your picture shows nothing of your friend's maze or place,** but for the door that they hold open.
-  Proved of the drawing. That each player is sent their own picture, and that the words around it give
-  away no more than the warnings and the final routes do, is only tested.
-- **Each player can pay for just 6 messages before the escape,** and `say` passes on none that wasn't
-  paid for. Proved. The limits on a message's length and characters are only tested.
+- **You're never shown your friend's maze, place or key.** It's proved that all a room tells you,
+  refusals included, depends on their side only through the plate they stand on, whether you've both
+  escaped, whether escape is impossible and for which of two reasons, and the shortest route once
+  you're out. The proof ends where a room hands over a seat's text. That this goes to the right
+  connection is only tested, and nothing checks what timing might give away.
+- **Once a game has begun, an empty seat goes to whoever has its key, and nobody else.** Proved, and
+  so is that your own key never opens your friend's seat. That keys are random is only tested. The
+  server knows keys and not people, so someone who's given both can see both mazes.
+- **It takes both of you to give up a game.** It's proved that the mazes change only when both have
+  asked, that a request lapses just when its maker moves or leaves, and that leaving, coming back or
+  typing while a seat is empty changes nothing in the game.
+- **Each player can pay for just 6 messages before the escape,** and no message is passed on that
+  wasn't paid for. Proved, and so is that only new mazes give any back. The limits on a message's
+  length and characters are only tested.
 
-Reading commands, putting the game's results into words, and the handling of rooms and connections are
-only tested, on a simulated network and with 200 games at once on the built server.
+The proofs are about calls that finish, and don't rule out a crash. These are only tested:
+
+- Reading commands, passing each move to the game, and putting its results into words, such as the
+  warnings and the count of undos. On a simulated network, random mixes of play, leaving, coming back
+  and `again` are judged by a referee that knows only the pictures.
+- Opening and closing rooms, the wait after many wrong codes, and dropping silent or slow players.
+- 200 games at once, on the built server.
