@@ -274,6 +274,19 @@ test "a player who loses their connection comes back to the same game" with scen
   })
 }
 
+test "a player comes back though the server never saw their connection die" with scenarios {
+  with_server(() => {
+    code = open_room("ann")
+    opening = send("bob", "join {code}")
+
+    // Bob's network drops, so no close arrives on his old connection.
+    _ = receive("bob-again")
+    seen_again = send("bob-again", "join {code} {key_in(opening)}")
+    expect seen_again.starts_with("You have joined your friend.\n")
+    expect picture_lines(seen_again) == picture_lines(opening)
+  })
+}
+
 test "players who send everything at once still take turns, and get six messages" with scenarios {
   with_server(() => {
     _ = start_game("ann", "bob")
