@@ -317,13 +317,14 @@ type Event =
   | again(Player)
   | leave(Player)  // If someone is away already, they come back instead.
   | reconnect(Player)
-  | blunder(Way)  // They repeat this move until the game is decided.
-  | finish        // They take a shortest way out from where they are.
+  | take_over(Player)  // They come back while the server still has their old connection.
+  | blunder(Way)       // They repeat this move until the game is decided.
+  | finish             // They take a shortest way out from where they are.
 
 type Events = List<Event> where it.size <= 24
 
 // Ann and bob, in a room on the real server, with a referee who checks all that they're sent.
-data Friends { code: Text, keys: [Text; 2], judge: Referee }
+data Friends { code: Text, keys: [Text; 2], judge: Referee, connections: List<Text> = names }
 
 fn Friends.new() -> Friends {
   code = open_room("ann")
@@ -334,8 +335,8 @@ fn Friends.new() -> Friends {
 
 fn Friends.hear(self, actor: Player, line: Str) -> Heard {
   var heard: Heard = ["", ""]
-  heard[actor] = send(names[actor], line)
-  if @judge.away != 1 - actor { heard[1 - actor] = receive(names[1 - actor]) }
+  heard[actor] = send(@connections[actor], line)
+  if @judge.away != 1 - actor { heard[1 - actor] = receive(@connections[1 - actor]) }
   heard
 }
 
@@ -356,6 +357,7 @@ fn Friends.play(edit self, event: Event) {
       if @judge.away is none { @leave(actor) }
       @come_back()
     }
+    :take_over(actor) => @take_over(actor)
     :blunder(way) => @follow(way.name.repeat(50))
     :finish => {
       if @judge.round.outlook is :too_slow | :shut_in {
@@ -381,14 +383,28 @@ fn Friends.follow(edit self, route: Str) {
 
 // Whoever stays tries for the empty seat at once.
 fn Friends.leave(edit self, leaver: Player) {
-  close(names[leaver])
-  @judge.leave(leaver, receive(names[1 - leaver]))
+  close(@connections[leaver])
+  @judge.leave(leaver, receive(@connections[1 - leaver]))
   expect send("spy", "join {@code}\njoin {@code} {@keys[1 - leaver]}").ends_with(no_seat.repeat(2))
 }
 
 fn Friends.come_back(edit self) {
   away = @judge.away else return
-  @judge.come_back(@hear(away, "join {@code} {@keys[away]}"))
+  @rejoin(away)
+}
+
+fn Friends.rejoin(edit self, player: Player) {
+  @judge.come_back(player, @hear(player, "join {@code} {@keys[player]}"))
+}
+
+fn Friends.take_over(edit self, player: Player) {
+  @come_back()
+  stale = @connections[player]
+  @connections[player] = "{stale}-again"
+  @rejoin(player)
+  farewell = write_bytes(stale, "", 1s)
+  expect farewell.bytes().utf8_lossy() == "Your key was used on another connection. Goodbye.\n"
+  expect farewell.is_closed()
 }
 
 fn play_out(events: [Event]) {

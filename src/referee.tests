@@ -186,7 +186,8 @@ pub fn Referee.leave(edit self, leaver: Int, friend_hears: Str) {
   expect friend_hears.starts_with("Your friend has left.\n") and friend_hears.count("\n") == 2
 }
 
-pub fn Referee.come_back(edit self, heard: Heard) {
+pub fn Referee.come_back(edit self, returner: Int, heard: Heard) {
   @away = none
+  if @asker == returner { @asker = none }
   for reader, text in heard { @round.check_scene(reader, text) }
 }

@@ -74,14 +74,12 @@ fn Room.seat_for(self, key: Text?) -> Seat? {
 // Seats the invited friend, who has no key yet, or a player who comes back with theirs. Returns
 // none if there's no free seat for the caller.
 pub fn Room.enter(edit self, key: Text?) -> Seat? {
-  // Nobody's seat is given away while they're in it.
-  claim if result is some(given) { (old @players).at(given) is none }
+  // Nobody loses their seat to a caller who doesn't have its key.
+  claim if result is some(given) { (old @players).at(given) is none or key == @keys.at(given) }
 
-  // Once there's a maze to hide, an empty seat goes to whoever has its key, and nobody else.
+  // Once there's a maze to hide, a seat always opens to its key, and to nothing else.
   claim if old @game is not none {
-    every wanted: Seat {
-      (result == wanted) == ((old @players).at(wanted) is none and key == @keys.at(wanted))
-    }
+    every wanted: Seat { (result == wanted) == (key == @keys.at(wanted)) }
   }
 
   // A player's own key never gets them their friend's seat.
