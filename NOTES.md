@@ -9,7 +9,7 @@
   stand as a move begins, so one can go through a door as the other steps off its plate.
 - **What is "impossible"?** We say that no escape fits in the moves that are left. Only such a move can
   be undone, and as often as it happens. So a game is never lost, and the result counts the undos.
-- **Who may take an empty seat?** We say only whoever has its key, since "each can see only their own"
+- **Who may take a seat?** We say only whoever has its key, since "each can see only their own"
   maze, and both know the room's code. So a player who loses their key as well as their connection
   can't come back, and the two have to open a new room.
 
@@ -35,6 +35,8 @@
 - A request for new mazes lapses when its maker steps or leaves.
 - While a seat is empty the game is paused. The code alone only seats the friend who first arrives.
   After that it takes a seat's own key, which stays the same for as long as the room lasts.
+- A key works even while its seat's old connection seems alive. That connection is told and closed, and
+  the player counts as having left and come back.
 - A public address that tries many wrong codes or keys has to wait before it can try more.
 - Commands, codes and keys ignore case. A line that isn't a command, or is over 1,024 bytes, is
   refused, and the connection stays open.

@@ -13,14 +13,31 @@ const room_changed = tasks.Notify.new()
 pub shared port Shared = SharedState<Lobby>
 
 // A room lasts only while someone is in it, so the listener's limit on connections bounds these.
-pub type Lobby { rooms: Table<Text, Room> = Table() }
+pub type Lobby { rooms: Table<Text, Booking> = Table(), passes_issued: Int = 0 }
+
+// `holders` has the number of the latest pass for each seat. No other pass works.
+data Booking { room: Room, holders: Both<Int?> = Both { left: none, right: none } }
+
+// One connection's right to a seat. No two have the same number.
+data Pass { code: Text, seat: Seat, number: Int }
 
 fn Lobby.visit_tables(edit self, edit visitor: Visitor) { @rooms.visit(edit visitor) }
 
 pub fn new() -> SharedState<Lobby> { shared_state.new(Lobby {}, Lobby.visit_tables) }
 
-// A seat in a room. However its connection ends, dropping this frees the seat.
-pub unique type Member { code: Text, seat: Seat } cleanup leave(code, seat)
+// A seat in a room, until its key is used on another connection. However its own connection ends,
+// dropping this gives the seat up.
+pub unique type Member { pass: Pass } cleanup leave(pass)
+
+fn Lobby.issue_pass(edit self, code: Str, given: Seat) -> Pass {
+  @passes_issued += 1
+  @rooms.at_to_edit(code).holders.at(given) = @passes_issued
+  Pass { code, seat: given, number: @passes_issued }
+}
+
+fn Lobby.honors(self, pass: Pass) -> Bool {
+  @rooms.get(pass.code) is some(booking) and booking.holders.at(pass.seat) == pass.number
+}
 
 fn random_code() -> Text {
   var code = ""
@@ -40,34 +57,37 @@ fn random_keys() -> Both<Text> {
 }
 
 pub fn open_room() -> Member {
-  code = shared_state.change(Shared, (lobby, _) => {
+  pass = shared_state.change(Shared, (lobby, _) => {
     var unused = random_code()
     while lobby.rooms.has(unused) { unused = random_code() }
-    lobby.rooms.put(unused, Room(unused, random_keys()))
-    unused
+    lobby.rooms.put(unused, Booking { room: Room(unused, random_keys()) })
+    lobby.issue_pass(unused, :left)
   })
 
-  Member { code, seat: :left }
+  Member { pass }
 }
 
-// Returns none if no room has that code and a free seat for the caller.
+// Returns none if no room has that code and a seat for the caller.
 pub fn join(code: Str, key: Text?) -> Member? {
-  seat = try shared_state.change(Shared, (lobby, tx) => lobby.enter(edit tx, code, key))
-  Member { code, seat }
+  pass = try shared_state.change(Shared, (lobby, tx) => lobby.enter(edit tx, code, key))
+  Member { pass }
 }
 
-fn Lobby.enter(edit self, edit tx: Tx, code: Str, key: Text?) -> Seat? {
-  edit room = @rooms.get_to_edit(code) else return none
+fn Lobby.enter(edit self, edit tx: Tx, code: Str, key: Text?) -> Pass? {
+  edit booking = @rooms.get_to_edit(code) else return none
+  given = try booking.room.enter(key)
   tx.wake_all(changes_to(code))
-  room.enter(key)
+  @issue_pass(code, given)
 }
 
-fn leave(code: Str, seat: Seat) {
+fn leave(pass: Pass) {
   shared_state.change(Shared, (lobby, tx) => {
-    edit room = lobby.rooms.get_to_edit(code) else return  // A cleanup may run twice.
-    room.leave(seat)
-    if room.is_empty() { lobby.rooms.remove(code) }
-    tx.wake_all(changes_to(code))
+    if not lobby.honors(pass) { return }
+    edit booking = lobby.rooms.at_to_edit(pass.code)
+    booking.holders.at(pass.seat) = none  // A cleanup may run twice.
+    booking.room.leave(pass.seat)
+    if booking.room.is_empty() { lobby.rooms.remove(pass.code) }
+    tx.wake_all(changes_to(pass.code))
   })
 }
 
@@ -75,18 +95,27 @@ fn changes_to(code: Str) -> tasks.Notify { room_changed.derive_from_text(code) }
 
 pub fn Member.act(self, action: Action) {
   shared_state.change(Shared, (lobby, tx) => {
-    lobby.rooms.at_to_edit(@code).act(@seat, action)
-    tx.wake_all(changes_to(@code))
+    if not lobby.honors(@pass) { return }
+    lobby.rooms.at_to_edit(@pass.code).room.act(@pass.seat, action)
+    tx.wake_all(changes_to(@pass.code))
   })
 }
 
 // This is woken whenever the member may have new output.
-pub fn Member.notify(self) -> tasks.Notify { changes_to(@code) }
+pub fn Member.notify(self) -> tasks.Notify { changes_to(@pass.code) }
 
 pub fn Member.has_output(self) -> Bool {
-  shared_state.read(Shared, lobby => lobby.rooms.at(@code).has_output(@seat))
+  shared_state.read(Shared, lobby => {
+    not lobby.honors(@pass) or lobby.rooms.at(@pass.code).room.has_output(@pass.seat)
+  })
 }
 
 pub fn Member.take_outbox(self) -> Outbox {
-  shared_state.change(Shared, (lobby, _) => lobby.rooms.at_to_edit(@code).take_outbox(@seat))
+  shared_state.change(Shared, (lobby, _) => {
+    if not lobby.honors(@pass) {
+      return Outbox { text: "Your key was used on another connection. Goodbye.\n", is_last: true }
+    }
+
+    lobby.rooms.at_to_edit(@pass.code).room.take_outbox(@pass.seat)
+  })
 }

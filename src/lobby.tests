@@ -3,7 +3,7 @@ test "a new room never replaces one that has the same code" with Shared = new() 
   first = open_room()
   for _ in 0..code_size { Random.below.answer_next(0) }
   second = open_room()
-  expect first.code == "AAAA-AAAA" and second.code != first.code
+  expect first.pass.code == "AAAA-AAAA" and second.pass.code != first.pass.code
 }
 
 test "the two keys are drawn separately, and again if they're the same" {
@@ -12,4 +12,41 @@ test "the two keys are drawn separately, and again if they're the same" {
   }
 
   expect random_keys() == Both { left: "BBBB-BBBB", right: "CCCC-CCCC" }
+}
+
+fn Member.read_key(self) -> Text {
+  opening = @take_outbox().text
+  notice = opening.lines().first_where(line => line.starts_with("Keep this")) else panic("no key")
+  notice.words().last() else panic("no key")
+}
+
+test "a member who has lost their seat can't act, read or leave for its new holder"
+    with Shared = new() {
+  has_left = each(false, true)
+  host = open_room()
+  stale = join(host.pass.code, none) else panic("no seat")
+  key = stale.read_key()
+  if has_left { leave(stale.pass) }
+  fresh = join(host.pass.code, key) else panic("no seat")
+  _ = host.take_outbox()
+
+  stale.act(:say("hi"))
+  leave(stale.pass)
+  expect not host.has_output()
+  expect stale.has_output() and stale.take_outbox().is_last
+  expect fresh.take_outbox().text.starts_with("You have joined")
+
+  // It may even outlast the room.
+  leave(host.pass)
+  leave(fresh.pass)
+  stale.act(:look)
+  expect stale.has_output() and stale.take_outbox().is_last
+  expect join(host.pass.code, key) is none
+}
+
+test "a cleanup that runs twice tells the friend once" with Shared = new() {
+  host = open_room()
+  guest = join(host.pass.code, none) else panic("no seat")
+  for _ in 0..2 { leave(guest.pass) }
+  expect host.take_outbox().text.count("Your friend has left.") == 1
 }

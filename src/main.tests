@@ -14,6 +14,8 @@ const no_seat = """
 
     """
 
+const replaced = "Your key was used on another connection. Goodbye.\n"
+
 fn with_server(scenario: fn()) {
   scenarios.run(main, settings: ["--listen", "127.0.0.1:8090"], scenario)
 }
@@ -83,24 +85,32 @@ test "a player can't take their friend's empty seat with anything they know" wit
     expect not (openings[spy] + receive(names[spy])).contains(friends_key)
 
     _ = receive("second")
-    for guess in ["", own_key, code] { expect send("second", "join {code} {guess}") == no_seat }
+    for guess in ["", code] { expect send("second", "join {code} {guess}") == no_seat }
     expect receive(names[spy]) == ""
+    expect picture_lines(send("second", "join {code} {own_key}")) == picture_lines(openings[spy])
     expect picture_lines(send(names[friend], "join {code} {friends_key}"))
       == picture_lines(openings[friend])
   })
 }
 
-test "of several who try for an empty seat at once, one with its key gets it" with scenarios {
+test "of several who try for an empty seat at once, one with its key keeps it" with scenarios {
   with_server(() => {
     code = open_room("ann")
     bobs_key = key_in(send("bob", "join {code}"))
-    keys = [key_in(receive("ann")), bobs_key, bobs_key]
+    anns_opening = receive("ann")
+    keys = [key_in(anns_opening), bobs_key, bobs_key]
     close("bob")
     for i in 0..3 { _ = receive("guest-{i}") }
     replies =
       simulate(only: [], () => tasks.map_index(3, i => send("guest-{i}", "join {code} {keys[i]}")))
-    expect replies.count(reply => reply.starts_with("You have joined")) == 1
-    expect replies[0] == no_seat and replies.count(reply => reply == no_seat) == 2
+    heard = List.filled_by(3, i => replies[i] + receive("guest-{i}"))
+    expect Set.of(picture_lines(heard[0])) == Set.of(picture_lines(anns_opening))
+    expect heard.count(text => text.contains(replaced)) == 1
+
+    keeper = if heard[1].contains(replaced) { 2 } else { 1 }
+    expect heard[keeper].starts_with("You have joined")
+    _ = send("guest-0", "say hi")
+    expect receive("guest-{keeper}") == "Your friend says: hi\n"
   })
 }
 
@@ -385,7 +395,7 @@ fn Friends.follow(edit self, route: Str) {
 fn Friends.leave(edit self, leaver: Player) {
   close(@connections[leaver])
   @judge.leave(leaver, receive(@connections[1 - leaver]))
-  expect send("spy", "join {@code}\njoin {@code} {@keys[1 - leaver]}").ends_with(no_seat.repeat(2))
+  expect send("spy", "join {@code}").ends_with(no_seat)
 }
 
 fn Friends.come_back(edit self) {
@@ -398,13 +408,12 @@ fn Friends.rejoin(edit self, player: Player) {
 }
 
 fn Friends.take_over(edit self, player: Player) {
-  @come_back()
+  if @judge.away == player { @come_back() }
   stale = @connections[player]
   @connections[player] = "{stale}-again"
   @rejoin(player)
   farewell = write_bytes(stale, "", 1s)
-  expect farewell.bytes().utf8_lossy() == "Your key was used on another connection. Goodbye.\n"
-  expect farewell.is_closed()
+  expect farewell.bytes().utf8_lossy() == replaced and farewell.is_closed()
 }
 
 fn play_out(events: [Event]) {
@@ -422,7 +431,13 @@ test "any mix of play, leaving and new mazes agrees with the referee" (events: E
 test "a request for new mazes lapses when its maker leaves, but not when their friend does"
     with scenarios {
   (asker, leaver) = (each(0..2), each(0..2))
-  play_out([:step(0, :e), :again(asker), :reconnect(leaver), :again(1 - asker), :again(asker)])
+  return_trip = each(Event.reconnect(leaver), Event.take_over(leaver))
+  play_out([:step(0, :e), :again(asker), return_trip, :again(1 - asker), :again(asker)])
+}
+
+test "a player who comes back while their friend is away is told to wait" with scenarios {
+  stayer = each(0..2)
+  play_out([:leave(1 - stayer), :take_over(stayer), :step(stayer, :n), :finish])
 }
 
 test "a dead end, spent messages and a result all outlast a lost connection" with scenarios {

@@ -187,7 +187,11 @@ pub fn Referee.leave(edit self, leaver: Int, friend_hears: Str) {
 }
 
 pub fn Referee.come_back(edit self, returner: Int, heard: Heard) {
-  @away = none
+  if @away == returner { @away = none }
   if @asker == returner { @asker = none }
-  for reader, text in heard { @round.check_scene(reader, text) }
+  expect heard[returner].contains("You have joined your friend.") == (@away is none)
+  expect heard[returner].contains("Waiting for your friend, who") == (@away is not none)
+  for reader, text in heard {
+    if @away != reader { @round.check_scene(reader, text) }
+  }
 }

@@ -65,14 +65,15 @@ fn Room.player(self, taken: Seat) -> edit Player {
 // Returns the seat that a caller with the room's code and this key is entitled to.
 fn Room.seat_for(self, key: Text?) -> Seat? {
   if @game is none {
-    return if key is none { :right } else { none }
+    return if key is none and @players.right is none { :right } else { none }
   }
 
   if key == @keys.left { :left } else if key == @keys.right { :right } else { none }
 }
 
 // Seats the invited friend, who has no key yet, or a player who comes back with theirs. Returns
-// none if there's no free seat for the caller.
+// none for anyone else. A key works even if its seat is taken, since a connection can die without
+// the server's knowing.
 pub fn Room.enter(edit self, key: Text?) -> Seat? {
   // Nobody loses their seat to a caller who doesn't have its key.
   claim if result is some(given) { (old @players).at(given) is none or key == @keys.at(given) }
@@ -86,12 +87,15 @@ pub fn Room.enter(edit self, key: Text?) -> Seat? {
   claim if result is some(given) { key != @keys.at(given.other()) }
   claim if result is none { identical(self, old self) }
   claim if old @game is not none { identical(@game, old @game) }
-  claim every asker: Seat { @has_asked(asker) == (old self).has_asked(asker) }
+
+  // A player who comes back had left, so their request lapses.
+  claim every asker: Seat {
+    @has_asked(asker) == (result != asker and (old self).has_asked(asker))
+  }
 
   own = try @seat_for(key)
-  if @players.at(own) is not none { return none }
   @players.at(own) = Player {}
-  @tell(own, "You have joined your friend.")
+  @tell(own, if @is_full() { "You have joined your friend." } else { @waiting_notice() })
   @tell(own.other(), "Your friend is here.")
   if @game is none {
     @game = random_game()
