@@ -176,6 +176,14 @@ test "new mazes take both players, and come with full allowances" {
   expect room.hear(:left, "again").right == asked
 }
 
+test "a player who was cut off before they read a request for new mazes still hears of it" {
+  var room = room_with(sample_pair())
+  room.act(:left, :again)
+  room.leave(:right)
+  _ = room.enter(sample_keys.right)
+  expect room.hear(:left, "again").right.count("Your friend wants new mazes.") == 1
+}
+
 test "the opening and the longest escape fit in 80 columns" {
   var room = room_with(sample_pair())
   room.introduce_game()
