@@ -192,6 +192,8 @@ pub fn Referee.come_back(edit self, returner: Int, heard: Heard) {
   expect heard[returner].contains("You have joined your friend.") == (@away is none)
   expect heard[returner].contains("Waiting for your friend, who") == (@away is not none)
   for reader, text in heard {
+    // A new connection knows nothing, so it's told of a request just if one is open.
+    expect text.contains("wants new mazes") == (reader == returner and @asker == 1 - returner)
     if @away != reader { @round.check_scene(reader, text) }
   }
 }
