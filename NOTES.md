@@ -32,7 +32,7 @@
 - A player isn't told whether their friend bumped. They do see their own doors open and shut.
 - Doors cut each maze's start off from its exit, and a deal's shortest escape is 12 to 18 moves.
 - A message that's too long, or has a control character, is neither sent nor counted.
-- A request for new mazes lapses when its maker steps or leaves.
+- A request for new mazes lapses when its maker steps or leaves. A friend who comes back is told of it.
 - While a seat is empty the game is paused. The code alone only seats the friend who first arrives.
   After that it takes a seat's own key, which stays the same for as long as the room lasts.
 - A key works even while its seat's old connection seems alive. That connection is told and closed, and

@@ -12,6 +12,8 @@ import ./story
 pub const max_message_chars = 120
 const max_outbox_size = 64 << 10  // A player who falls further behind than this is disconnected.
 
+const request_notice = `Your friend wants new mazes. Type "again" to agree.`
+
 // If `is_last` is set, the player's connection ends after the text is sent.
 pub data Outbox { text: Text = "", is_last: Bool = false }
 
@@ -97,6 +99,7 @@ pub fn Room.enter(edit self, key: Text?) -> Seat? {
   @players.at(own) = Player {}
   @tell(own, if @is_full() { "You have joined your friend." } else { @waiting_notice() })
   @tell(own.other(), "Your friend is here.")
+  if @players.at(own.other())?.wants_new_game == true { @tell(own, request_notice) }
   if @game is none {
     @game = random_game()
     for reader in Seat.all { @tell(reader, @key_notice(reader)) }
@@ -228,9 +231,7 @@ fn Room.ask_for_new_game(edit self, asker: Seat) {
 
   if not @player(asker.other()).wants_new_game {
     is_repeat = replace(edit @player(asker).wants_new_game, true)
-    if not is_repeat {
-      @tell(asker.other(), `Your friend wants new mazes. Type "again" to agree.`)
-    }
+    if not is_repeat { @tell(asker.other(), request_notice) }
 
     return @tell(asker, `Waiting for your friend to type "again" too.`)
   }
