@@ -55,9 +55,9 @@ Nothing is saved. A room lasts until both players have left, or the server stops
   you're out. The proof ends where a room hands over a seat's text. That this goes to the right
   connection is only tested, and nothing checks what timing might give away.
 - **Once a game has begun, a seat always opens to its key, and to nothing else.** Proved, and so is
-  that your own key never opens your friend's seat. That keys are random, and that the connection which
-  had the seat loses it, is only tested. The server knows keys and not people, so someone who has both
-  can see both mazes.
+  that keys never change, and that your own never opens your friend's seat. That keys are random, and
+  that the connection which had the seat loses it, is only tested. The server knows keys and not
+  people, so someone who has both can see both mazes.
 - **It takes both of you to give up a game.** It's proved that the mazes change only when both have
   asked, that a request lapses just when its maker moves or leaves, and that leaving, coming back or
   typing while a seat is empty changes nothing in the game.

@@ -440,6 +440,10 @@ test "a player who comes back while their friend is away is told to wait" with s
   play_out([:leave(1 - stayer), :take_over(stayer), :step(stayer, :n), :finish])
 }
 
+test "a key still opens the same seat after new mazes" with scenarios {
+  play_out([:again(0), :again(1), :reconnect(each(0..2))])
+}
+
 test "a dead end, spent messages and a result all outlast a lost connection" with scenarios {
   play_out(
     List.filled(7, Event.say(1))

@@ -23,6 +23,7 @@ type Player { outbox: Outbox = Outbox {}, wants_new_game: Bool = false }
 // on it takes a seat's own key to sit there. Otherwise one could look at the other's maze.
 pub type Room { code: Text, keys: Both<Text>, players: Both<Player?>, game: Game? = none }
   claim @keys.left != @keys.right
+  claim every method except [player, current_game] { @code == old @code and @keys == old @keys }
   // A second request for new mazes settles the first.
   claim not (@players.left?.wants_new_game == true and @players.right?.wants_new_game == true)
   // Only `again` can lose a game, and `act` says when. The last two here change nothing themselves.
@@ -42,6 +43,7 @@ spec fn Room.has_asked(self, asker: Seat) -> Bool {
 // Opens a room, with its first player in the left seat.
 pub fn Room.new(code: Str, keys: Both<Text>) -> Room {
   proved require keys.left != keys.right
+  claim result.code == code and result.keys == keys
 
   var room = Room { code, keys, players: Both { left: Player {}, right: none } }
   room.tell(:left, room.waiting_notice())
