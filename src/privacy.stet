@@ -39,6 +39,14 @@ spec fn Twins.read_alike(self) -> Bool {
   @one.players.at(@reader)?.outbox == @another.players.at(@reader)?.outbox
 }
 
+pub fn Twins.new(code: Str, keys: Both<Text>, other_keys: Both<Text>, reader: Seat) -> Twins {
+  proved require keys.left != keys.right, other_keys.left != other_keys.right
+  proved require keys.at(reader) == other_keys.at(reader)
+  claim result.look_alike() and result.read_alike()
+
+  Twins { one: Room(code, keys), another: Room(code, other_keys), reader }
+}
+
 // The rooms' keys may differ, so a caller who has a seat's key in one has it in the other too.
 pub fn Twins.enter(edit self, key: Text?, other_key: Text?) {
   proved require (key is none) == (other_key is none)
@@ -59,6 +67,11 @@ pub fn Twins.enter(edit self, key: Text?, other_key: Text?) {
 pub fn Twins.leave(edit self, leaver: Seat) {
   @one.leave(leaver)
   @another.leave(leaver)
+}
+
+pub fn Twins.take_outbox(edit self, taker: Seat) {
+  _ = @one.take_outbox(taker)
+  _ = @another.take_outbox(taker)
 }
 
 // One proof for all the actions would be too large, so each has its own.
