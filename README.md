@@ -43,8 +43,9 @@ Nothing is saved. A room lasts until both players have left, or the server stops
   proved exact, and only one that passes can become a game. That the dealer soon finds one, and that
   it needs both players' plates, is only tested.
 - **Moves are fair.** It's proved that turns alternate, that the friend is pulled the mirrored way, and
-  that each goes one cell unless a wall or a shut door is there. That those are the walls and doors in
-  the picture is only tested, against a model that reads the pictures.
+  that each goes one cell unless a wall or a shut door is there. While both are seated, a step on your
+  turn or an undo that's due is always carried out, and nothing else moves you within a game. That the
+  walls, doors and plates are those in the picture is only tested, against a model that reads it.
 - **You win exactly when you're on both exits at once.** Proved.
 - **A game is judged impossible exactly when no escape fits in the moves left.** Proved, and so is that
   undo then restores the positions, the turn and the move count, with an escape open again.
@@ -67,8 +68,8 @@ Nothing is saved. A room lasts until both players have left, or the server stops
 
 The proofs are about calls that finish, and don't rule out a crash. These are only tested:
 
-- Reading commands, passing each move to the game, and putting its results into words, such as the
-  warnings and the count of undos. On a simulated network, random mixes of play, leaving, coming back
-  and `again` are judged by a referee that knows only the pictures.
+- Reading commands, passing each to the right room and seat, and putting the results into words, such
+  as the warnings and the count of undos. On a simulated network, random mixes of play, leaving, coming
+  back and `again` are judged by a referee that knows only the pictures.
 - Opening and closing rooms, the wait after many wrong codes, and dropping silent or slow players.
 - 200 games at once, on the built server.

@@ -48,6 +48,18 @@ pub spec fn Game.continues(self, earlier: Game) -> Bool {
   }
 }
 
+pub spec fn Game.is_step_from(self, earlier: Game, mover: Seat, way: Direction) -> Bool {
+  is_fair_move(@pair(), earlier.now.position, mover, way, @now.position)
+    and @now.turn != mover
+    and @now.route.size == earlier.now.route.size + 1
+    and identical(self, Game { ..earlier, now: @now, previous: earlier.now })
+}
+
+pub spec fn Game.is_undo_of(self, earlier: Game) -> Bool {
+  @undos == earlier.undos + 1
+    and identical(self, Game { ..earlier, now: earlier.previous, undos: @undos })
+}
+
 pub fn Game.new(take dealt: Deal) -> Game {
   claim result.now.position == dealt.chart.pair.start() and result.now.route.is_empty()
   claim result.now.turn == :left and result.undos == 0
@@ -105,12 +117,7 @@ pub fn Game.is_shut_in(self) -> Bool {
 pub fn Game.step(edit self, mover: Seat, way: Direction) {
   claim succeeds == ((old self).status() is :playing and mover == old @now.turn)
   claim if fails { identical(self, old self) }
-  claim if succeeds {
-    is_fair_move(@pair(), old @now.position, mover, way, @now.position)
-      and @now.turn != mover
-      and @now.route.size == old @now.route.size + 1
-      and identical(self, Game { ..old self, now: @now, previous: old @now })
-  }
+  claim if succeeds { @is_step_from(old self, mover, way) }
 
   match @status() {
     :escaped => fail Refusal.game_over
@@ -133,10 +140,7 @@ pub fn Game.step(edit self, mover: Seat, way: Direction) {
 pub fn Game.undo(edit self) {
   claim succeeds == ((old self).status() is :stuck)
   claim if fails { identical(self, old self) }
-  claim if succeeds {
-    identical(self, Game { ..old self, now: old @previous, undos: old @undos + 1 })
-      and is_winnable(@pair(), @now)
-  }
+  claim if succeeds { @is_undo_of(old self) and is_winnable(@pair(), @now) }
 
   if @status() is not :stuck { fail Refusal.nothing_to_undo }
   @now = @previous

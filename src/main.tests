@@ -450,6 +450,7 @@ test "a dead end, spent messages and a result all outlast a lost connection" wit
       + [
         :blunder(:n),
         :step(0, :s),
+        :say(0),
         :leave(0),
         :undo(1),
         :look(1),

@@ -35,6 +35,15 @@ spec fn Room.keeps_game_of(self, earlier: Room) -> Bool {
   if earlier.game is some(before) { @game is some(after) and after.continues(before) }
 }
 
+// The game has moved just as the actor asked, if the rules allow that, and otherwise not at all.
+spec fn obeys(before: Game, actor: Seat, action: Action, after: Game) -> Bool {
+  match (action, before.status()) {
+    (:step(way), :playing) if actor == before.now.turn => after.is_step_from(before, actor, way)
+    (:undo, :stuck) => after.is_undo_of(before)
+    else => identical(after.now, before.now) and after.undos == before.undos
+  }
+}
+
 // Whether the player in that seat has a request for new mazes open.
 spec fn Room.has_asked(self, asker: Seat) -> Bool {
   @players.at(asker) is some(player) and player.wants_new_game
@@ -140,6 +149,11 @@ pub fn Room.act(edit self, actor: Seat, action: Action) {
   spec asks = action is :again and (old self).is_full()
   spec is_agreed = asks and (old self).has_asked(actor.other())
   claim if not (old self).is_full() { identical(@game, old @game) }
+
+  // A step or an undo is carried out for whoever typed it, and nothing else moves the players.
+  claim if (old self).is_full() and not is_agreed and old @game is some(before) {
+    @game is some(after) and obeys(before, actor, action, after)
+  }
 
   // One player alone can't throw the game away, and an agreement is good for just one new game.
   claim if is_agreed {
