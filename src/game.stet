@@ -61,8 +61,9 @@ pub spec fn Game.is_undo_of(self, earlier: Game) -> Bool {
 }
 
 pub fn Game.new(take dealt: Deal) -> Game {
-  claim result.now.position == dealt.chart.pair.start() and result.now.route.is_empty()
-  claim result.now.turn == :left and result.undos == 0
+  claim result.now.position.left == dealt.chart.pair.mazes.left.start
+  claim result.now.position.right == dealt.chart.pair.mazes.right.start
+  claim result.now.route.is_empty() and result.now.turn == :left and result.undos == 0
   claim is_winnable(result.deal.chart.pair, result.now)
   claim every player: Seat { result.messages_left.at(player) == message_allowance }
 

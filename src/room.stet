@@ -44,6 +44,8 @@ spec fn obeys(before: Game, actor: Seat, action: Action, after: Game) -> Bool {
   }
 }
 
+spec fn Room.is_taken(self, place: Seat) -> Bool { @players.at(place) is not none }
+
 // Whether the player in that seat has a request for new mazes open.
 spec fn Room.has_asked(self, asker: Seat) -> Bool {
   @players.at(asker) is some(player) and player.wants_new_game
@@ -91,6 +93,12 @@ pub fn Room.enter(edit self, key: Text?) -> Seat? {
   // Nobody loses their seat to a caller who doesn't have its key.
   claim if result is some(given) { (old @players).at(given) is none or key == @keys.at(given) }
 
+  // The invited friend needs only the code, and whoever is let in is seated.
+  claim if old @game is none and (old @players).right is none and key is none { result == :right }
+  claim every place: Seat {
+    @is_taken(place) == (result == place or (old self).is_taken(place))
+  }
+
   // Once there's a maze to hide, a seat always opens to its key, and to nothing else.
   claim if old @game is not none {
     every wanted: Seat { (result == wanted) == (key == @keys.at(wanted)) }
@@ -134,6 +142,9 @@ fn Room.introduce_game(edit self) {
 
 pub fn Room.leave(edit self, leaver: Seat) {
   claim identical(@game, old @game)
+  claim every place: Seat {
+    @is_taken(place) == (place != leaver and (old self).is_taken(place))
+  }
 
   // The leaver's request lapses, and their friend's doesn't.
   claim every asker: Seat {
