@@ -18,6 +18,13 @@ test "neither player can get out without the other's plates" {
   expect Chart(pair).distance(pair.start()) is none
 }
 
+// The privacy proof holds for any pair, even one in which a player's maze is a map of their
+// friend's.
+test "the two players are dealt different mazes" {
+  Both { left, right } = Deal.from_seed(each(0..20)).chart.pair.mazes
+  expect left.east_sides.map(side => side is :gap) != right.east_sides.map(side => side is :gap)
+}
+
 test "a maze shows each of its marks once" (seed: Int) {
   var rng = random.new(seed)
   built = random_maze(edit rng, doors: [:a, :b], plates: [:c, :d])
