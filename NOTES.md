@@ -12,6 +12,11 @@
 - **Who may take a seat?** We say only whoever has its key, since "each can see only their own"
   maze, and both know the room's code. So a player who loses their key as well as their connection
   can't come back, and the two have to open a new room.
+- **Is a host trusted not to cheat?** We say yes. Before their friend arrives, they can join their own
+  room, see both mazes and keep both keys. The friend's only sign is being invited with a key as well as
+  a code. To stop that, the server would have to know who people are.
+- **Is a message shown again to a player who comes back?** We say no. One that's sent to a connection
+  which has died unnoticed is paid for and lost. Instead, a game could keep its messages and repeat them.
 
 ## Rules that must always hold
 1. Every pair of mazes that we're dealt can be escaped within the move allowance.
@@ -39,6 +44,6 @@
   the player counts as having left and come back.
 - A public address that tries many wrong codes or keys has to wait before it can try more.
 - Commands, codes and keys ignore case. A line that isn't a command, or is over 1,024 bytes, is
-  refused, and the connection stays open.
+  refused, and the connection stays open. Until an overlong line ends, its sender is sent nothing.
 - A player is disconnected after an hour of silence, or once 64 KB of output is queued for them, or a
   write to them has been blocked for a minute.

@@ -54,7 +54,8 @@ Nothing is saved. A room lasts until both players have left, or the server stops
   refusals included, depends on their side only through the plate they stand on, whether you've both
   escaped, whether escape is impossible and for which of two reasons, and the shortest route once
   you're out. The proof ends where a room hands over a seat's text. That this goes to the right
-  connection is only tested, and nothing checks what timing might give away.
+  connection is only tested, and so is that the two mazes differ. Nothing checks what timing might give
+  away.
 - **Once a game has begun, a seat always opens to its key, and to nothing else.** Proved, and so is
   that keys never change, and that your own never opens your friend's seat. That keys are random, and
   that the connection which had the seat loses it, is only tested. The server knows keys and not
@@ -68,6 +69,7 @@ Nothing is saved. A room lasts until both players have left, or the server stops
 
 The proofs are about calls that finish, and don't rule out a crash. These are only tested:
 
+- That the allowances are 50 moves and 6 messages. The proofs take both numbers from the code.
 - Reading commands, passing each to the right room and seat, and putting the results into words, such
   as the warnings and the count of undos. On a simulated network, random mixes of play, leaving, coming
   back and `again` are judged by a referee that knows only the pictures.
