@@ -1,22 +1,7 @@
 # Notes
 
 ## Open questions about the spec
-- **Which directions does the mirror swap?** We swap east and west, and keep north and south, as a
-  mirror that stands between the mazes would.
-- **Is walking into your own wall a move?** We say yes: you stay, your turn and a move are spent, and
-  your friend is still pulled. That lets a player wait on a plate or an exit on their own turn.
-- **Does a door stay open?** We say only while its plate is stood on. What counts is where the players
-  stand as a move begins, so one can go through a door as the other steps off its plate.
-- **What is "impossible"?** We say that no escape fits in the moves that are left. Only such a move can
-  be undone, and as often as it happens. So a game is never lost, and the result counts the undos.
-- **Who may take a seat?** We say only whoever has its key, since "each can see only their own"
-  maze, and both know the room's code. So a player who loses their key as well as their connection
-  can't come back, and the two have to open a new room.
-- **Is a host trusted not to cheat?** We say yes. Before their friend arrives, they can join their own
-  room, see both mazes and keep both keys. The friend's only sign is being invited with a key as well as
-  a code. To stop that, the server would have to know who people are.
-- **Is a message shown again to a player who comes back?** We say no. One that's sent to a connection
-  which has died unnoticed is paid for and lost. Instead, a game could keep its messages and repeat them.
+None.
 
 ## Rules that must always hold
 1. Every pair of mazes that we're dealt can be escaped within the move allowance.
@@ -31,7 +16,14 @@
 8. Neither of us can swap our game for a new one alone.
 
 ## Other rules
+- The mirror swaps east and west, and keeps north and south.
 - Whoever opened the room has the left seat, which moves first in every game.
+- Walking into your own wall is a move: you stay, your turn and a move are spent, and your friend is
+  still pulled.
+- A door is open only while its plate is stood on. What counts is where the players stand as a move
+  begins, so one can go through a door as the other steps off its plate.
+- Escape is "impossible" when none fits in the moves that are left. Only a move that makes it so can be
+  undone, and as often as that happens. So a game is never lost, and the result counts the undos.
 - Either player may undo or send a message, whoever's turn it is. An undo gives back the move and the
   turn, but no message. No other move is accepted until the fatal one is undone.
 - A player isn't told whether their friend bumped. They do see their own doors open and shut.
@@ -39,9 +31,11 @@
 - A message that's too long, or has a control character, is neither sent nor counted.
 - A request for new mazes lapses when its maker steps or leaves. A friend who comes back is told of it.
 - While a seat is empty the game is paused. The code alone only seats the friend who first arrives.
-  After that it takes a seat's own key, which stays the same for as long as the room lasts.
+  After that it takes a seat's own key, which stays the same for as long as the room lasts. A player
+  who loses their key as well as their connection can't come back, and the two have to open a new room.
 - A key works even while its seat's old connection seems alive. That connection is told and closed, and
   the player counts as having left and come back.
+- The host is trusted not to join their own room before their friend does.
 - A public address that tries many wrong codes or keys has to wait before it can try more.
 - Commands, codes and keys ignore case. A line that isn't a command, or is over 1,024 bytes, is
   refused, and the connection stays open. Until an overlong line ends, its sender is sent nothing.

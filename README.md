@@ -37,6 +37,9 @@ Each player connects with a line-by-line client, as in `nc 127.0.0.1 9000`.
 
 Nothing is saved. A room lasts until both players have left, or the server stops.
 
+The host is trusted not to join their own room first. One who does can see both mazes and keep both
+keys, and the friend's only sign is being invited with a key as well as a code.
+
 ## What's proved, and what's only tested
 
 - **Every deal can be escaped in 50 moves.** Proved: each random pair is checked by a solver that's
