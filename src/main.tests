@@ -297,6 +297,29 @@ test "a player comes back though the server never saw their connection die" with
   })
 }
 
+test "a player who comes back is shown the messages that went to their dead connection"
+    with scenarios {
+  with_server(() => {
+    code = open_room("ann")
+    key = key_in(send("bob", "join {code}"))
+    _ = send("ann", "say stand on plate c")
+    expect send("ann", "say then go north twice") == "Sent. You have 4 messages.\n"
+
+    bob_sees = send("bob-again", "join {code} {key}")
+    expect bob_sees.contains("""
+        open door
+        Messages so far:
+          Your friend: stand on plate c
+          Your friend: then go north twice
+
+        +---+
+        """)
+    expect bob_sees.contains("You have 6 messages.")
+    ann_sees = receive("ann")
+    expect ann_sees.contains("You have 4 messages.") and not ann_sees.contains("Messages so far:")
+  })
+}
+
 test "players who send everything at once still take turns, and get six messages" with scenarios {
   with_server(() => {
     _ = start_game("ann", "bob")
