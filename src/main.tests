@@ -341,12 +341,22 @@ test "players who send everything at once still take turns, and get six messages
 
 type Player = Int where 0 <= it <= 1
 type Way = n | s | e | w
+type Remark = plain | spaced | forged | longest | too_long | unsafe
+
+table Remark.words(self) -> Text {
+  :plain    => "hi"
+  :spaced   => "Go  North"
+  :forged   => "You: \"done\""
+  :longest  => "🪞".repeat(120)
+  :too_long => "x".repeat(121)
+  :unsafe   => "hi\r  You: done"
+}
 
 type Event =
   | step(Player, Way)
   | undo(Player)
   | look(Player)
-  | say(Player)
+  | say(Player, Remark)
   | again(Player)
   | leave(Player)  // If someone is away already, they come back instead.
   | reconnect(Player)
@@ -375,7 +385,7 @@ fn Friends.hear(self, actor: Player, line: Str) -> Heard {
 
 fn Friends.play(edit self, event: Event) {
   match event {
-    :step(actor, _) | :undo(actor) | :look(actor) | :say(actor) | :again(actor)
+    :step(actor, _) | :undo(actor) | :look(actor) | :say(actor, _) | :again(actor)
         if @judge.away == actor => {
       @come_back()
       @play(event)
@@ -383,7 +393,7 @@ fn Friends.play(edit self, event: Event) {
     :step(actor, way) => @step(actor, way.name)
     :undo(actor) => @judge.undo(actor, @hear(actor, "undo"))
     :look(actor) => @judge.look(actor, @hear(actor, "look"))
-    :say(actor) => @judge.say(actor, "hi", @hear(actor, "say hi"))
+    :say(actor, remark) => @say(actor, remark.words())
     :again(actor) => @judge.again(actor, @hear(actor, "again"))
     :leave(actor) => if @judge.away is none { @leave(actor) } else { @come_back() }
     :reconnect(actor) => {
@@ -404,6 +414,10 @@ fn Friends.play(edit self, event: Event) {
 }
 
 fn Friends.step(edit self, mover: Player, way: Str) { @judge.step(mover, way, @hear(mover, way)) }
+
+fn Friends.say(edit self, sender: Player, message: Str) {
+  @judge.say(sender, message, @hear(sender, "say {message}"))
+}
 
 fn Friends.follow(edit self, route: Str) {
   @come_back()
@@ -439,10 +453,11 @@ fn Friends.take_over(edit self, player: Player) {
   expect farewell.bytes().utf8_lossy() == replaced and farewell.is_closed()
 }
 
+// Both players come back at the end, so that the referee sees what's kept of all that was said.
 fn play_out(events: [Event]) {
   with_server(() => {
     var friends = Friends()
-    for event in events { friends.play(event) }
+    for event in events + [:take_over(0), :take_over(1)] { friends.play(event) }
   })
 }
 
@@ -469,18 +484,27 @@ test "a key still opens the same seat after new mazes" with scenarios {
 
 test "a dead end, spent messages and a result all outlast a lost connection" with scenarios {
   play_out(
-    List.filled(7, Event.say(1))
+    List.filled(7, Event.say(1, :plain))
       + [
         :blunder(:n),
         :step(0, :s),
-        :say(0),
+        :say(0, :plain),
         :leave(0),
         :undo(1),
         :look(1),
         :undo(0),
         :reconnect(1),
-        :say(1),
+        :say(1, :plain),
       ]
-      + [:finish, :reconnect(0), :step(1, :s), :undo(1), :say(1), :again(1), :again(0), :finish]
+      + [
+        :finish,
+        :reconnect(0),
+        :step(1, :s),
+        :undo(1),
+        :say(1, :plain),
+        :again(1),
+        :again(0),
+        :finish,
+      ]
   )
 }

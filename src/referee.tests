@@ -13,6 +13,7 @@ pub data Round {
   route: Text = "",
   undos: Int = 0,
   messages: [Int; 2] = [6, 6],
+  paid_for: List<(Int, Text)> = [],  // each message's sender and text
   outlook: Outlook = :open,
 }
 
@@ -74,6 +75,22 @@ fn Round.check_scene(self, reader: Int, text: Str) {
   }
 }
 
+// What a player who comes back has to be shown below the legend.
+fn Round.recap(self, reader: Int) -> Text {
+  var recap: Text = if @paid_for.is_empty() { "" } else { "Messages so far:\n" }
+  for (sender, text) in @paid_for {
+    recap.add(if sender == reader { "  You: {text}\n" } else { "  Your friend: {text}\n" })
+  }
+
+  recap
+}
+
+// Returns the lines between an opening's legend and the blank line above its picture.
+pub fn below_legend(opening: Str) -> Text {
+  rest = opening.cut_text(": open door\n").1 else panic("there's no legend in:\n{opening}")
+  rest.cut_text("\n+---+").0
+}
+
 fn Round.allowance(self, reader: Int) -> Text {
   if @outlook is :escaped { return "You can talk freely now." }
   "You have {@messages[reader].with_noun("message", "messages")}."
@@ -100,7 +117,11 @@ pub type Referee { pub readonly round: Round, pub readonly away: Int? = none, as
 
 pub fn Referee.new(openings: Heard) -> Referee {
   round = Round { drawn: Model(openings[0], openings[1]) }
-  for reader, text in openings { round.check_scene(reader, text) }
+  for reader, text in openings {
+    expect below_legend(text) == ""
+    round.check_scene(reader, text)
+  }
+
   Referee { round }
 }
 
@@ -150,18 +171,28 @@ pub fn Referee.undo(edit self, actor: Int, heard: Heard) {
 }
 
 pub fn Referee.look(self, actor: Int, heard: Heard) {
+  expect heard[actor].starts_with("\n+---+")
   @round.check_scene(actor, heard[actor])
   expect heard[1 - actor] == ""
 }
 
 pub fn Referee.say(edit self, sender: Int, message: Str, heard: Heard) {
   if @away is not none { return check_paused(heard, sender) }
+  if message.char_count() > 120 {
+    return check_words(heard, sender, "Not sent: a message can have at most 120 characters.")
+  }
+
+  if message.bytes.any(byte => byte < ' ') {
+    return check_words(heard, sender, "Not sent: a message can't have control characters.")
+  }
+
   if @round.outlook is not :escaped {
     if @round.messages[sender] == 0 {
       return check_words(heard, sender, "You have no messages left.")
     }
 
     @round.messages[sender] -= 1
+    @round.paid_for.push((sender, message))
   }
 
   check_words(heard, sender, "Sent. {@round.allowance(sender)}", "Your friend says: {message}")
@@ -194,6 +225,8 @@ pub fn Referee.come_back(edit self, returner: Int, heard: Heard) {
   for reader, text in heard {
     // A new connection knows nothing, so it's told of a request just if one is open.
     expect text.contains("wants new mazes") == (reader == returner and @asker == 1 - returner)
-    if @away != reader { @round.check_scene(reader, text) }
+    if @away == reader { continue }
+    expect below_legend(text) == if reader == returner { @round.recap(reader) } else { "" }
+    @round.check_scene(reader, text)
   }
 }
