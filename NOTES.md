@@ -14,6 +14,10 @@ None.
 6. I'm never shown my friend's maze, or where they are in it.
 7. Neither of us gets more messages than our allowance before we've escaped.
 8. Neither of us can swap our game for a new one alone.
+9. When I come back, I'm shown every message that either of us paid for in this game, once each, in
+   order and under the right name.
+10. Leaving and coming back costs no message, gives none back, and passes on no words that weren't paid
+    for.
 
 ## Other rules
 - The mirror swaps east and west, and keeps north and south.
@@ -29,6 +33,9 @@ None.
 - A player isn't told whether their friend bumped. They do see their own doors open and shut.
 - Doors cut each maze's start off from its exit, and a deal's shortest escape is 12 to 18 moves.
 - A message that's too long, or has a control character, is neither sent nor counted.
+- Only the player who comes back is shown "Messages so far:", between the legend and the picture, and
+  only if there are any. The list leaves out refused messages and the free talk after an escape. An undo
+  removes nothing from it, and new mazes empty it.
 - A request for new mazes lapses when its maker steps or leaves. A friend who comes back is told of it.
 - While a seat is empty the game is paused. The code alone only seats the friend who first arrives.
   After that it takes a seat's own key, which stays the same for as long as the room lasts. A player

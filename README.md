@@ -28,7 +28,7 @@ Each player connects with a line-by-line client, as in `nc 127.0.0.1 9000`.
 |-|-|
 | `new` | open a room, and get a code to give your friend |
 | `join CODE` | join your friend. You're each given a key then, to keep to yourselves |
-| `join CODE KEY` | come back to your own seat after losing your connection |
+| `join CODE KEY` | come back to your own seat after losing your connection, and see the messages that you've both paid for in this game |
 | `n` `s` `e` `w` | step north (up), south, east (right) or west |
 | `say TEXT` | send up to 120 characters. You each have 6 messages, and talk is free once you're out |
 | `undo` | take back a move that made escape impossible. You're told when one does |

@@ -27,25 +27,32 @@ pub type Status = playing | stuck | escaped
 
 pub type Refusal = not_your_turn | must_undo | game_over | nothing_to_undo | out_of_messages
 
+pub data Message { sender: Seat, text: Text }
+
 pub type Game {
   deal: Frozen<Deal>,
   pub readonly now: Progress,
   previous: Progress,
   pub readonly undos: Int = 0,
-  pub readonly messages_left: Both<Size> = Both {
-    left: message_allowance,
-    right: message_allowance,
-  },
+  pub readonly messages: List<Message> = [],  // those that were paid for, oldest first
 }
   claim is_earned(@deal.chart.pair, @now) and is_earned(@deal.chart.pair, @previous)
   // The players are never stranded: one undo always gives them an escape again.
   claim is_winnable(@deal.chart.pair, @previous)
+  claim every player: Seat { count_from(@messages, player) <= message_allowance }
+
+fn count_from(messages: [Message], sender: Seat) -> Int {
+  messages.count(message => message.sender == sender)
+}
+
+pub fn Game.messages_left(self, player: Seat) -> Int {
+  message_allowance - count_from(@messages, player)
+}
 
 // This is the same game as `earlier`: it has the same mazes, and no message has been given back.
 pub spec fn Game.continues(self, earlier: Game) -> Bool {
-  @pair() == earlier.pair() and every player: Seat {
-    @messages_left.at(player) <= earlier.messages_left.at(player)
-  }
+  @pair() == earlier.pair()
+    and every player: Seat { @messages_left(player) <= earlier.messages_left(player) }
 }
 
 pub spec fn Game.is_step_from(self, earlier: Game, mover: Seat, way: Direction) -> Bool {
@@ -65,7 +72,7 @@ pub fn Game.new(take dealt: Deal) -> Game {
   claim result.now.position.right == dealt.chart.pair.mazes.right.start
   claim result.now.route.is_empty() and result.now.turn == :left and result.undos == 0
   claim is_winnable(result.deal.chart.pair, result.now)
-  claim every player: Seat { result.messages_left.at(player) == message_allowance }
+  claim every player: Seat { result.messages_left(player) == message_allowance }
 
   start = Progress { position: dealt.chart.pair.start(), turn: :left, route: [] }
   Game { deal: Frozen.of(dealt), now: start, previous: start }
@@ -86,7 +93,7 @@ pub spec fn Game.looks_like(self, another: Game, viewer: Seat) -> Bool {
     and @now.turn == another.now.turn
     and @now.route == another.now.route
     and @undos == another.undos
-    and @messages_left == another.messages_left
+    and @messages == another.messages
     and @status() == another.status()
     and match @status() {
       :playing => true
@@ -148,20 +155,20 @@ pub fn Game.undo(edit self) {
   @undos += 1
 }
 
-// Pays for a message. Once the players have escaped, talk is free.
-pub fn Game.spend_message(edit self, sender: Seat) {
-  claim succeeds == ((old self).status() is :escaped or (old @messages_left).at(sender) > 0)
+// Pays for a message, and keeps it. Once the players have escaped, talk is free and isn't kept.
+pub fn Game.spend_message(edit self, sender: Seat, text: Str) {
+  claim succeeds == ((old self).status() is :escaped or (old self).messages_left(sender) > 0)
   claim if succeeds and @status() is not :escaped {
-    @messages_left.at(sender) == (old @messages_left).at(sender) - 1
-      and @messages_left.at(sender.other()) == (old @messages_left).at(sender.other())
-      and identical(self, Game { ..old self, messages_left: @messages_left })
+    @messages_left(sender) == (old self).messages_left(sender) - 1
+      and @messages_left(sender.other()) == (old self).messages_left(sender.other())
+      and identical(self, Game { ..old self, messages: @messages })
   } else {
     identical(self, old self)
   }
 
   if @status() is :escaped { return }
-  if @messages_left.at(sender) == 0 { fail Refusal.out_of_messages }
-  @messages_left.at(sender) -= 1
+  if @messages_left(sender) == 0 { fail Refusal.out_of_messages }
+  @messages.push(Message { sender, text })
 }
 
 // Returns a shortest escape from the start. It would spoil the game, so it's none until the end.

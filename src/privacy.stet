@@ -114,6 +114,8 @@ fn Twins.look(edit self, actor: Seat) {
       story.words_hide_friend(@reader, here, there, here.view(@reader))
     }
   }
+
+  prove hides_friend(old self, self) by { cases @reader }
 }
 
 fn Twins.say(edit self, actor: Seat, message: Str) {

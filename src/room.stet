@@ -124,7 +124,7 @@ pub fn Room.enter(edit self, key: Text?) -> Seat? {
     for reader in Seat.all { @tell(reader, @key_notice(reader)) }
   }
 
-  @introduce_game()
+  @introduce_game(newcomer: own)
   own
 }
 
@@ -136,8 +136,12 @@ fn random_game() -> Game { Game(Deal.from_seed(Random.below(Int.max_value()))) }
 
 fn Room.current_game(self) -> edit Game { @game else panic("a room that has been full has a game") }
 
-fn Room.introduce_game(edit self) {
-  for reader in Seat.all { @tell(reader, story.opening(@current_game(), reader)) }
+// The server can't know which messages reached a player's last connection, so one who has just been
+// seated is shown them all.
+fn Room.introduce_game(edit self, newcomer: Seat? = none) {
+  for reader in Seat.all {
+    @tell(reader, story.opening(@current_game(), reader, with_messages: reader == newcomer))
+  }
 }
 
 pub fn Room.leave(edit self, leaver: Seat) {
@@ -192,7 +196,7 @@ pub fn Room.act(edit self, actor: Seat, action: Action) {
       :say(_) => old @game is some(before)
         and @game is some(after)
         and (before.status() is :escaped
-          or after.messages_left.at(actor) < before.messages_left.at(actor))
+          or after.messages_left(actor) < before.messages_left(actor))
     }
   }
 
@@ -242,7 +246,7 @@ fn Room.say(edit self, sender: Seat, message: Str) {
     return @tell(sender, "Not sent: a message can't have control characters.")
   }
 
-  @current_game().spend_message(sender)
+  @current_game().spend_message(sender, message)
   @tell(sender.other(), "Your friend says: {message}")
   @tell(sender, "Sent. {story.messages_left(@current_game(), sender)}")
 }

@@ -1,6 +1,6 @@
 // Puts a game into words for one of its players.
 import ./deal { move_allowance }
-import ./game { Game, Refusal }
+import ./game { Game, Message, Refusal }
 import ./maze { Direction }
 import ./mirror { seen_from }
 import ./seat { Seat }
@@ -9,21 +9,34 @@ import ./view { View, legend }
 // The words around a picture give away no more of the friend's side than the game is meant to.
 pub proof fn words_hide_friend(reader: Seat, one: Game, another: Game, before: View) {
   require one.looks_like(another, reader)
-  claim opening(one, reader) == opening(another, reader)
+  claim opening(one, reader, false) == opening(another, reader, false)
+  claim opening(one, reader, true) == opening(another, reader, true)
   claim scene(one, reader) == scene(another, reader)
   claim latest_move(one, reader, before) == latest_move(another, reader, before)
   claim messages_left(one, reader) == messages_left(another, reader)
 }
 
-pub fn opening(game: Game, reader: Seat) -> Text {
+pub fn opening(game: Game, reader: Seat, with_messages: Bool) -> Text {
+  messages = if with_messages { recap(game.messages, reader) } else { "" }
   """
       Stand on both exits at once, within {move_allowance} moves. Take turns to type n, s, e or w.
       Each step pulls the other player the same way, but with east and west swapped.
       A door is open only while your friend stands on its plate, in their maze.
       Type "say" and a message to tell your friend what you need.
       {legend}
-      {scene(game, reader)}
+      {messages}{scene(game, reader)}
       """
+}
+
+fn recap(messages: [Message], reader: Seat) -> Text {
+  if messages.is_empty() { return "" }
+  var lines = "Messages so far:\n"
+  for message in messages {
+    name = if message.sender == reader { "You" } else { "Your friend" }
+    lines.add("  {name}: {message.text}\n")
+  }
+
+  lines
 }
 
 // The reader's maze, and what they can do next.
@@ -45,7 +58,7 @@ fn whose_turn(game: Game, reader: Seat) -> Text {
 
 pub fn messages_left(game: Game, reader: Seat) -> Text {
   if game.status() is :escaped { return "You can talk freely now." }
-  "You have {game.messages_left.at(reader).with_noun("message", "messages")}."
+  "You have {game.messages_left(reader).with_noun("message", "messages")}."
 }
 
 fn dead_end(game: Game) -> Text {
