@@ -4,7 +4,7 @@ import net
 import tasks
 import server/scenarios { checkpoint, close, send_sigterm, wait, write_bytes }
 import ./model { Model, picture_lines }
-import ./referee { Heard, Referee }
+import ./referee { Heard, Referee, below_legend }
 
 const names: List<Text> = ["ann", "bob"]
 
@@ -400,7 +400,7 @@ fn Friends.play(edit self, event: Event) {
       if @judge.away is none { @leave(actor) }
       @come_back()
     }
-    :take_over(actor) => @take_over(actor)
+    :take_over(actor) => _ = @take_over(actor)
     :blunder(way) => @follow(way.name.repeat(50))
     :finish => {
       if @judge.round.outlook is :too_slow | :shut_in {
@@ -435,22 +435,31 @@ fn Friends.leave(edit self, leaver: Player) {
   expect send("spy", "join {@code}").ends_with(no_seat)
 }
 
+fn Friends.quit(edit self, leaver: Player) {
+  expect send(@connections[leaver], "quit") == "Goodbye.\n"
+  @leave(leaver)
+}
+
 fn Friends.come_back(edit self) {
   away = @judge.away else return
-  @rejoin(away)
+  _ = @rejoin(away)
 }
 
-fn Friends.rejoin(edit self, player: Player) {
-  @judge.come_back(player, @hear(player, "join {@code} {@keys[player]}"))
+// This and `take_over` return the list of messages that the player is shown.
+fn Friends.rejoin(edit self, player: Player) -> Text {
+  heard = @hear(player, "join {@code} {@keys[player]}")
+  @judge.come_back(player, heard)
+  below_legend(heard[player])
 }
 
-fn Friends.take_over(edit self, player: Player) {
+fn Friends.take_over(edit self, player: Player) -> Text {
   if @judge.away == player { @come_back() }
   stale = @connections[player]
   @connections[player] = "{stale}-again"
-  @rejoin(player)
+  shown = @rejoin(player)
   farewell = write_bytes(stale, "", 1s)
   expect farewell.bytes().utf8_lossy() == replaced and farewell.is_closed()
+  shown
 }
 
 // Both players come back at the end, so that the referee sees what's kept of all that was said.
@@ -507,4 +516,84 @@ test "a dead end, spent messages and a result all outlast a lost connection" wit
         :finish,
       ]
   )
+}
+
+test "every return shows each message exactly as it was sent, and as often" with scenarios {
+  with_server(() => {
+    var friends = Friends()
+    friends.say(0, "Go  North")
+    for _ in 0..2 { friends.say(1, "ok") }
+    for _ in 0..2 {
+      friends.quit(0)
+      expect friends.rejoin(0)
+        == "Messages so far:\n  You: Go  North\n  Your friend: ok\n  Your friend: ok\n"
+    }
+
+    expect send("ann", "look").contains("You have 5 messages.")
+  })
+}
+
+test "messages that were refused leave no list" with scenarios {
+  with_server(() => {
+    var friends = Friends()
+    friends.play(:say(0, :too_long))
+    friends.play(:say(0, :unsafe))
+    friends.quit(1)
+    friends.say(0, "hello")
+    expect friends.rejoin(1) == ""
+  })
+}
+
+test "the list has all twelve messages in order, and not a thirteenth" with scenarios {
+  with_server(() => {
+    var friends = Friends(), expected = "Messages so far:\n"
+    for number in 1..=6 {
+      for sender in 0..2 { friends.say(sender, "{number}") }
+      expected.add("  Your friend: {number}\n  You: {number}\n")
+    }
+
+    friends.say(0, "7")
+    expect friends.take_over(1) == expected
+  })
+}
+
+test "the list outlasts a dead end, an undo and an escape, and has no free talk" with scenarios {
+  expected = "Messages so far:\n  Your friend: oops\n"
+  with_server(() => {
+    var friends = Friends()
+    friends.play(:blunder(:n))
+    friends.say(1, "oops")
+    expect friends.take_over(0) == expected
+
+    friends.play(:undo(0))
+    friends.play(:finish)
+    expect friends.judge.round.undos == 1 and friends.judge.round.outlook == :escaped
+    friends.say(1, "well done")
+    expect friends.take_over(0) == expected
+  })
+}
+
+test "new mazes begin a new list, which is shown even while the friend is away" with scenarios {
+  with_server(() => {
+    var friends = Friends()
+    friends.say(0, "old plan")
+    for asker in 0..2 { friends.play(:again(asker)) }
+    friends.say(1, "new plan")
+    friends.quit(1)
+    expect friends.take_over(0) == "Messages so far:\n  Your friend: new plan\n"
+  })
+}
+
+test "a player who comes back as their friend is talking sees each message once" with scenarios {
+  with_server(() => {
+    friends = Friends()
+    _ = receive("bob-again")
+    typed: List<(Text, Text)> = [
+      ("ann", "say #1\nsay #2\nsay #3"),
+      ("bob-again", "join {friends.code} {friends.keys[1]}"),
+    ]
+    replies = simulate(only: [], () => tasks.map(typed, ((player, line)) => send(player, line)))
+    heard = replies[1] + receive("bob-again")
+    expect heard.words().filter(word => word.starts_with("#")).join(" ") == "#1 #2 #3"
+  })
 }

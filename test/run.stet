@@ -8,6 +8,7 @@ import tasks
 import unix
 
 const room_count = 200
+const longest_message: Text = "🪞".repeat(120)
 
 // Reads until `wanted` has arrived in a whole line, and returns all that was read.
 fn read_until(client: net.Conn, wanted: Str) -> Text {
@@ -33,10 +34,27 @@ fn send_largest_inputs(host: net.Conn, guest: net.Conn) {
   host.add("{"x".repeat(1 << 20)}\n".bytes)
   _ = read_until(host, "That line is too long.")
 
-  message = "🪞".repeat(120)
-  host.add("say {message}\n".bytes)
-  _ = read_until(host, "Sent.")
-  _ = read_until(guest, "Your friend says: {message}")
+  for _ in 0..6 {
+    send_longest_message(host, guest)
+    send_longest_message(guest, host)
+  }
+}
+
+fn send_longest_message(sender: net.Conn, friend: net.Conn) {
+  sender.add("say {longest_message}\n".bytes)
+  _ = read_until(sender, "Sent.")
+  _ = read_until(friend, "Your friend says: {longest_message}")
+}
+
+// The guest types, on a new connection, the line that their opening gave them for coming back.
+fn come_back(host: net.Conn, guest: net.Conn, opening: Str) {
+  advice = opening.cut_text("If you're cut off, type: ").1 else panic("no key")
+  guest.add("{advice.cut('\n').0}\n".bytes)
+  _ = read_scene(host)
+  exchange = "  Your friend: {longest_message}\n  You: {longest_message}\n"
+  if not read_scene(guest).contains("Messages so far:\n{exchange.repeat(6)}\n+") {
+    panic("the guest wasn't shown the twelve messages")
+  }
 }
 
 // Moves at random, and undoes when told to. If the warnings are right, that always gets out.
@@ -79,9 +97,12 @@ fn main() {
   }
 
   _ = tasks.map_index(room_count, room => {
-    _ = [read_scene(hosts[room]), read_scene(guests[room])]
+    _ = read_scene(hosts[room])
+    opening = read_scene(guests[room])
     send_largest_inputs(hosts[room], guests[room])
-    blunder_out(hosts[room], guests[room])
+    returner = net.connect("127.0.0.1", port)
+    come_back(hosts[room], returner, opening)
+    blunder_out(hosts[room], returner)
   })
 
   // On Windows, :term is a kill.
