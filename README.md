@@ -54,9 +54,9 @@ keys, and the friend's only sign is being invited with a key as well as a code.
   undo then restores the positions, the turn and the move count, with an escape open again.
 - **The shortest escape works, and none is shorter.** Proved.
 - **You're never shown your friend's maze, place or key.** It's proved that all a room tells you,
-  refusals included, depends on their side only through the plate they stand on, whether you've both
-  escaped, whether escape is impossible and for which of two reasons, and the shortest route once
-  you're out. The proof ends where a room hands over a seat's text. That this goes to the right
+  refusals included, depends on their side only through what they type, the plate they stand on, whether
+  you've both escaped, whether escape is impossible and for which of two reasons, and the shortest route
+  once you're out. The proof ends where a room hands over a seat's text. That this goes to the right
   connection is only tested, and so is that the two mazes differ. Nothing checks what timing might give
   away.
 - **Once a game has begun, a seat always opens to its key, and to nothing else.** Proved, and so is
@@ -69,6 +69,12 @@ keys, and the friend's only sign is being invited with a key as well as a code.
 - **Each player can pay for just 6 messages before the escape,** and no message is passed on that
   wasn't paid for. Proved, and so is that only new mazes give any back. The limits on a message's
   length and characters are only tested.
+- **When you come back, you're shown every message that was paid for in this game.** It's proved that a
+  game keeps just those, once each, in order, with their senders and their text unchanged, and that only
+  new mazes empty the list. It's also proved that leaving and coming back changes neither the list nor
+  the allowances, and that the list is queued for whoever comes back, unless 64 KB would then be waiting
+  for them. That it always fits, that its lines have the right names and texts, and that the friend who
+  stayed isn't shown it, is only tested.
 
 The proofs are about calls that finish, and don't rule out a crash. These are only tested:
 

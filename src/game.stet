@@ -72,6 +72,7 @@ pub fn Game.new(take dealt: Deal) -> Game {
   claim result.now.position.right == dealt.chart.pair.mazes.right.start
   claim result.now.route.is_empty() and result.now.turn == :left and result.undos == 0
   claim is_winnable(result.deal.chart.pair, result.now)
+  claim result.messages.is_empty()
   claim every player: Seat { result.messages_left(player) == message_allowance }
 
   start = Progress { position: dealt.chart.pair.start(), turn: :left, route: [] }
@@ -161,6 +162,7 @@ pub fn Game.spend_message(edit self, sender: Seat, text: Str) {
   claim if succeeds and @status() is not :escaped {
     @messages_left(sender) == (old self).messages_left(sender) - 1
       and @messages_left(sender.other()) == (old self).messages_left(sender.other())
+      and @messages == old @messages + [Message { sender, text }]
       and identical(self, Game { ..old self, messages: @messages })
   } else {
     identical(self, old self)

@@ -3,7 +3,7 @@ part privacy
 
 import ./command { Action }
 import ./deal { Deal }
-import ./game { Game }
+import ./game { Game, Message }
 import ./maze { Direction }
 import ./seat { Both, Seat }
 import ./story
@@ -114,6 +114,12 @@ pub fn Room.enter(edit self, key: Text?) -> Seat? {
     @has_asked(asker) == (result != asker and (old self).has_asked(asker))
   }
 
+  // They're sent the whole list of the game's messages, unless that would overflow their outbox.
+  claim if result is some(given) and old @game is some(resumed) {
+    @players.at(given)?.outbox is some(sent)
+      and (sent.is_last or sent.text.contains(story.recap(resumed.messages, given)))
+  }
+
   own = try @seat_for(key)
   @players.at(own) = Player {}
   @tell(own, if @is_full() { "You have joined your friend." } else { @waiting_notice() })
@@ -200,6 +206,18 @@ pub fn Room.act(edit self, actor: Seat, action: Action) {
     }
   }
 
+  // A message that's paid for is kept as it was typed, under its sender's name and after the rest.
+  // Nothing else is ever added, and only new mazes take any away.
+  claim if old @game is some(before) {
+    @game is some(after)
+      and after.messages == match action {
+        :say(text) if after.messages_left(actor) < before.messages_left(actor) =>
+          before.messages + [Message { sender: actor, text }]
+        :again if is_agreed => []
+        else => before.messages
+      }
+  }
+
   may_act = if action is :look { @game is not none } else { @is_full() }
   if not may_act { return @tell(actor, @waiting_notice()) }
   @perform(actor, action) catch reason { @tell(actor, story.refusal(reason)) }
@@ -255,7 +273,10 @@ fn Room.say(edit self, sender: Seat, message: Str) {
 fn Room.ask_for_new_game(edit self, asker: Seat) {
   claim not @has_asked(asker.other())
   claim if (old self).has_asked(asker.other()) {
-    @game is some(fresh) and fresh.now.route.is_empty() and not @has_asked(asker)
+    @game is some(fresh)
+      and fresh.now.route.is_empty()
+      and fresh.messages.is_empty()
+      and not @has_asked(asker)
   } else {
     identical(@game, old @game) and @has_asked(asker)
   }

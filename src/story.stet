@@ -28,7 +28,7 @@ pub fn opening(game: Game, reader: Seat, with_messages: Bool) -> Text {
       """
 }
 
-fn recap(messages: [Message], reader: Seat) -> Text {
+pub fn recap(messages: [Message], reader: Seat) -> Text {
   if messages.is_empty() { return "" }
   var lines = "Messages so far:\n"
   for message in messages {
