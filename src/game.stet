@@ -49,9 +49,10 @@ pub fn Game.messages_left(self, player: Seat) -> Int {
   message_allowance - count_from(@messages, player)
 }
 
-// This is the same game as `earlier`: it has the same mazes, and no message has been given back.
+// This is the same game as `earlier`, with the same mazes, and no message lost or given back.
 pub spec fn Game.continues(self, earlier: Game) -> Bool {
   @pair() == earlier.pair()
+    and @messages.first_items(earlier.messages.size) == earlier.messages
     and every player: Seat { @messages_left(player) <= earlier.messages_left(player) }
 }
 
