@@ -1,10 +1,13 @@
 # Notes
 
 ## Open questions about the spec
-None.
+- Should leaving let a player change their request before the escape? A request lapses when its maker
+  leaves, so one who comes back can ask for another level, and their friend is told. That's a free
+  signal of one in three, though no words of the player's own (rule 10). For now it's allowed, since
+  the ticket has requests lapse as they did.
 
 ## Rules that must always hold
-1. Every pair of mazes that we're dealt can be escaped within the move allowance.
+1. Every pair of mazes that we're dealt can be escaped within its level's moves.
 2. We take turns. My step pulls my friend the mirrored way, and neither of us ever goes through a wall,
    or through a door whose plate the other isn't on.
 3. We win when we stand on both exits at once, and only then.
@@ -12,12 +15,16 @@ None.
    we were, with an escape still open.
 5. The shortest escape that ours is compared with really is the shortest.
 6. I'm never shown my friend's maze, or where they are in it.
-7. Neither of us gets more messages than our allowance before we've escaped.
+7. Neither of us gets more messages than the level allows before we've escaped.
 8. Neither of us can swap our game for a new one alone.
 9. When I come back, I'm shown every message that either of us paid for in this game, once each, in
    order and under the right name.
 10. Leaving and coming back costs no message, gives none back, and passes on no words that weren't paid
     for.
+11. Each game that we escape or give up is counted once, at its own level, with the stars that it
+    earned, and nothing else changes our record.
+12. After our first game, we're dealt mazes only at a level that we both asked for.
+13. We're never shown the shortest escape of a game that we can still play.
 
 ## Other rules
 - The mirror swaps east and west, and keeps north and south.
@@ -31,12 +38,24 @@ None.
 - Either player may undo or send a message, whoever's turn it is. An undo gives back the move and the
   turn, but no message. No other move is accepted until the fatal one is undone.
 - A player isn't told whether their friend bumped. They do see their own doors open and shut.
-- Doors cut each maze's start off from its exit, and a deal's shortest escape is 12 to 18 moves.
+- Doors cut each maze's start off from its exit.
+- A hard deal's trap can be reached with no earlier warning. Other levels may have one too.
+- Dealing takes under a second, and other rooms play on meanwhile. The `join` or `again` that needs the
+  mazes counts from when they're ready, so if the request has lapsed by then, `again` is only a request.
 - A message that's too long, or has a control character, is neither sent nor counted.
 - Only the player who comes back is shown "Messages so far:", between the legend and the picture, and
   only if there are any. The list leaves out refused messages and the free talk after an escape. An undo
   removes nothing from it, and new mazes empty it.
-- A request for new mazes lapses when its maker steps or leaves. A friend who comes back is told of it.
+- Each player can have one request for new mazes open, and the two may be for different levels. A
+  request lapses when its maker steps or leaves, and new mazes end both. A friend who comes back is
+  told of it, with its level.
+- A bare `again` asks for the level of the friend's request, or else of your own, or else of the game.
+- Before the escape, a request can't be changed, except by agreeing to the friend's. After it, a new
+  one replaces the old, and the friend is told. A repeat is never passed on.
+- An undone step, or a bump, is enough to make new mazes count as giving up. A refused step isn't.
+- The answer to a game that's given up is shown once, and not again to a player who comes back.
+- A game that both players walk out of isn't counted, since the record ends with the room.
+- `score` works while the friend is away, but not before they first arrive.
 - While a seat is empty the game is paused. The code alone only seats the friend who first arrives.
   After that it takes a seat's own key, which stays the same for as long as the room lasts. A player
   who loses their key as well as their connection can't come back, and the two have to open a new room.
@@ -44,7 +63,8 @@ None.
   the player counts as having left and come back.
 - The host is trusted not to join their own room before their friend does.
 - A public address that tries many wrong codes or keys has to wait before it can try more.
-- Commands, codes and keys ignore case. A line that isn't a command, or is over 1,024 bytes, is
+- Anything but a level after `new` or `again` gets the list of levels, in a room or outside one.
+- Commands, levels, codes and keys ignore case. A line that isn't a command, or is over 1,024 bytes, is
   refused, and the connection stays open. Until an overlong line ends, its sender is sent nothing.
 - A player is disconnected after an hour of silence, or once 64 KB of output is queued for them, or a
   write to them has been blocked for a minute.
