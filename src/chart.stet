@@ -1,4 +1,5 @@
 // Solves a pair of mazes: finds how far every position is from an escape.
+import arrays
 import ./maze { Cell, Direction, cell_count }
 import ./mirror { Pair, Position, can_escape, end_of }
 import ./seat { Both }
@@ -15,6 +16,25 @@ fn index_of(position: Position) -> PositionIndex {
 
 fn position_at(index: PositionIndex) -> Position {
   Both { left: Cell.at(index / cell_count), right: Cell.at(index % cell_count) }
+}
+
+// Where the four moves lead from each position. Working this out once makes the search much faster.
+type Successors = [[PositionIndex; 4]; position_count]
+
+fn successors_of(pair: Pair, from: Position) -> [PositionIndex; 4] {
+  arrays.map([Direction.north, :south, :east, :west], move => index_of(pair.after(from, move)))
+}
+
+spec fn is_table_for(pair: Pair, successors: Successors) -> Bool {
+  every at in 0..position_count { successors[at] == successors_of(pair, position_at(at)) }
+}
+
+fn all_successors(pair: Pair) -> Successors {
+  claim is_table_for(pair, result)
+
+  var successors: Successors = [[0; 4]; position_count]
+  for index in 0..position_count { successors[index] = successors_of(pair, position_at(index)) }
+  successors
 }
 
 // The fewest moves to an escape from each position, or none if no escape is known.
@@ -42,6 +62,7 @@ pub type Chart { pub readonly pair: Pair, distances: Distances }
 pub fn Chart.new(pair: Pair) -> Chart {
   claim result.pair == pair
 
+  successors = all_successors(pair)
   var distances: Distances = [none; position_count], depth: Size = 0
   distances[index_of(pair.exits())] = 0
   loop {
@@ -49,7 +70,7 @@ pub fn Chart.new(pair: Pair) -> Chart {
       if moves <= depth { is_exact(pair, distances, moves) }
     }
 
-    deeper = deepen(pair, distances, depth)
+    deeper = deepen(pair, successors, distances, depth)
     if deeper == distances { break }
     distances = deeper
     depth += 1
@@ -63,7 +84,8 @@ pub fn Chart.new(pair: Pair) -> Chart {
 }
 
 // Adds the positions that are one move from a known one.
-fn deepen(pair: Pair, known: Distances, depth: Size) -> Distances {
+fn deepen(pair: Pair, successors: Successors, known: Distances, depth: Size) -> Distances {
+  proved require is_table_for(pair, successors)
   proved require is_capped(known, depth), is_exact(pair, known, depth)
   claim is_capped(result, depth + 1), is_exact(pair, result, depth + 1)
   claim every at in 0..position_count {
@@ -82,9 +104,7 @@ fn deepen(pair: Pair, known: Distances, depth: Size) -> Distances {
       }
     }
 
-    from = position_at(index)
-    if known[index] is none
-        and Direction.all.any(move => known[index_of(pair.after(from, move))] is not none) {
+    if known[index] is none and successors[index].any(next => known[next] is not none) {
       deeper[index] = depth + 1
     }
   }
