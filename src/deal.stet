@@ -1,27 +1,24 @@
 // Deals pairs of mazes. Chance proposes them, and the solver decides.
 import random { Rng }
 import ./chart { Chart }
-import ./maze { Cell, CellIndex, Letter, Maze, Side, cell_count }
-import ./mirror { Pair, can_escape }
+import ./level { Level }
+import ./maze { Cell, CellIndex, Direction, Letter, Maze, Side, cell_count }
+import ./mirror { Pair, Position, can_escape }
 import ./seat { Both }
 
-pub const move_allowance = 50  // for both players together
-
-// How long a deal's shortest escape may be. The rest of the allowance is for playing blind.
-const min_escape = 12
-const max_escape = 18
+const trap_depth = 12  // the most moves that a trap may be from the start
 
 // Without a few loops, a maze is mostly dead ends, and nearly every pull is a bump.
 const loop_count = 4
 
-// A solved pair of mazes that's fit to be played.
-pub type Deal { pub readonly chart: Chart }
-  claim can_escape(@chart.pair, @chart.pair.start(), move_allowance)
+// A solved pair of mazes that's fit to be played at a level.
+pub type Deal { pub readonly chart: Chart, pub readonly level: Level }
+  claim can_escape(@chart.pair, @chart.pair.start(), @level.moves)
 
-// Returns none if the pair can't be escaped within the allowance.
-pub fn Deal.of(pair: Pair) -> Deal? {
+// Returns none if the pair can't be escaped within the level's moves.
+pub fn Deal.of(pair: Pair, level: Level) -> Deal? {
   chart = Chart(pair)
-  if chart.has_escape(pair.start(), move_allowance) { Deal { chart } } else { none }
+  if chart.has_escape(pair.start(), level.moves) { Deal { chart, level } } else { none }
 }
 
 pub fn Deal.fewest_moves(self) -> Size {
@@ -33,15 +30,39 @@ pub fn Deal.fewest_moves(self) -> Size {
   @chart.distance(@chart.pair.start()) else panic("a deal can be escaped")
 }
 
-pub fn Deal.from_seed(seed: Int) -> Deal {
-  claim 12 <= result.fewest_moves() <= 18
+// Whether a few moves from the start can leave no way out. The search stops where too few moves
+// would be left, since the players are stopped there too.
+fn Deal.has_trap(self) -> Bool {
+  start = @chart.pair.start()
+  var seen = Set.of([start]), frontier: List<Position> = [start]
+  for made in 1..=trap_depth {
+    for from in replace(edit frontier, []) {
+      for move in Direction.all {
+        next = @chart.pair.after(from, move)
+        fewest = @chart.distance(next) else return true
+        if made + fewest <= @level.moves and seen.add(next) { frontier.push(next) }
+      }
+    }
+  }
+
+  false
+}
+
+pub fn Deal.from_seed(seed: Int, level: Level) -> Deal {
+  claim result.level == level
+  claim match level {
+    :easy => 7 <= result.fewest_moves() <= 11
+    :normal => 12 <= result.fewest_moves() <= 18
+    :hard => 20 <= result.fewest_moves() <= 26
+  }
 
   var rng = random.new(seed)
   loop {
     left = random_maze(edit rng, doors: [:a, :b], plates: [:c, :d])
     right = random_maze(edit rng, doors: [:c, :d], plates: [:a, :b])
-    deal = Deal.of(Pair { mazes: Both { left, right } }) else continue
-    if min_escape <= deal.fewest_moves() <= max_escape { return deal }
+    deal = Deal.of(Pair { mazes: Both { left, right } }, level) else continue
+    is_right_length = level.min_escape <= deal.fewest_moves() <= level.max_escape
+    if is_right_length and (not level.needs_trap or deal.has_trap()) { return deal }
   }
 }
 

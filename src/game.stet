@@ -1,25 +1,22 @@
 // The rules of one game.
-import ./deal { Deal, move_allowance }
+import ./deal { Deal }
+import ./level { Level }
 import ./maze { Direction }
 import ./mirror { Pair, Position, can_escape, end_of, is_fair_move, seen_from }
 import ./seat { Both, Seat }
 import ./view { View }
 
-pub const message_allowance = 6  // for each player
-
 // All that a move changes.
 pub data Progress { position: Position, turn: Seat, route: List<Direction> }
 
-pub fn Progress.moves_left(self) -> Int { move_allowance - @route.size }
-
 // The moves that were counted fit in the allowance, and lead to where the players stand.
-spec fn is_earned(pair: Pair, progress: Progress) -> Bool {
-  progress.route.size <= move_allowance
-    and end_of(pair, pair.start(), progress.route) == progress.position
+spec fn is_earned(dealt: Deal, progress: Progress) -> Bool {
+  progress.route.size <= dealt.level.moves
+    and end_of(dealt.chart.pair, dealt.chart.pair.start(), progress.route) == progress.position
 }
 
-spec fn is_winnable(pair: Pair, progress: Progress) -> Bool {
-  can_escape(pair, progress.position, move_allowance - progress.route.size)
+spec fn is_winnable(dealt: Deal, progress: Progress) -> Bool {
+  can_escape(dealt.chart.pair, progress.position, dealt.level.moves - progress.route.size)
 }
 
 // A game is stuck when no escape fits in the moves that are left.
@@ -36,22 +33,27 @@ pub type Game {
   pub readonly undos: Int = 0,
   pub readonly messages: List<Message> = [],  // those that were paid for, oldest first
 }
-  claim is_earned(@deal.chart.pair, @now) and is_earned(@deal.chart.pair, @previous)
+  claim is_earned(@deal, @now) and is_earned(@deal, @previous)
   // The players are never stranded: one undo always gives them an escape again.
-  claim is_winnable(@deal.chart.pair, @previous)
-  claim every player: Seat { count_from(@messages, player) <= message_allowance }
+  claim is_winnable(@deal, @previous)
+  claim every player: Seat { count_from(@messages, player) <= @deal.level.messages }
 
 fn count_from(messages: [Message], sender: Seat) -> Int {
   messages.count(message => message.sender == sender)
 }
 
+pub fn Game.level(self) -> Level { @deal.level }
+
+pub fn Game.moves_left(self) -> Int { @level().moves - @now.route.size }
+
 pub fn Game.messages_left(self, player: Seat) -> Int {
-  message_allowance - count_from(@messages, player)
+  @level().messages - count_from(@messages, player)
 }
 
-// This is the same game as `earlier`, with the same mazes, and no message lost or given back.
+// This is the same game as `earlier`, with its mazes and level, and no message lost or given back.
 pub spec fn Game.continues(self, earlier: Game) -> Bool {
   @pair() == earlier.pair()
+    and @level() == earlier.level()
     and @messages.first_items(earlier.messages.size) == earlier.messages
     and every player: Seat { @messages_left(player) <= earlier.messages_left(player) }
 }
@@ -72,9 +74,9 @@ pub fn Game.new(take dealt: Deal) -> Game {
   claim result.now.position.left == dealt.chart.pair.mazes.left.start
   claim result.now.position.right == dealt.chart.pair.mazes.right.start
   claim result.now.route.is_empty() and result.now.turn == :left and result.undos == 0
-  claim is_winnable(result.deal.chart.pair, result.now)
-  claim result.messages.is_empty()
-  claim every player: Seat { result.messages_left(player) == message_allowance }
+  claim is_winnable(result.deal, result.now)
+  claim result.level() == dealt.level and result.messages.is_empty()
+  claim every player: Seat { result.messages_left(player) == dealt.level.messages }
 
   start = Progress { position: dealt.chart.pair.start(), turn: :left, route: [] }
   Game { deal: Frozen.of(dealt), now: start, previous: start }
@@ -92,6 +94,7 @@ pub spec fn Game.looks_like(self, another: Game, viewer: Seat) -> Bool {
     and @now.position.at(viewer) == another.now.position.at(viewer)
     and @pair().mazes.at(friend).plate(@now.position.at(friend))
       == another.pair().mazes.at(friend).plate(another.now.position.at(friend))
+    and @level() == another.level()
     and @now.turn == another.now.turn
     and @now.route == another.now.route
     and @undos == another.undos
@@ -108,10 +111,10 @@ pub fn Game.status(self) -> Status {
   claim (result is :escaped)
     == (@now.position.left == @pair().mazes.left.exit
       and @now.position.right == @pair().mazes.right.exit)
-  claim (result is :stuck) == not is_winnable(@pair(), @now)
+  claim (result is :stuck) == not is_winnable(@deal, @now)
 
   if @now.position == @pair().exits() { return :escaped }
-  if @deal.chart.has_escape(@now.position, @now.moves_left()) { :playing } else { :stuck }
+  if @deal.chart.has_escape(@now.position, @moves_left()) { :playing } else { :stuck }
 }
 
 // Whether there would be no escape even with unlimited moves.
@@ -150,7 +153,7 @@ pub fn Game.step(edit self, mover: Seat, way: Direction) {
 pub fn Game.undo(edit self) {
   claim succeeds == ((old self).status() is :stuck)
   claim if fails { identical(self, old self) }
-  claim if succeeds { @is_undo_of(old self) and is_winnable(@pair(), @now) }
+  claim if succeeds { @is_undo_of(old self) and is_winnable(@deal, @now) }
 
   if @status() is not :stuck { fail Refusal.nothing_to_undo }
   @now = @previous

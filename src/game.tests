@@ -2,7 +2,9 @@ import random
 import ./model { Model }
 import ./samples { pair_with_trap, sample_pair }
 
-fn game_on(pair: Pair) -> Game { Game(Deal.of(pair) else panic("the pair has no escape")) }
+fn game_on(pair: Pair, level: Level = :normal) -> Game {
+  Game(Deal.of(pair, level) else panic("the pair has no escape"))
+}
 
 // Has the players take turns to make moves, which are given as the left player sees them.
 fn Game.play(edit self, moves: [Direction]) {
@@ -40,28 +42,39 @@ test "a move that shuts the players in has to be undone" {
   expect game.undo() fails :nothing_to_undo
 }
 
-test "the fiftieth move can win, and wasting one more is reported at once" {
-  var game = game_on(sample_pair())
-  game.play(List.filled(46, Direction.north))
+test "a level's last move can win, and wasting one more is reported at once" {
+  (level, moves) = each((Level.easy, 40), (Level.normal, 50), (Level.hard, 55))
+  var game = game_on(sample_pair(), level)
+  game.play(List.filled(moves - 4, Direction.north))
   expect game.status() == :playing
   game.play([:north])
   expect game.status() == :stuck and not game.is_shut_in()
 
   game.undo()
   game.play([:east, :east, :south, :north])
-  expect game.status() == :stuck and game.now.moves_left() == 0
+  expect game.status() == :stuck and game.moves_left() == 0
   game.undo()
   game.play([:south])
-  expect game.status() == :escaped and game.now.moves_left() == 0
+  expect game.status() == :escaped and game.moves_left() == 0
+}
+
+test "each player has their level's messages" {
+  (level, messages) = each((Level.easy, 8), (Level.normal, 6), (Level.hard, 4))
+  var game = game_on(sample_pair(), level)
+  for sender in Seat.all {
+    for _ in 0..messages { game.spend_message(sender, "hi") }
+    expect game.spend_message(sender, "hi") fails :out_of_messages
+  }
 }
 
 fn Game.as_drawn(self) -> Model { Model(@view(:left).picture(), @view(:right).picture()) }
 
 test "random play agrees with the model at each move, and undoing always leads out" {
   seed = each(0..6)
-  var game = Game(Deal.from_seed(seed)), rng = random.new(seed)
+  (level, moves) = each((Level.easy, 40), (Level.normal, 50), (Level.hard, 55))
+  var game = Game(Deal.from_seed(seed, level)), rng = random.new(seed)
   drawn = game.as_drawn()
-  var spots = drawn.players(), moves_left = 50
+  var spots = drawn.players(), moves_left = moves
   while spots != drawn.exits() {
     expect game.status() == :playing
     move = Direction.all[rng.below(4)]
@@ -77,7 +90,7 @@ test "random play agrees with the model at each move, and undoing always leads o
       game.undo()
     }
 
-    expect game.as_drawn().players() == spots and game.now.moves_left() == moves_left
+    expect game.as_drawn().players() == spots and game.moves_left() == moves_left
   }
 
   expect game.status() == :escaped

@@ -100,6 +100,21 @@ pub fn Model.shortest_route(self, from: Spots) -> Text? {
   }
 }
 
+// Returns one of the shortest series of moves that leave no way out, if it has at most 12, and none
+// of the moves before its last leaves too few of the game's `moves`.
+pub fn Model.trap(self, moves: Int) -> Text? {
+  var seen = Set.of([@players()]), queue = Deque<Text>()
+  queue.push_back("")
+  loop {
+    route = try queue.pop_front()
+    way_out = @shortest_route(@end_of(route)) else return route
+    if route.size == 12 or route.size + way_out.size > moves { continue }
+    for way in ["n", "s", "e", "w"] {
+      if seen.add(@end_of(route + way)) { queue.push_back(route + way) }
+    }
+  }
+}
+
 // What to type for a route's move number `turn`, from 0. The right player makes the odd ones.
 pub fn typed(route: Str, turn: Int) -> Text { as_seen_by(turn % 2, route[turn..turn + 1]) }
 

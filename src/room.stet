@@ -138,7 +138,7 @@ fn Room.key_notice(self, reader: Seat) -> Text {
   "Keep this to yourself. If you're cut off, type: join {@code} {@keys.at(reader)}"
 }
 
-fn random_game() -> Game { Game(Deal.from_seed(Random.below(Int.max_value()))) }
+fn random_game() -> Game { Game(Deal.from_seed(Random.below(Int.max_value()), :normal)) }
 
 fn Room.current_game(self) -> edit Game { @game else panic("a room that has been full has a game") }
 

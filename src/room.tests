@@ -8,7 +8,7 @@ fn room_with(pair: Pair) -> Room {
     code: "CODE",
     keys: sample_keys,
     players: Both { left: Player {}, right: Player {} },
-    game: Game(Deal.of(pair) else panic("the pair has no escape")),
+    game: Game(Deal.of(pair, :normal) else panic("the pair has no escape")),
   }
 }
 

@@ -1,5 +1,4 @@
 // Puts a game into words for one of its players.
-import ./deal { move_allowance }
 import ./game { Game, Message, Refusal }
 import ./maze { Direction }
 import ./mirror { seen_from }
@@ -17,9 +16,10 @@ pub proof fn words_hide_friend(reader: Seat, one: Game, another: Game, before: V
 }
 
 pub fn opening(game: Game, reader: Seat, with_messages: Bool) -> Text {
+  level = game.level()
   messages = if with_messages { recap(game.messages, reader) } else { "" }
   """
-      Stand on both exits at once, within {move_allowance} moves. Take turns to type n, s, e or w.
+      Stand on both exits at once, within {level.moves} moves. Take turns to type n, s, e or w.
       Each step pulls the other player the same way, but with east and west swapped.
       A door is open only while your friend stands on its plate, in their maze.
       Type "say" and a message to tell your friend what you need.
@@ -52,7 +52,7 @@ pub fn scene(game: Game, reader: Seat) -> Text {
 
 fn whose_turn(game: Game, reader: Seat) -> Text {
   turn = if game.now.turn == reader { "Your turn." } else { "Your friend's turn." }
-  moves = game.now.moves_left().with_noun("move", "moves")
+  moves = game.moves_left().with_noun("move", "moves")
   "{moves} left. {messages_left(game, reader)} {turn}"
 }
 

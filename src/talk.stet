@@ -4,8 +4,7 @@ import tasks
 import server/auth_throttle
 import server/listener
 import ./command
-import ./deal { move_allowance }
-import ./game { message_allowance }
+import ./level { Level }
 import ./lobby { Member }
 import ./room { max_message_chars }
 import ./view { legend }
@@ -24,7 +23,7 @@ const no_seat = """
     """
 
 const help: Text = """
-    You and your friend win by standing on both exits at once, within {move_allowance} moves.
+    You and your friend win by standing on both exits at once, within {Level.normal.moves} moves.
     You take turns. A step pulls the other player too, with east and west swapped.
     A wall stops only the one who meets it, even on their own turn, so bump into
     walls to get out of step. A door is open while your friend is on its plate.
@@ -34,7 +33,7 @@ const help: Text = """
       new         open a room
       join CODE   join your friend's room. To come back to a game, add your key
       n s e w     step north (up), south (down), east (right) or west (left)
-      say TEXT    send one of your {message_allowance} messages, of up to {max_message_chars} characters
+      say TEXT    send one of your {Level.normal.messages} messages, of up to {max_message_chars} characters
       undo        take back a move that made escape impossible
       look        see your maze
       again       get new mazes, once you've both asked
