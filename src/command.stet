@@ -1,7 +1,14 @@
 // What a player can type.
+import ./level { Level }
 import ./maze { Direction }
 
-pub type Command = new | join(code: Text, key: Text?) | help | quit | act(Action)
+pub type Command =
+  | new(Level)
+  | join(code: Text, key: Text?)
+  | help
+  | quit
+  | act(Action)
+  | unknown_level
 
 // The commands that need a room.
 pub type Action = step(Direction) | undo | look | say(Text) | again
@@ -12,6 +19,7 @@ pub fn parse(line: [u8]) -> Command? {
   verb = word.lower_ascii()
   argument = rest else return parse_word(verb)
   match verb {
+    "new" => :new(parse_level(argument) else return :unknown_level)
     "join" => {
       (code, key) = argument.trim().cut(' ')
       :join(code.upper_ascii(), key.map(typed => typed.trim().upper_ascii()))
@@ -21,8 +29,10 @@ pub fn parse(line: [u8]) -> Command? {
   }
 }
 
+fn parse_level(word: Str) -> Level? { Level.from_name(word.trim().lower_ascii()) }
+
 table parse_word(word: Str) -> Command? {
-  "new"          => :new
+  "new"          => :new(:normal)
   "help"         => :help
   "quit"         => :quit
   "n" or "north" => :act(:step(:north))
@@ -35,14 +45,16 @@ table parse_word(word: Str) -> Command? {
   else           => none
 }
 
-expect parse(" NEW ") == :new
+expect parse(" NEW ") == :new(:normal)
+expect parse("new  Hard ") == :new(:hard)
 expect parse("join  abcd-2345") == :join("ABCD-2345", none)
 expect parse("join abcd-2345  wxyz-6789") == :join("ABCD-2345", "WXYZ-6789")
 expect parse("West") == :act(:step(:west))
 expect parse("SAY  Go  North ") == :act(:say("Go  North"))
 expect parse("say  ") is none
 expect parse("join") is none
-expect parse("new game") is none
+expect parse("new game") == :unknown_level
+expect parse("new easy hard") == :unknown_level
 expect parse([0xff]) is none
 
 test "a direction can be typed by its name or its letter" {

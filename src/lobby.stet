@@ -2,6 +2,7 @@
 import shared_state { SharedState, Table, Tx, Visitor }
 import tasks
 import ./command { Action }
+import ./level { Level }
 import ./room { Outbox, Room }
 import ./seat { Both, Seat }
 
@@ -56,11 +57,11 @@ fn random_keys() -> Both<Text> {
   }
 }
 
-pub fn open_room() -> Member {
+pub fn open_room(level: Level) -> Member {
   pass = shared_state.change(Shared, (lobby, _) => {
     var unused = random_code()
     while lobby.rooms.has(unused) { unused = random_code() }
-    lobby.rooms.put(unused, Booking { room: Room(unused, random_keys()) })
+    lobby.rooms.put(unused, Booking { room: Room(unused, random_keys(), level) })
     lobby.issue_pass(unused, :left)
   })
 

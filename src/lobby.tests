@@ -1,8 +1,8 @@
 test "a new room never replaces one that has the same code" with Shared = new() {
   for _ in 0..code_size { Random.below.answer_next(0) }
-  first = open_room()
+  first = open_room(:normal)
   for _ in 0..code_size { Random.below.answer_next(0) }
-  second = open_room()
+  second = open_room(:normal)
   expect first.pass.code == "AAAA-AAAA" and second.pass.code != first.pass.code
 }
 
@@ -23,7 +23,7 @@ fn Member.read_key(self) -> Text {
 test "a member who has lost their seat can't act, read or leave for its new holder"
     with Shared = new() {
   has_left = each(false, true)
-  host = open_room()
+  host = open_room(:normal)
   stale = join(host.pass.code, none) else panic("no seat")
   key = stale.read_key()
   if has_left { leave(stale.pass) }
@@ -45,7 +45,7 @@ test "a member who has lost their seat can't act, read or leave for its new hold
 }
 
 test "a cleanup that runs twice tells the friend once" with Shared = new() {
-  host = open_room()
+  host = open_room(:normal)
   guest = join(host.pass.code, none) else panic("no seat")
   for _ in 0..2 { leave(guest.pass) }
   expect host.take_outbox().text.count("Your friend has left.") == 1

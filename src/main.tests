@@ -4,7 +4,7 @@ import net
 import tasks
 import server/scenarios { checkpoint, close, send_sigterm, wait, write_bytes }
 import ./model { Model, picture_lines }
-import ./referee { Heard, Referee, below_legend }
+import ./referee { Heard, Referee, Tier, below_legend }
 
 const names: List<Text> = ["ann", "bob"]
 
@@ -26,7 +26,9 @@ fn send(player: Str, line: Str) -> Text { write_bytes(player, "{line}\n", 1s).by
 fn receive(player: Str) -> Text { write_bytes(player, "", 1s).bytes().utf8_lossy() }
 
 // Returns the new room's code.
-fn open_room(player: Str) -> Text { send(player, "new").words().last() else panic("no reply") }
+fn open_room(player: Str, line: Str = "new") -> Text {
+  send(player, line).words().last() else panic("no reply")
+}
 
 // Finds the key that a player is given as their first game begins.
 fn key_in(opening: Str) -> Text {
@@ -369,11 +371,11 @@ type Events = List<Event> where it.size <= 24
 // Ann and bob, in a room on the real server, with a referee who checks all that they're sent.
 data Friends { code: Text, keys: [Text; 2], judge: Referee, connections: List<Text> = names }
 
-fn Friends.new() -> Friends {
-  code = open_room("ann")
+fn Friends.new(tier: Tier = :normal) -> Friends {
+  code = open_room("ann", "new {tier.name}")
   bobs_opening = send("bob", "join {code}")
   openings = [receive("ann"), bobs_opening]
-  Friends { code, keys: [key_in(openings[0]), key_in(openings[1])], judge: Referee(openings) }
+  Friends { code, keys: [key_in(openings[0]), key_in(openings[1])], judge: Referee(openings, tier) }
 }
 
 fn Friends.hear(self, actor: Player, line: Str) -> Heard {
@@ -401,7 +403,7 @@ fn Friends.play(edit self, event: Event) {
       @come_back()
     }
     :take_over(actor) => _ = @take_over(actor)
-    :blunder(way) => @follow(way.name.repeat(50))
+    :blunder(way) => @follow(way.name.repeat(@judge.round.tier.moves))
     :finish => {
       if @judge.round.outlook is :too_slow | :shut_in {
         @come_back()
@@ -463,16 +465,16 @@ fn Friends.take_over(edit self, player: Player) -> Text {
 }
 
 // Both players come back at the end, so that the referee sees what's kept of all that was said.
-fn play_out(events: [Event]) {
+fn play_out(events: [Event], tier: Tier = :normal) {
   with_server(() => {
-    var friends = Friends()
+    var friends = Friends(tier)
     for event in events + [:take_over(0), :take_over(1)] { friends.play(event) }
   })
 }
 
-test "any mix of play, leaving and new mazes agrees with the referee" (events: Events)
+test "any mix of play, leaving and new mazes agrees with the referee" (events: Events, tier: Tier)
     with scenarios {
-  play_out(events)
+  play_out(events, tier)
 }
 
 test "a request for new mazes lapses when its maker leaves, but not when their friend does"
@@ -595,5 +597,54 @@ test "a player who comes back as their friend is talking sees each message once"
     replies = simulate(only: [], () => tasks.map(typed, ((player, line)) => send(player, line)))
     heard = replies[1] + receive("bob-again")
     expect heard.words().filter(word => word.starts_with("#")).join(" ") == "#1 #2 #3"
+  })
+}
+
+test "a bare `new` opens a normal room, and the welcome mentions the others" with scenarios {
+  with_server(() => {
+    expect receive("ann").contains(`To pick a level, type "new easy", "new normal" or "new hard".`)
+    expect send("bob", "join {open_room("ann")}").contains("\nLevel: normal.\n")
+  })
+}
+
+test "a hard room has 55 moves, 4 messages and a trap" with scenarios {
+  with_server(() => {
+    _ = receive("ann")
+    expect send("ann", "new extreme") == "The levels are easy, normal and hard.\n"
+    expect send("ann", "look").starts_with(`First type "new"`)
+
+    code = open_room("ann", "NEW Hard")
+    bobs_opening = send("bob", "join {code}")
+    openings = [receive("ann"), bobs_opening]
+    for opening in openings {
+      expect opening.contains("\nLevel: hard.\nStand on both exits at once, within 55 moves.")
+      expect opening.contains("\n55 moves left. You have 4 messages.")
+    }
+
+    keys = [key_in(openings[0]), key_in(openings[1])]
+    var friends = Friends { code, keys, judge: Referee(openings, :hard) }
+    for _ in 0..4 { friends.say(0, "hi") }
+    expect send("ann", "say hi") == "You have no messages left.\n"
+
+    trap = friends.judge.round.drawn.trap(55) else panic("the deal has no trap")
+    friends.follow(trap)
+    expect trap.size <= 12 and send("ann", "look").contains("no way out remains")
+    friends.play(:undo(0))
+    expect friends.judge.round.route == trap[..trap.size - 1]
+  })
+}
+
+test "an easy room has 40 moves and 8 messages, all shown on coming back" with scenarios {
+  with_server(() => {
+    var friends = Friends(:easy)
+    for player in 0..2 {
+      for _ in 0..8 { friends.say(player, "hi") }
+      expect send(names[player], "say hi") == "You have no messages left.\n"
+    }
+
+    friends.quit(1)
+    opening = send("bob", "join {friends.code} {friends.keys[1]}")
+    expect opening.contains("\nLevel: easy.\n") and opening.count(": hi\n") == 16
+    expect opening.contains("\n40 moves left. You have 0 messages.")
   })
 }

@@ -15,6 +15,7 @@ spec fn hides_friend(before: Twins, after: Twins) -> Bool {
 spec fn Twins.look_alike(self) -> Bool {
   @one.code == @another.code
     and @one.keys.at(@reader) == @another.keys.at(@reader)
+    and @one.first_level == @another.first_level
     and @seat_alike(:left)
     and @seat_alike(:right)
     and match (@one.game, @another.game) {
@@ -39,12 +40,18 @@ spec fn Twins.read_alike(self) -> Bool {
   @one.players.at(@reader)?.outbox == @another.players.at(@reader)?.outbox
 }
 
-pub fn Twins.new(code: Str, keys: Both<Text>, other_keys: Both<Text>, reader: Seat) -> Twins {
+pub fn Twins.new(
+  code: Str,
+  keys: Both<Text>,
+  other_keys: Both<Text>,
+  level: Level,
+  reader: Seat,
+) -> Twins {
   proved require keys.left != keys.right, other_keys.left != other_keys.right
   proved require keys.at(reader) == other_keys.at(reader)
   claim result.look_alike() and result.read_alike()
 
-  Twins { one: Room(code, keys), another: Room(code, other_keys), reader }
+  Twins { one: Room(code, keys, level), another: Room(code, other_keys, level), reader }
 }
 
 // The rooms' keys may differ, so a caller who has a seat's key in one has it in the other too.

@@ -7,12 +7,19 @@ pub type Heard = [Text; 2]
 
 pub type Outlook = open | too_slow | shut_in | escaped
 
+pub table Tier | fewest: Int | most: Int | moves: Int | messages: Int {
+  easy         | 7           | 11        | 40         | 8
+  normal       | 12          | 18        | 50         | 6
+  hard         | 20          | 26        | 55         | 4
+}
+
 // One pair of mazes, and the play in it. `route` has a letter for each move, as player 0 sees it.
 pub data Round {
   drawn: Model,
+  tier: Tier,
   route: Text = "",
   undos: Int = 0,
-  messages: [Int; 2] = [6, 6],
+  messages: [Int; 2],
   paid_for: List<(Int, Text)> = [],  // each message's sender and text
   outlook: Outlook = :open,
 }
@@ -26,7 +33,7 @@ fn Round.move(edit self, way: Str) {
   @outlook = match @drawn.shortest_route(@spots())?.size {
     none => :shut_in
     some(0) => :escaped
-    some(needed) => if @route.size + needed <= 50 { :open } else { :too_slow }
+    some(needed) => if @route.size + needed <= @tier.moves { :open } else { :too_slow }
   }
 }
 
@@ -63,7 +70,7 @@ fn Round.check_scene(self, reader: Int, text: Str) {
   prompt = below else panic("player {reader} wasn't shown their maze as it stands:\n{text}")
   match @outlook {
     :open => {
-      moves = (50 - @route.size).with_noun("move", "moves")
+      moves = (@tier.moves - @route.size).with_noun("move", "moves")
       turn = if reader == @turn() { "Your turn." } else { "Your friend's turn." }
       expect prompt == "{moves} left. {@allowance(reader)} {turn}\n"
     }
@@ -73,6 +80,17 @@ fn Round.check_scene(self, reader: Int, text: Str) {
     }
     :escaped => @check_result(reader, prompt.lines())
   }
+}
+
+fn Round.check_opening(self, reader: Int, text: Str) {
+  expect "\n{text}".contains(
+    "\nLevel: {@tier.name}.\nStand on both exits at once, within {@tier.moves} moves."
+  )
+  @check_scene(reader, text)
+}
+
+fn Round.fewest_moves(self) -> Int {
+  @drawn.shortest_route(@drawn.players())?.size else panic("the deal has no escape")
 }
 
 // What a player who comes back has to be shown below the legend.
@@ -97,7 +115,7 @@ fn Round.allowance(self, reader: Int) -> Text {
 }
 
 fn Round.check_result(self, reader: Int, lines: [Str]) {
-  fewest = @drawn.shortest_route(@drawn.players())?.size else panic("the deal has no escape")
+  fewest = @fewest_moves()
   comparison = if @route.size == fewest {
     "You matched it!"
   } else {
@@ -115,11 +133,12 @@ fn Round.check_result(self, reader: Int, lines: [Str]) {
 // Each method follows one thing that a player did, and checks what both were sent.
 pub type Referee { pub readonly round: Round, pub readonly away: Int? = none, asker: Int? = none }
 
-pub fn Referee.new(openings: Heard) -> Referee {
-  round = Round { drawn: Model(openings[0], openings[1]) }
+pub fn Referee.new(openings: Heard, tier: Tier) -> Referee {
+  round = Round { drawn: Model(openings[0], openings[1]), tier, messages: [tier.messages; 2] }
+  expect tier.fewest <= round.fewest_moves() <= tier.most
   for reader, text in openings {
     expect below_legend(text) == ""
-    round.check_scene(reader, text)
+    round.check_opening(reader, text)
   }
 
   Referee { round }
@@ -202,7 +221,7 @@ pub fn Referee.again(edit self, actor: Int, heard: Heard) {
   if @away is not none { return check_paused(heard, actor) }
   if @asker == 1 - actor {
     expect Model(heard[0], heard[1]) != @round.drawn
-    self = Referee(heard)
+    self = Referee(heard, @round.tier)
     return
   }
 
@@ -227,6 +246,6 @@ pub fn Referee.come_back(edit self, returner: Int, heard: Heard) {
     expect text.contains("wants new mazes") == (reader == returner and @asker == 1 - returner)
     if @away == reader { continue }
     expect below_legend(text) == if reader == returner { @round.recap(reader) } else { "" }
-    @round.check_scene(reader, text)
+    @round.check_opening(reader, text)
   }
 }

@@ -4,6 +4,7 @@ part privacy
 import ./command { Action }
 import ./deal { Deal }
 import ./game { Game, Message }
+import ./level { Level }
 import ./maze { Direction }
 import ./seat { Both, Seat }
 import ./story
@@ -21,9 +22,17 @@ type Player { outbox: Outbox = Outbox {}, wants_new_game: Bool = false }
 
 // There is no game until the second player first arrives. Both players know the code, so from then
 // on it takes a seat's own key to sit there. Otherwise one could look at the other's maze.
-pub type Room { code: Text, keys: Both<Text>, players: Both<Player?>, game: Game? = none }
+pub type Room {
+  code: Text,
+  keys: Both<Text>,
+  first_level: Level,
+  players: Both<Player?>,
+  game: Game? = none,
+}
   claim @keys.left != @keys.right
-  claim every method except [player, current_game] { @code == old @code and @keys == old @keys }
+  claim every method except [player, current_game] {
+    @code == old @code and @keys == old @keys and @first_level == old @first_level
+  }
   // A second request for new mazes settles the first.
   claim not (@players.left?.wants_new_game == true and @players.right?.wants_new_game == true)
   // Only `again` can lose a game, and `act` says when. The last two here change nothing themselves.
@@ -52,11 +61,11 @@ spec fn Room.has_asked(self, asker: Seat) -> Bool {
 }
 
 // Opens a room, with its first player in the left seat.
-pub fn Room.new(code: Str, keys: Both<Text>) -> Room {
+pub fn Room.new(code: Str, keys: Both<Text>, first_level: Level) -> Room {
   proved require keys.left != keys.right
-  claim result.code == code and result.keys == keys
+  claim result.code == code and result.keys == keys and result.first_level == first_level
 
-  var room = Room { code, keys, players: Both { left: Player {}, right: none } }
+  var room = Room { code, keys, first_level, players: Both { left: Player {}, right: none } }
   room.tell(:left, room.waiting_notice())
   room
 }
@@ -126,7 +135,7 @@ pub fn Room.enter(edit self, key: Text?) -> Seat? {
   @tell(own.other(), "Your friend is here.")
   if @players.at(own.other())?.wants_new_game == true { @tell(own, request_notice) }
   if @game is none {
-    @game = random_game()
+    @game = random_game(@first_level)
     for reader in Seat.all { @tell(reader, @key_notice(reader)) }
   }
 
@@ -138,7 +147,7 @@ fn Room.key_notice(self, reader: Seat) -> Text {
   "Keep this to yourself. If you're cut off, type: join {@code} {@keys.at(reader)}"
 }
 
-fn random_game() -> Game { Game(Deal.from_seed(Random.below(Int.max_value()), :normal)) }
+fn random_game(level: Level) -> Game { Game(Deal.from_seed(Random.below(Int.max_value()), level)) }
 
 fn Room.current_game(self) -> edit Game { @game else panic("a room that has been full has a game") }
 
@@ -289,7 +298,7 @@ fn Room.ask_for_new_game(edit self, asker: Seat) {
   }
 
   @player(asker.other()).wants_new_game = false
-  @game = random_game()
+  @game = random_game(@current_game().level())
   @introduce_game()
 }
 

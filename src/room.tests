@@ -3,12 +3,13 @@ import ./samples { left_picture, pair_with_trap, right_picture, sample_pair }
 
 const sample_keys: Both<Text> = Both { left: "LEFT", right: "RIGHT" }
 
-fn room_with(pair: Pair) -> Room {
+fn room_with(pair: Pair, level: Level = :normal) -> Room {
   Room {
     code: "CODE",
     keys: sample_keys,
+    first_level: level,
     players: Both { left: Player {}, right: Player {} },
-    game: Game(Deal.of(pair, :normal) else panic("the pair has no escape")),
+    game: Game(Deal.of(pair, level) else panic("the pair has no escape")),
   }
 }
 
@@ -111,7 +112,7 @@ test "nothing that a player is sent shows their friend's walls or bumps" {
 
 test "the game waits while a seat is empty" {
   waiting = "Waiting for your friend, who should type: join CODE\n"
-  var unplayed = Room("CODE", sample_keys)
+  var unplayed = Room("CODE", sample_keys, :normal)
   expect unplayed.hear(:left, each("n", "undo", "look", "say hi", "again")).left
     == waiting.repeat(2)
 
@@ -185,8 +186,8 @@ test "a player who was cut off before they read a request for new mazes still he
 }
 
 test "the opening and the longest escape fit in 80 columns" {
-  var room = room_with(sample_pair())
+  var room = room_with(sample_pair(), :hard)
   room.introduce_game()
-  text = room.collect(:left) + room.play("n ".repeat(46) + "e w s s").left
-  expect text.contains("in 50 moves") and text.lines().all(line => line.size <= 80)
+  text = room.collect(:left) + room.play("n ".repeat(51) + "w e s s").left
+  expect text.contains("escaped, in 55 moves") and text.lines().all(line => line.size <= 80)
 }

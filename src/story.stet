@@ -19,6 +19,7 @@ pub fn opening(game: Game, reader: Seat, with_messages: Bool) -> Text {
   level = game.level()
   messages = if with_messages { recap(game.messages, reader) } else { "" }
   """
+      Level: {level.name}.
       Stand on both exits at once, within {level.moves} moves. Take turns to type n, s, e or w.
       Each step pulls the other player the same way, but with east and west swapped.
       A door is open only while your friend stands on its plate, in their maze.

@@ -15,7 +15,10 @@ const welcome = """
     THE MIRROR ESCAPE
     You and a friend are trapped in two mazes, and each can see only their own.
     Type "new" to open a room, "join CODE" to join your friend's, or "help".
+    To pick a level, type "new easy", "new normal" or "new hard".
     """
+
+const level_names = "The levels are easy, normal and hard."
 
 const no_seat = """
     No room with that code has a free seat for you.
@@ -64,7 +67,7 @@ fn find_room(edit connection: listener.Connection) -> Member? {
     }
 
     match command.parse(line) {
-      :new => return lobby.open_room()
+      :new(level) => return lobby.open_room(level)
       :join(code, key) => match take auth_throttle.attempt(
         auth_throttle.from_conn(connection.socket),
         () => lobby.join(code, key),
@@ -74,6 +77,7 @@ fn find_room(edit connection: listener.Connection) -> Member? {
         :try_later => connection.send("Too many wrong codes. Try again later.\n")
       }
       :help => connection.send("{help}\n")
+      :unknown_level => connection.send("{level_names}\n")
       :act(_) => connection.send("First type \"new\", or \"join CODE\".\n")
       :quit => {
         connection.send("Goodbye.\n")
@@ -104,7 +108,8 @@ fn play(edit connection: listener.Connection, member: Member) {
     match command.parse(line) {
       :act(action) => member.act(action)
       :help => connection.send("{help}\n")
-      :new | :join(_, _) => connection.send("You're in a room already.\n")
+      :unknown_level => connection.send("{level_names}\n")
+      :new(_) | :join(_, _) => connection.send("You're in a room already.\n")
       :quit => return connection.send("Goodbye.\n")
       none => reject(edit connection, line)
     }
