@@ -11,7 +11,7 @@ pub type Command =
   | unknown_level
 
 // The commands that need a room.
-pub type Action = step(Direction) | undo | look | say(Text) | again
+pub type Action = step(Direction) | undo | look | say(Text) | again(Level?)
 
 // Returns none if the line isn't a command. Case and the spaces around words don't matter.
 pub fn parse(line: [u8]) -> Command? {
@@ -20,6 +20,7 @@ pub fn parse(line: [u8]) -> Command? {
   argument = rest else return parse_word(verb)
   match verb {
     "new" => :new(parse_level(argument) else return :unknown_level)
+    "again" => :act(:again(parse_level(argument) else return :unknown_level))
     "join" => {
       (code, key) = argument.trim().cut(' ')
       :join(code.upper_ascii(), key.map(typed => typed.trim().upper_ascii()))
@@ -41,7 +42,7 @@ table parse_word(word: Str) -> Command? {
   "w" or "west"  => :act(:step(:west))
   "undo"         => :act(:undo)
   "look"         => :act(:look)
-  "again"        => :act(:again)
+  "again"        => :act(:again(none))
   else           => none
 }
 
@@ -55,6 +56,9 @@ expect parse("say  ") is none
 expect parse("join") is none
 expect parse("new game") == :unknown_level
 expect parse("new easy hard") == :unknown_level
+expect parse("Again ") == :act(:again(none))
+expect parse("again EASY") == :act(:again(:easy))
+expect parse("again please") == :unknown_level
 expect parse([0xff]) is none
 
 test "a direction can be typed by its name or its letter" {

@@ -360,7 +360,8 @@ type Event =
   | look(Player)
   | say(Player, Remark)
   | again(Player)
-  | leave(Player)  // If someone is away already, they come back instead.
+  | ask(Player, Tier)  // They name a level after "again".
+  | leave(Player)      // If someone is away already, they come back instead.
   | reconnect(Player)
   | take_over(Player)  // They come back while the server still has their old connection.
   | blunder(Way)       // They repeat this move until the game is decided.
@@ -387,7 +388,7 @@ fn Friends.hear(self, actor: Player, line: Str) -> Heard {
 
 fn Friends.play(edit self, event: Event) {
   match event {
-    :step(actor, _) | :undo(actor) | :look(actor) | :say(actor, _) | :again(actor)
+    :step(actor, _) | :undo(actor) | :look(actor) | :say(actor, _) | :again(actor) | :ask(actor, _)
         if @judge.away == actor => {
       @come_back()
       @play(event)
@@ -396,7 +397,8 @@ fn Friends.play(edit self, event: Event) {
     :undo(actor) => @judge.undo(actor, @hear(actor, "undo"))
     :look(actor) => @judge.look(actor, @hear(actor, "look"))
     :say(actor, remark) => @say(actor, remark.words())
-    :again(actor) => @judge.again(actor, @hear(actor, "again"))
+    :again(actor) => @judge.again(actor, none, @hear(actor, "again"))
+    :ask(actor, tier) => @judge.again(actor, tier, @hear(actor, "again {tier.name}"))
     :leave(actor) => if @judge.away is none { @leave(actor) } else { @come_back() }
     :reconnect(actor) => {
       if @judge.away is none { @leave(actor) }
@@ -647,4 +649,24 @@ test "an easy room has 40 moves and 8 messages, all shown on coming back" with s
     expect opening.contains("\nLevel: easy.\n") and opening.count(": hi\n") == 16
     expect opening.contains("\n40 moves left. You have 0 messages.")
   })
+}
+
+test "an unknown level changes nothing in a room" with scenarios {
+  with_server(() => {
+    var friends = Friends()
+    friends.play(:ask(0, :easy))
+    for line in ["again extreme", "again easy please", "new extreme"] {
+      expect friends.hear(1, line) == ["", "The levels are easy, normal and hard.\n"]
+    }
+
+    friends.play(:again(1))
+    expect friends.judge.round.tier == :easy
+  })
+}
+
+test "any two requests and an answer agree with the referee, before or after the escape"
+    with scenarios {
+  before: List<Event> = each([], [:step(0, :e)], [:finish])
+  answer = each(Event.again(0), Event.again(1), Event.ask(0, :normal), Event.ask(0, :easy))
+  play_out(before + [:ask(0, :easy), :ask(1, each(Tier.all)), answer])
 }

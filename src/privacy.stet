@@ -33,7 +33,7 @@ spec fn Twins.alike_games(self) -> (Game, Game)? {
 
 spec fn Twins.seat_alike(self, which: Seat) -> Bool {
   (@one.players.at(which) is none) == (@another.players.at(which) is none)
-    and @one.has_asked(which) == @another.has_asked(which)
+    and @one.request_of(which) == @another.request_of(which)
 }
 
 spec fn Twins.read_alike(self) -> Bool {
@@ -88,7 +88,7 @@ pub fn Twins.act(edit self, actor: Seat, action: Action) {
     :undo => @undo(actor)
     :look => @look(actor)
     :say(message) => @say(actor, message)
-    :again => @again(actor)
+    :again(named) => @again(actor, named)
   }
 }
 
@@ -130,14 +130,15 @@ fn Twins.say(edit self, actor: Seat, message: Str) {
   @another.act(actor, :say(message))
 }
 
-fn Twins.again(edit self, actor: Seat) {
-  @one.act(actor, :again)
-  @another.act(actor, :again)
+fn Twins.again(edit self, actor: Seat, named: Level?) {
+  @one.act(actor, :again(named))
+  @another.act(actor, :again(named))
 
   prove if not (old @one).is_full() { hides_friend(old self, self) }
-  prove if not (old @one).has_asked(actor.other()) { hides_friend(old self, self) }
+  prove if not (old @one).is_agreement(actor, :again(named)) { hides_friend(old self, self) }
   prove hides_friend(old self, self) by {
     unfold Room.ask_for_new_game
+    unfold Room.replace_game
     unfold Room.introduce_game
   }
 }

@@ -131,7 +131,11 @@ fn Round.check_result(self, reader: Int, lines: [Str]) {
 }
 
 // Each method follows one thing that a player did, and checks what both were sent.
-pub type Referee { pub readonly round: Round, pub readonly away: Int? = none, asker: Int? = none }
+pub type Referee {
+  pub readonly round: Round,
+  pub readonly away: Int? = none,
+  requests: [Tier?; 2] = [none, none],
+}
 
 pub fn Referee.new(openings: Heard, tier: Tier) -> Referee {
   round = Round { drawn: Model(openings[0], openings[1]), tier, messages: [tier.messages; 2] }
@@ -167,7 +171,7 @@ pub fn Referee.step(edit self, mover: Int, way: Str, heard: Heard) {
 
   before = @round.spots()
   @round.move(as_seen_by(mover, way))
-  if @asker == mover { @asker = none }
+  @requests[mover] = none
   for reader, text in heard {
     effort = if reader == mover { "You step" } else { "Your friend pulls you" }
     expect text.starts_with("{effort} {@round.news(reader, before)}\n\n+")
@@ -217,33 +221,47 @@ pub fn Referee.say(edit self, sender: Int, message: Str, heard: Heard) {
   check_words(heard, sender, "Sent. {@round.allowance(sender)}", "Your friend says: {message}")
 }
 
-pub fn Referee.again(edit self, actor: Int, heard: Heard) {
+fn request_notice(tier: Tier) -> Text {
+  "Your friend wants new mazes ({tier.name}). Type \"again\" to agree."
+}
+
+pub fn Referee.again(edit self, actor: Int, named: Tier?, heard: Heard) {
   if @away is not none { return check_paused(heard, actor) }
-  if @asker == 1 - actor {
-    expect Model(heard[0], heard[1]) != @round.drawn
-    self = Referee(heard, @round.tier)
-    return
+  (own, friends) = (@requests[actor], @requests[1 - actor])
+  wanted = [named, friends, own].filter_map(tier => tier).first() else @round.tier
+  if friends == wanted { return @agree(wanted, heard) }
+
+  wait = `Waiting for your friend to type "again" too.`
+  if own == wanted { return check_words(heard, actor, wait) }
+  if own is some(tier) and @round.outlook is not :escaped {
+    return check_words(heard, actor, "You have already asked for {tier.name} mazes.")
   }
 
-  request = if @asker == actor { "" } else { `Your friend wants new mazes. Type "again" to agree.` }
-  check_words(heard, actor, `Waiting for your friend to type "again" too.`, request)
-  @asker = actor
+  check_words(heard, actor, wait, request_notice(wanted))
+  @requests[actor] = wanted
+}
+
+fn Referee.agree(edit self, tier: Tier, heard: Heard) {
+  expect Model(heard[0], heard[1]) != @round.drawn
+  self = Referee(heard, tier)
 }
 
 pub fn Referee.leave(edit self, leaver: Int, friend_hears: Str) {
   @away = leaver
-  if @asker == leaver { @asker = none }
+  @requests[leaver] = none
   expect friend_hears.starts_with("Your friend has left.\n") and friend_hears.count("\n") == 2
 }
 
 pub fn Referee.come_back(edit self, returner: Int, heard: Heard) {
   if @away == returner { @away = none }
-  if @asker == returner { @asker = none }
+  @requests[returner] = none
   expect heard[returner].contains("You have joined your friend.") == (@away is none)
   expect heard[returner].contains("Waiting for your friend, who") == (@away is not none)
   for reader, text in heard {
     // A new connection knows nothing, so it's told of a request just if one is open.
-    expect text.contains("wants new mazes") == (reader == returner and @asker == 1 - returner)
+    request = if reader == returner { @requests[1 - returner] } else { none }
+    expect text.contains("wants new mazes") == (request is not none)
+    if request is some(tier) { expect text.contains("\n{request_notice(tier)}\n") }
     if @away == reader { continue }
     expect below_legend(text) == if reader == returner { @round.recap(reader) } else { "" }
     @round.check_opening(reader, text)

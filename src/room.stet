@@ -13,12 +13,11 @@ import ./story
 pub const max_message_chars = 120
 const max_outbox_size = 64 << 10  // A player who falls further behind than this is disconnected.
 
-const request_notice = `Your friend wants new mazes. Type "again" to agree.`
-
 // If `is_last` is set, the player's connection ends after the text is sent.
 pub data Outbox { text: Text = "", is_last: Bool = false }
 
-type Player { outbox: Outbox = Outbox {}, wants_new_game: Bool = false }
+// `request` is the level at which the player has asked for new mazes.
+type Player { outbox: Outbox = Outbox {}, request: Level? = none }
 
 // There is no game until the second player first arrives. Both players know the code, so from then
 // on it takes a seat's own key to sit there. Otherwise one could look at the other's maze.
@@ -33,10 +32,10 @@ pub type Room {
   claim every method except [player, current_game] {
     @code == old @code and @keys == old @keys and @first_level == old @first_level
   }
-  // A second request for new mazes settles the first.
-  claim not (@players.left?.wants_new_game == true and @players.right?.wants_new_game == true)
+  // A second request for the same level settles the first.
+  claim @players.left?.request is none or @players.left?.request != @players.right?.request
   // Only `again` can lose a game, and `act` says when. The last two here change nothing themselves.
-  claim every method except [act, perform, ask_for_new_game, player, current_game] {
+  claim every method except [act, perform, ask_for_new_game, replace_game, player, current_game] {
     @keeps_game_of(old self)
   }
 
@@ -55,9 +54,18 @@ spec fn obeys(before: Game, actor: Seat, action: Action, after: Game) -> Bool {
 
 spec fn Room.is_taken(self, place: Seat) -> Bool { @players.at(place) is not none }
 
-// Whether the player in that seat has a request for new mazes open.
-spec fn Room.has_asked(self, asker: Seat) -> Bool {
-  @players.at(asker) is some(player) and player.wants_new_game
+// The level that an action asks for new mazes at, if it does.
+spec fn Room.level_asked(self, actor: Seat, action: Action) -> Level? {
+  if not @is_full() { return none }
+  match action {
+    :again(some(named)) => named
+    :again(none) => @request_of(actor.other()) else @request_of(actor) else @game?.level()
+    else => none
+  }
+}
+
+spec fn Room.is_agreement(self, actor: Seat, action: Action) -> Bool {
+  @level_asked(actor, action) is some(asked) and asked == @request_of(actor.other())
 }
 
 // Opens a room, with its first player in the left seat.
@@ -81,6 +89,8 @@ fn Room.waiting_notice(self) -> Text {
 pub fn Room.is_empty(self) -> Bool { @players.left is none and @players.right is none }
 
 fn Room.is_full(self) -> Bool { @players.left is not none and @players.right is not none }
+
+fn Room.request_of(self, asker: Seat) -> Level? { @players.at(asker)?.request }
 
 fn Room.player(self, taken: Seat) -> edit Player {
   @players.at(taken) else panic("the seat is taken")
@@ -120,7 +130,7 @@ pub fn Room.enter(edit self, key: Text?) -> Seat? {
 
   // A player who comes back had left, so their request lapses.
   claim every asker: Seat {
-    @has_asked(asker) == (result != asker and (old self).has_asked(asker))
+    @request_of(asker) == if result == asker { none } else { (old self).request_of(asker) }
   }
 
   // They're sent the whole list of the game's messages, unless that would overflow their outbox.
@@ -133,7 +143,7 @@ pub fn Room.enter(edit self, key: Text?) -> Seat? {
   @players.at(own) = Player {}
   @tell(own, if @is_full() { "You have joined your friend." } else { @waiting_notice() })
   @tell(own.other(), "Your friend is here.")
-  if @players.at(own.other())?.wants_new_game == true { @tell(own, request_notice) }
+  if @request_of(own.other()) is some(wanted) { @tell(own, story.request(wanted)) }
   if @game is none {
     @game = random_game(@first_level)
     for reader in Seat.all { @tell(reader, @key_notice(reader)) }
@@ -167,7 +177,7 @@ pub fn Room.leave(edit self, leaver: Seat) {
 
   // The leaver's request lapses, and their friend's doesn't.
   claim every asker: Seat {
-    @has_asked(asker) == (asker != leaver and (old self).has_asked(asker))
+    @request_of(asker) == if asker == leaver { none } else { (old self).request_of(asker) }
   }
 
   @players.at(leaver) = none
@@ -176,8 +186,8 @@ pub fn Room.leave(edit self, leaver: Seat) {
 
 // While a seat is empty the game is paused, and the other player can only look at it.
 pub fn Room.act(edit self, actor: Seat, action: Action) {
-  spec asks = action is :again and (old self).is_full()
-  spec is_agreed = asks and (old self).has_asked(actor.other())
+  spec asked = (old self).level_asked(actor, action)
+  spec is_agreed = (old self).is_agreement(actor, action)
   claim if not (old self).is_full() { identical(@game, old @game) }
 
   // A step or an undo is carried out for whoever typed it, and nothing else moves the players.
@@ -185,28 +195,34 @@ pub fn Room.act(edit self, actor: Seat, action: Action) {
     @game is some(after) and obeys(before, actor, action, after)
   }
 
-  // One player alone can't throw the game away, and an agreement is good for just one new game.
+  // One player alone can't throw the game away, and an agreement is good for just one new game, at
+  // the level that both asked for.
   claim if is_agreed {
     @game is some(fresh)
       and fresh.now.route.is_empty()
-      and every asker: Seat { not @has_asked(asker) }
+      and fresh.level() == asked
+      and every asker: Seat { @request_of(asker) is none }
   } else {
     @keeps_game_of(old self)
   }
 
-  // Otherwise a request stands from its maker's own "again" until their own next move.
+  // Otherwise a request stands from its maker's own "again" until their own next move, and can be
+  // replaced only after the escape.
   claim if not is_agreed {
+    standing = (old self).request_of(actor)
+    may_ask = standing is none or (old @game)?.status() == :escaped
     has_moved = action is :step(_) and not identical(@game, old @game)
-    @has_asked(actor) == (asks or ((old self).has_asked(actor) and not has_moved))
-      and @has_asked(actor.other()) == (old self).has_asked(actor.other())
+    @request_of(actor.other()) == (old self).request_of(actor.other())
+      and @request_of(actor)
+        == if has_moved { none } else if asked is not none and may_ask { asked } else { standing }
   }
 
-  // Whatever a player does, their friend hears of it only if it's a move, an undo, a first request
-  // for new mazes, or a message that was paid for.
+  // Whatever a player does, their friend hears of it only if it's a move, an undo, a new request,
+  // an agreement, or a message that was paid for.
   claim if not identical(@players.at(actor.other()), (old @players).at(actor.other())) {
     match action {
       :look => false
-      :again => not (old self).has_asked(actor)
+      :again(_) => is_agreed or @request_of(actor) != (old self).request_of(actor)
       :step(_) | :undo => not identical(@game, old @game)
       :say(_) => old @game is some(before)
         and @game is some(after)
@@ -222,7 +238,7 @@ pub fn Room.act(edit self, actor: Seat, action: Action) {
       and after.messages == match action {
         :say(text) if after.messages_left(actor) < before.messages_left(actor) =>
           before.messages + [Message { sender: actor, text }]
-        :again if is_agreed => []
+        :again(_) if is_agreed => []
         else => before.messages
       }
   }
@@ -236,7 +252,7 @@ fn Room.perform(edit self, actor: Seat, action: Action) {
   match action {
     :step(way) => @step(actor, way)
     :undo => @undo(actor)
-    :again => @ask_for_new_game(actor)
+    :again(named) => @ask_for_new_game(actor, @level_meant(actor, named))
     :say(message) => @say(actor, message)
     :look => @tell(actor, story.scene(@current_game(), actor))
   }
@@ -245,7 +261,7 @@ fn Room.perform(edit self, actor: Seat, action: Action) {
 fn Room.step(edit self, mover: Seat, way: Direction) {
   before = Both { left: @current_game().view(:left), right: @current_game().view(:right) }
   @current_game().step(mover, way)
-  @player(mover).wants_new_game = false
+  @player(mover).request = none
   @tell(:left, story.latest_move(@current_game(), :left, before.left))
   @tell(:right, story.latest_move(@current_game(), :right, before.right))
 }
@@ -278,27 +294,34 @@ fn Room.say(edit self, sender: Seat, message: Str) {
   @tell(sender, "Sent. {story.messages_left(@current_game(), sender)}")
 }
 
+fn Room.level_meant(self, asker: Seat, named: Level?) -> Level {
+  named else @request_of(asker.other()) else @request_of(asker) else @current_game().level()
+}
+
 // It takes both players to leave a game for a new one. A request lapses if its maker plays on.
-fn Room.ask_for_new_game(edit self, asker: Seat) {
-  claim not @has_asked(asker.other())
-  claim if (old self).has_asked(asker.other()) {
-    @game is some(fresh)
-      and fresh.now.route.is_empty()
-      and fresh.messages.is_empty()
-      and not @has_asked(asker)
-  } else {
-    identical(@game, old @game) and @has_asked(asker)
+fn Room.ask_for_new_game(edit self, asker: Seat, wanted: Level) {
+  if @request_of(asker.other()) == wanted { return @replace_game(wanted) }
+
+  // Requests are free, so changing one at will would be a way around the limit on messages.
+  standing = @request_of(asker)
+  if standing is some(asked) and asked != wanted and @current_game().status() is not :escaped {
+    return @tell(asker, "You have already asked for {asked.name} mazes.")
   }
 
-  if not @player(asker.other()).wants_new_game {
-    is_repeat = replace(edit @player(asker).wants_new_game, true)
-    if not is_repeat { @tell(asker.other(), request_notice) }
+  @player(asker).request = wanted
+  if standing != wanted { @tell(asker.other(), story.request(wanted)) }
+  @tell(asker, `Waiting for your friend to type "again" too.`)
+}
 
-    return @tell(asker, `Waiting for your friend to type "again" too.`)
-  }
+fn Room.replace_game(edit self, level: Level) {
+  claim @game is some(fresh)
+    and fresh.now.route.is_empty()
+    and fresh.messages.is_empty()
+    and fresh.level() == level
+  claim every asker: Seat { @request_of(asker) is none }
 
-  @player(asker.other()).wants_new_game = false
-  @game = random_game(@current_game().level())
+  for asker in Seat.all { @player(asker).request = none }
+  @game = random_game(level)
   @introduce_game()
 }
 

@@ -164,7 +164,7 @@ test "a message that's too long or unsafe is neither sent nor counted" {
 }
 
 test "new mazes take both players, and come with full allowances" {
-  asked = "Your friend wants new mazes. Type \"again\" to agree.\n"
+  asked = "Your friend wants new mazes (normal). Type \"again\" to agree.\n"
   var room = room_with(sample_pair())
   _ = room.hear(:left, "say this is too hard")
   expect room.hear(:left, "again").right == asked
@@ -177,12 +177,49 @@ test "new mazes take both players, and come with full allowances" {
   expect room.hear(:left, "again").right == asked
 }
 
+fn notice(level: Str) -> Text {
+  "Your friend wants new mazes ({level}). Type \"again\" to agree.\n"
+}
+
+const wait_notice: Text = "Waiting for your friend to type \"again\" too.\n"
+
+test "requests for different levels both stand, and can't be changed before the escape" {
+  var room = room_with(sample_pair())
+  expect room.hear(:left, "again easy") == Both { left: wait_notice, right: notice("easy") }
+  expect room.hear(:right, "again hard") == Both { left: notice("hard"), right: wait_notice }
+  expect room.hear(:left, "look").left.contains(left_picture)
+  expect room.hear(:left, "again normal")
+    == Both { left: "You have already asked for easy mazes.\n", right: "" }
+  expect room.hear(:left, "again easy") == Both { left: wait_notice, right: "" }
+
+  heard = room.hear(:left, each("again", "again hard"))
+  for reader in Seat.all { expect heard.at(reader).starts_with("Level: hard.\n") }
+  expect room.hear(:right, "again") == Both { left: notice("hard"), right: wait_notice }
+}
+
+test "after the escape a request can be changed, and only a change is passed on" {
+  var room = room_with(sample_pair(), :easy)
+  _ = room.play("e w s s")
+  expect room.hear(:left, "again normal").right == notice("normal")
+  expect room.hear(:left, "again hard").right == notice("hard")
+  expect room.hear(:left, each("again", "again hard")) == Both { left: wait_notice, right: "" }
+  expect room.hear(:right, "again normal").left == notice("normal")
+}
+
+test "a bare `again` doesn't take up a request that has lapsed" {
+  var room = room_with(sample_pair())
+  _ = room.hear(:left, "again hard")
+  _ = room.play("e")
+  expect room.hear(:right, "again") == Both { left: notice("normal"), right: wait_notice }
+  expect room.current_game().now.route == [:east]
+}
+
 test "a player who was cut off before they read a request for new mazes still hears of it" {
   var room = room_with(sample_pair())
-  room.act(:left, :again)
+  room.act(:left, :again(none))
   room.leave(:right)
   _ = room.enter(sample_keys.right)
-  expect room.hear(:left, "again").right.count("Your friend wants new mazes.") == 1
+  expect room.hear(:left, "again").right.count("Your friend wants new mazes (normal).") == 1
 }
 
 test "the opening and the longest escape fit in 80 columns" {

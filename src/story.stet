@@ -1,5 +1,6 @@
 // Puts a game into words for one of its players.
 import ./game { Game, Message, Refusal }
+import ./level { Level }
 import ./maze { Direction }
 import ./mirror { seen_from }
 import ./seat { Seat }
@@ -122,6 +123,10 @@ fn changes(before: View, after: View) -> Text {
   }
 
   news
+}
+
+pub fn request(level: Level) -> Text {
+  "Your friend wants new mazes ({level.name}). Type \"again\" to agree."
 }
 
 pub table refusal(reason: Refusal) -> Str {
