@@ -70,7 +70,7 @@ pub spec fn Game.is_undo_of(self, earlier: Game) -> Bool {
     and identical(self, Game { ..earlier, now: earlier.previous, undos: @undos })
 }
 
-pub fn Game.new(take dealt: Deal) -> Game {
+pub fn Game.new(dealt: Frozen<Deal>) -> Game {
   claim result.now.position.left == dealt.chart.pair.mazes.left.start
   claim result.now.position.right == dealt.chart.pair.mazes.right.start
   claim result.now.route.is_empty() and result.now.turn == :left and result.undos == 0
@@ -79,7 +79,7 @@ pub fn Game.new(take dealt: Deal) -> Game {
   claim every player: Seat { result.messages_left(player) == dealt.level.messages }
 
   start = Progress { position: dealt.chart.pair.start(), turn: :left, route: [] }
-  Game { deal: Frozen.of(dealt), now: start, previous: start }
+  Game { deal: dealt, now: start, previous: start }
 }
 
 fn Game.pair(self) -> read Pair { @deal.chart.pair }

@@ -3,7 +3,7 @@ import ./model { Model }
 import ./samples { pair_with_trap, sample_pair }
 
 fn game_on(pair: Pair, level: Level = :normal) -> Game {
-  Game(Deal.of(pair, level) else panic("the pair has no escape"))
+  Game(Frozen.of(Deal.of(pair, level) else panic("the pair has no escape")))
 }
 
 // Has the players take turns to make moves, which are given as the left player sees them.
@@ -72,7 +72,7 @@ fn Game.as_drawn(self) -> Model { Model(@view(:left).picture(), @view(:right).pi
 test "random play agrees with the model at each move, and undoing always leads out" {
   seed = each(0..6)
   (level, moves) = each((Level.easy, 40), (Level.normal, 50), (Level.hard, 55))
-  var game = Game(Deal.from_seed(seed, level)), rng = random.new(seed)
+  var game = Game(Frozen.of(Deal.from_seed(seed, level))), rng = random.new(seed)
   drawn = game.as_drawn()
   var spots = drawn.players(), moves_left = moves
   while spots != drawn.exits() {

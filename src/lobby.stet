@@ -1,7 +1,9 @@
 // The rooms, which are all that connections share. A connection reaches its own through a Member.
+import cores
 import shared_state { SharedState, Table, Tx, Visitor }
 import tasks
 import ./command { Action }
+import ./deal { Deal }
 import ./level { Level }
 import ./room { Outbox, Room }
 import ./seat { Both, Seat }
@@ -57,11 +59,20 @@ fn random_keys() -> Both<Text> {
   }
 }
 
+// A hard deal takes tens of milliseconds. So it's made on another thread, and never during a
+// change, which would hold up every room.
+fn random_deal(level: Level) -> Frozen<Deal> {
+  seed = Random.below(Int.max_value())
+  tasks.uncanceled(forever, () => cores.compute(() => Frozen.of(Deal.from_seed(seed, level))))
+    else panic("only a cancel or a deadline stops the work")
+}
+
 pub fn open_room(level: Level) -> Member {
+  dealt = random_deal(level)
   pass = shared_state.change(Shared, (lobby, _) => {
     var unused = random_code()
     while lobby.rooms.has(unused) { unused = random_code() }
-    lobby.rooms.put(unused, Booking { room: Room(unused, random_keys(), level) })
+    lobby.rooms.put(unused, Booking { room: Room(unused, random_keys(), dealt) })
     lobby.issue_pass(unused, :left)
   })
 
@@ -94,11 +105,24 @@ fn leave(pass: Pass) {
 
 fn changes_to(code: Str) -> tasks.Notify { room_changed.derive_from_text(code) }
 
+// The room may change while mazes are being dealt, so the action is then judged afresh.
 pub fn Member.act(self, action: Action) {
+  var needed = @try_to_act(action, none)
+  while needed is some(level) { needed = @try_to_act(action, random_deal(level)) }
+}
+
+// If the action needs mazes that it wasn't given, this changes nothing and returns their level.
+fn Member.try_to_act(self, action: Action, dealt: Frozen<Deal>?) -> Level? {
   shared_state.change(Shared, (lobby, tx) => {
-    if not lobby.honors(@pass) { return }
-    lobby.rooms.at_to_edit(@pass.code).room.act(@pass.seat, action)
+    if not lobby.honors(@pass) { return none }
+    edit booking = lobby.rooms.at_to_edit(@pass.code)
+    if booking.room.level_to_deal(@pass.seat, action) is some(needed) and dealt?.level != needed {
+      return needed
+    }
+
+    booking.room.act(@pass.seat, action, dealt)
     tx.wake_all(changes_to(@pass.code))
+    none
   })
 }
 

@@ -1,7 +1,8 @@
+// A room draws its deal's seed, and then its code.
 test "a new room never replaces one that has the same code" with Shared = new() {
-  for _ in 0..code_size { Random.below.answer_next(0) }
+  for _ in 0..1 + code_size { Random.below.answer_next(0) }
   first = open_room(:normal)
-  for _ in 0..code_size { Random.below.answer_next(0) }
+  for _ in 0..1 + code_size { Random.below.answer_next(0) }
   second = open_room(:normal)
   expect first.pass.code == "AAAA-AAAA" and second.pass.code != first.pass.code
 }
@@ -49,4 +50,63 @@ test "a cleanup that runs twice tells the friend once" with Shared = new() {
   guest = join(host.pass.code, none) else panic("no seat")
   for _ in 0..2 { leave(guest.pass) }
   expect host.take_outbox().text.count("Your friend has left.") == 1
+}
+
+// Returns the host and the guest of a new game.
+fn seat_two() -> (Member, Member) {
+  host = open_room(:normal)
+  guest = join(host.pass.code, none) else panic("no seat")
+  _ = [host.take_outbox(), guest.take_outbox()]
+  (host, guest)
+}
+
+test "other rooms play on while mazes are dealt" with Shared = new() {
+  (host, guest) = seat_two()
+  (bystander, _friend) = seat_two()
+  host.act(:again(:hard))
+  _ = host.take_outbox()
+  tasks.all(
+    () => guest.act(:again(none)),
+    () => {
+      bystander.act(:look)
+      expect bystander.has_output() and not host.has_output()
+    },
+  )
+
+  expect host.take_outbox().text.starts_with("Level: hard.")
+}
+
+test "if a request lapses while its mazes are dealt, the agreement is only a request"
+    with Shared = new() {
+  (host, guest) = seat_two()
+  host.act(:again(:hard))
+  tasks.all(() => guest.act(:again(none)), () => host.act(:step(:north)))
+  heard = host.take_outbox().text
+  expect heard.ends_with("Your friend wants new mazes (normal). Type \"again\" to agree.\n")
+  expect not heard.contains("Level:")
+}
+
+test "if a request changes while its mazes are dealt, they're dealt again" with Shared = new() {
+  (host, guest) = seat_two()
+  host.act(:again(:hard))
+  tasks.all(
+    () => guest.act(:again(none)),
+    () => {
+      host.act(:step(:north))
+      host.act(:again(:easy))
+    },
+  )
+
+  heard = guest.take_outbox().text
+  expect heard.count("Level:") == 1 and heard.contains("Level: easy.")
+}
+
+test "two who agree at once to each other's requests get one new game" with Shared = new() {
+  (host, guest) = seat_two()
+  host.act(:again(:easy))
+  guest.act(:again(:hard))
+  simulate(only: [], () => tasks.all(() => host.act(:again(none)), () => guest.act(:again(none))))
+  for heard in [host.take_outbox().text, guest.take_outbox().text] {
+    expect heard.count("Level:") == 1
+  }
 }

@@ -15,7 +15,6 @@ spec fn hides_friend(before: Twins, after: Twins) -> Bool {
 spec fn Twins.look_alike(self) -> Bool {
   @one.code == @another.code
     and @one.keys.at(@reader) == @another.keys.at(@reader)
-    and @one.first_level == @another.first_level
     and @seat_alike(:left)
     and @seat_alike(:right)
     and match (@one.game, @another.game) {
@@ -44,14 +43,15 @@ pub fn Twins.new(
   code: Str,
   keys: Both<Text>,
   other_keys: Both<Text>,
-  level: Level,
+  dealt: Frozen<Deal>,
+  other_dealt: Frozen<Deal>,
   reader: Seat,
 ) -> Twins {
   proved require keys.left != keys.right, other_keys.left != other_keys.right
   proved require keys.at(reader) == other_keys.at(reader)
   claim result.look_alike() and result.read_alike()
 
-  Twins { one: Room(code, keys, level), another: Room(code, other_keys, level), reader }
+  Twins { one: Room(code, keys, dealt), another: Room(code, other_keys, other_dealt), reader }
 }
 
 // The rooms' keys may differ, so a caller who has a seat's key in one has it in the other too.
@@ -81,14 +81,27 @@ pub fn Twins.take_outbox(edit self, taker: Seat) {
   _ = @another.take_outbox(taker)
 }
 
+spec fn Twins.can_deal(self, actor: Seat, action: Action, dealt: Deal, other_dealt: Deal) -> Bool {
+  (if @one.level_to_deal(actor, action) is some(needed) { dealt.level == needed })
+    and (if @another.level_to_deal(actor, action) is some(needed) { other_dealt.level == needed })
+}
+
 // One proof for all the actions would be too large, so each has its own.
-pub fn Twins.act(edit self, actor: Seat, action: Action) {
+pub fn Twins.act(
+  edit self,
+  actor: Seat,
+  action: Action,
+  dealt: Frozen<Deal>,
+  other_dealt: Frozen<Deal>,
+) {
+  proved require @can_deal(actor, action, dealt, other_dealt)
+
   match action {
     :step(way) => @step(actor, way)
     :undo => @undo(actor)
     :look => @look(actor)
     :say(message) => @say(actor, message)
-    :again(named) => @again(actor, named)
+    :again(named) => @again(actor, named, dealt, other_dealt)
   }
 }
 
@@ -130,9 +143,17 @@ fn Twins.say(edit self, actor: Seat, message: Str) {
   @another.act(actor, :say(message))
 }
 
-fn Twins.again(edit self, actor: Seat, named: Level?) {
-  @one.act(actor, :again(named))
-  @another.act(actor, :again(named))
+fn Twins.again(
+  edit self,
+  actor: Seat,
+  named: Level?,
+  dealt: Frozen<Deal>,
+  other_dealt: Frozen<Deal>,
+) {
+  proved require @can_deal(actor, :again(named), dealt, other_dealt)
+
+  @one.act(actor, :again(named), dealt)
+  @another.act(actor, :again(named), other_dealt)
 
   prove if not (old @one).is_full() { hides_friend(old self, self) }
   prove if not (old @one).is_agreement(actor, :again(named)) { hides_friend(old self, self) }

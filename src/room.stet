@@ -24,13 +24,13 @@ type Player { outbox: Outbox = Outbox {}, request: Level? = none }
 pub type Room {
   code: Text,
   keys: Both<Text>,
-  first_level: Level,
+  first_deal: Frozen<Deal>,
   players: Both<Player?>,
   game: Game? = none,
 }
   claim @keys.left != @keys.right
   claim every method except [player, current_game] {
-    @code == old @code and @keys == old @keys and @first_level == old @first_level
+    @code == old @code and @keys == old @keys and identical(@first_deal, old @first_deal)
   }
   // A second request for the same level settles the first.
   claim @players.left?.request is none or @players.left?.request != @players.right?.request
@@ -69,11 +69,11 @@ spec fn Room.is_agreement(self, actor: Seat, action: Action) -> Bool {
 }
 
 // Opens a room, with its first player in the left seat.
-pub fn Room.new(code: Str, keys: Both<Text>, first_level: Level) -> Room {
+pub fn Room.new(code: Str, keys: Both<Text>, first_deal: Frozen<Deal>) -> Room {
   proved require keys.left != keys.right
-  claim result.code == code and result.keys == keys and result.first_level == first_level
+  claim result.code == code and result.keys == keys and identical(result.first_deal, first_deal)
 
-  var room = Room { code, keys, first_level, players: Both { left: Player {}, right: none } }
+  var room = Room { code, keys, first_deal, players: Both { left: Player {}, right: none } }
   room.tell(:left, room.waiting_notice())
   room
 }
@@ -127,6 +127,7 @@ pub fn Room.enter(edit self, key: Text?) -> Seat? {
   claim if result is some(given) { key != @keys.at(given.other()) }
   claim if result is none { identical(self, old self) }
   claim if old @game is not none { identical(@game, old @game) }
+  claim if old @game is none and result is not none { @game?.level() == @first_deal.level }
 
   // A player who comes back had left, so their request lapses.
   claim every asker: Seat {
@@ -145,7 +146,7 @@ pub fn Room.enter(edit self, key: Text?) -> Seat? {
   @tell(own.other(), "Your friend is here.")
   if @request_of(own.other()) is some(wanted) { @tell(own, story.request(wanted)) }
   if @game is none {
-    @game = random_game(@first_level)
+    @game = Game(@first_deal)
     for reader in Seat.all { @tell(reader, @key_notice(reader)) }
   }
 
@@ -156,8 +157,6 @@ pub fn Room.enter(edit self, key: Text?) -> Seat? {
 fn Room.key_notice(self, reader: Seat) -> Text {
   "Keep this to yourself. If you're cut off, type: join {@code} {@keys.at(reader)}"
 }
-
-fn random_game(level: Level) -> Game { Game(Deal.from_seed(Random.below(Int.max_value()), level)) }
 
 fn Room.current_game(self) -> edit Game { @game else panic("a room that has been full has a game") }
 
@@ -184,8 +183,17 @@ pub fn Room.leave(edit self, leaver: Seat) {
   @tell(leaver.other(), "Your friend has left.\n{@waiting_notice()}")
 }
 
+// Returns the level of the mazes that `act` would need for this action, if it would need any.
+pub fn Room.level_to_deal(self, actor: Seat, action: Action) -> Level? {
+  :again(named) = action else return none
+  if not @is_full() { return none }
+  wanted = @level_meant(actor, named)
+  if @request_of(actor.other()) == wanted { wanted } else { none }
+}
+
 // While a seat is empty the game is paused, and the other player can only look at it.
-pub fn Room.act(edit self, actor: Seat, action: Action) {
+pub fn Room.act(edit self, actor: Seat, action: Action, dealt: Frozen<Deal>? = none) {
+  proved require if @level_to_deal(actor, action) is some(needed) { dealt?.level == needed }
   spec asked = (old self).level_asked(actor, action)
   spec is_agreed = (old self).is_agreement(actor, action)
   claim if not (old self).is_full() { identical(@game, old @game) }
@@ -245,14 +253,14 @@ pub fn Room.act(edit self, actor: Seat, action: Action) {
 
   may_act = if action is :look { @game is not none } else { @is_full() }
   if not may_act { return @tell(actor, @waiting_notice()) }
-  @perform(actor, action) catch reason { @tell(actor, story.refusal(reason)) }
+  @perform(actor, action, dealt) catch reason { @tell(actor, story.refusal(reason)) }
 }
 
-fn Room.perform(edit self, actor: Seat, action: Action) {
+fn Room.perform(edit self, actor: Seat, action: Action, dealt: Frozen<Deal>?) {
   match action {
     :step(way) => @step(actor, way)
     :undo => @undo(actor)
-    :again(named) => @ask_for_new_game(actor, @level_meant(actor, named))
+    :again(named) => @ask_for_new_game(actor, @level_meant(actor, named), dealt)
     :say(message) => @say(actor, message)
     :look => @tell(actor, story.scene(@current_game(), actor))
   }
@@ -299,8 +307,10 @@ fn Room.level_meant(self, asker: Seat, named: Level?) -> Level {
 }
 
 // It takes both players to leave a game for a new one. A request lapses if its maker plays on.
-fn Room.ask_for_new_game(edit self, asker: Seat, wanted: Level) {
-  if @request_of(asker.other()) == wanted { return @replace_game(wanted) }
+fn Room.ask_for_new_game(edit self, asker: Seat, wanted: Level, dealt: Frozen<Deal>?) {
+  if @request_of(asker.other()) == wanted {
+    return @replace_game(dealt else panic("an agreement comes with a deal"))
+  }
 
   // Requests are free, so changing one at will would be a way around the limit on messages.
   standing = @request_of(asker)
@@ -313,15 +323,15 @@ fn Room.ask_for_new_game(edit self, asker: Seat, wanted: Level) {
   @tell(asker, `Waiting for your friend to type "again" too.`)
 }
 
-fn Room.replace_game(edit self, level: Level) {
+fn Room.replace_game(edit self, dealt: Frozen<Deal>) {
   claim @game is some(fresh)
     and fresh.now.route.is_empty()
     and fresh.messages.is_empty()
-    and fresh.level() == level
+    and fresh.level() == dealt.level
   claim every asker: Seat { @request_of(asker) is none }
 
   for asker in Seat.all { @player(asker).request = none }
-  @game = random_game(level)
+  @game = Game(dealt)
   @introduce_game()
 }
 

@@ -3,20 +3,24 @@ import ./samples { left_picture, pair_with_trap, right_picture, sample_pair }
 
 const sample_keys: Both<Text> = Both { left: "LEFT", right: "RIGHT" }
 
+fn deal_of(pair: Pair, level: Level) -> Frozen<Deal> {
+  Frozen.of(Deal.of(pair, level) else panic("the pair has no escape"))
+}
+
 fn room_with(pair: Pair, level: Level = :normal) -> Room {
   Room {
     code: "CODE",
     keys: sample_keys,
-    first_level: level,
+    first_deal: deal_of(pair, level),
     players: Both { left: Player {}, right: Player {} },
-    game: Game(Deal.of(pair, level) else panic("the pair has no escape")),
+    game: Game(deal_of(pair, level)),
   }
 }
 
 // Returns what each player is sent in answer to the line.
 fn Room.hear(edit self, actor: Seat, line: Str) -> Both<Text> {
   :act(action) = command.parse(line) else panic("that isn't an action")
-  @act(actor, action)
+  @act(actor, action, @level_to_deal(actor, action).map(needed => deal_of(sample_pair(), needed)))
   Both { left: @collect(:left), right: @collect(:right) }
 }
 
@@ -112,7 +116,7 @@ test "nothing that a player is sent shows their friend's walls or bumps" {
 
 test "the game waits while a seat is empty" {
   waiting = "Waiting for your friend, who should type: join CODE\n"
-  var unplayed = Room("CODE", sample_keys, :normal)
+  var unplayed = Room("CODE", sample_keys, deal_of(sample_pair(), :normal))
   expect unplayed.hear(:left, each("n", "undo", "look", "say hi", "again")).left
     == waiting.repeat(2)
 
