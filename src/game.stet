@@ -6,6 +6,9 @@ import ./mirror { Pair, Position, can_escape, end_of, is_fair_move, seen_from }
 import ./seat { Both, Seat }
 import ./view { View }
 
+pub const max_extra_moves = 10  // beyond the shortest escape, for 3 stars
+pub const max_undos = 3         // for 2 stars
+
 // All that a move changes.
 pub data Progress { position: Position, turn: Seat, route: List<Direction> }
 
@@ -191,4 +194,17 @@ pub fn Game.shortest_route(self) -> List<Direction>? {
   if @status() is not :escaped { return none }
   proof mirror.every_route_counts(@pair(), @pair().start(), @now.route, @now.route.size)
   @deal.chart.shortest_route(@pair().start())
+}
+
+// Returns the stars that the escape earned, or none if there hasn't been one.
+pub fn Game.stars(self) -> Int? {
+  claim (result is not none) == (@status() is :escaped)
+  claim if result is some(earned) {
+    is_wasteful = can_escape(@pair(), @pair().start(), @now.route.size - 11)
+    earned == if @undos > 3 { 1 } else if @undos != 0 or is_wasteful { 2 } else { 3 }
+  }
+
+  best = try @shortest_route()
+  if @undos == 0 and @now.route.size - best.size <= max_extra_moves { return 3 }
+  if @undos <= max_undos { 2 } else { 1 }
 }

@@ -114,6 +114,14 @@ fn Round.allowance(self, reader: Int) -> Text {
   "You have {@messages[reader].with_noun("message", "messages")}."
 }
 
+fn Round.stars(self) -> Int {
+  match @undos {
+    0 => if @route.size <= @fewest_moves() + 10 { 3 } else { 2 }
+    1..=3 => 2
+    else => 1
+  }
+}
+
 fn Round.check_result(self, reader: Int, lines: [Str]) {
   fewest = @fewest_moves()
   comparison = if @route.size == fewest {
@@ -125,8 +133,9 @@ fn Round.check_result(self, reader: Int, lines: [Str]) {
   expect lines[0]
     == "You both escaped, in {@route.size} moves with {@undos.with_noun("undo", "undos")}!"
   expect lines[1] == "The shortest escape is {fewest} moves. {comparison}"
-  expect as_seen_by(reader, lines[3].replace(" ", "").trim_prefix("yours:")) == @route
-  best = as_seen_by(reader, lines[4].replace(" ", "").trim_prefix("shortest:"))
+  expect lines[2] == "Stars: {@stars()} of 3."
+  expect as_seen_by(reader, lines[4].replace(" ", "").trim_prefix("yours:")) == @route
+  best = as_seen_by(reader, lines[5].replace(" ", "").trim_prefix("shortest:"))
   expect best.size == fewest and @drawn.end_of(best) == @drawn.exits()
 }
 

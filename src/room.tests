@@ -86,6 +86,23 @@ test "the result counts both players' undos, but not those that were refused" {
   }
 }
 
+// Escapes from `pair_with_trap`, with that many undos and that many moves more than the shortest.
+fn Room.escape(edit self, undos: Int, extra: Int) -> Both<Text> {
+  for _ in 0..undos { _ = @play("s undo") }
+  @play("n ".repeat(extra) + if extra % 2 == 0 { "e w s s" } else { "w e s s" })
+}
+
+test "an escape earns stars for few moves and few undos" {
+  (undos, extra, stars) = each((0, 0, 3), (0, 10, 3), (0, 11, 2), (1, 0, 2), (3, 36, 2), (4, 0, 1))
+  var room = room_with(pair_with_trap(), each(Level.all))
+  heard = room.escape(undos, extra)
+  for reader in Seat.all {
+    lines = heard.at(reader).lines()
+    shortest = lines.find_where(line => line.starts_with("The shortest")) else panic("no result")
+    expect lines[shortest + 1] == "Stars: {stars} of 3."
+  }
+}
+
 test "both are told of a fatal move, and either can undo it" {
   var room = room_with(pair_with_trap())
   before = Both { left: room.hear(:left, "look").left, right: room.hear(:right, "look").right }

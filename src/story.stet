@@ -71,12 +71,14 @@ fn dead_end(game: Game) -> Text {
 // Compares the players' escape with the shortest one.
 fn verdict(game: Game, reader: Seat) -> Text {
   best = game.shortest_route() else panic("the players have escaped")
+  stars = game.stars() else panic("the players have escaped")
   taken = game.now.route
   extra = taken.size - best.size
   comparison = if extra == 0 { "You matched it!" } else { "You took {extra} more." }
   """
       You both escaped, in {taken.size} moves with {game.undos.with_noun("undo", "undos")}!
       The shortest escape is {best.size} moves. {comparison}
+      Stars: {stars} of 3.
       From your side of the mirror:
         yours:    {spelled(taken, reader)}
         shortest: {spelled(best, reader)}
