@@ -11,7 +11,7 @@ pub type Command =
   | unknown_level
 
 // The commands that need a room.
-pub type Action = step(Direction) | undo | look | say(Text) | again(Level?)
+pub type Action = step(Direction) | undo | look | score | say(Text) | again(Level?)
 
 // Returns none if the line isn't a command. Case and the spaces around words don't matter.
 pub fn parse(line: [u8]) -> Command? {
@@ -42,6 +42,7 @@ table parse_word(word: Str) -> Command? {
   "w" or "west"  => :act(:step(:west))
   "undo"         => :act(:undo)
   "look"         => :act(:look)
+  "score"        => :act(:score)
   "again"        => :act(:again(none))
   else           => none
 }

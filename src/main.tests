@@ -358,6 +358,7 @@ type Event =
   | step(Player, Way)
   | undo(Player)
   | look(Player)
+  | score(Player)
   | say(Player, Remark)
   | again(Player)
   | ask(Player, Tier)  // They name a level after "again".
@@ -388,14 +389,20 @@ fn Friends.hear(self, actor: Player, line: Str) -> Heard {
 
 fn Friends.play(edit self, event: Event) {
   match event {
-    :step(actor, _) | :undo(actor) | :look(actor) | :say(actor, _) | :again(actor) | :ask(actor, _)
-        if @judge.away == actor => {
+    :step(actor, _)
+          | :undo(actor)
+          | :look(actor)
+          | :score(actor)
+          | :say(actor, _)
+          | :again(actor)
+          | :ask(actor, _) if @judge.away == actor => {
       @come_back()
       @play(event)
     }
     :step(actor, way) => @step(actor, way.name)
     :undo(actor) => @judge.undo(actor, @hear(actor, "undo"))
     :look(actor) => @judge.look(actor, @hear(actor, "look"))
+    :score(actor) => @judge.score(actor, @hear(actor, "score"))
     :say(actor, remark) => @say(actor, remark.words())
     :again(actor) => @judge.again(actor, none, @hear(actor, "again"))
     :ask(actor, tier) => @judge.again(actor, tier, @hear(actor, "again {tier.name}"))
@@ -466,11 +473,12 @@ fn Friends.take_over(edit self, player: Player) -> Text {
   shown
 }
 
-// Both players come back at the end, so that the referee sees what's kept of all that was said.
+// Both players come back at the end, so that the referee sees what's kept of all that was said and
+// done.
 fn play_out(events: [Event], tier: Tier = :normal) {
   with_server(() => {
     var friends = Friends(tier)
-    for event in events + [:take_over(0), :take_over(1)] { friends.play(event) }
+    for event in events + [:take_over(0), :take_over(1), :score(0)] { friends.play(event) }
   })
 }
 
@@ -645,6 +653,7 @@ test "an easy room has 40 moves and 8 messages, all shown on coming back" with s
     }
 
     friends.quit(1)
+    expect send("ann", "score").count(": 0 escaped, 0 given up, 0 stars\n") == 3
     opening = send("bob", "join {friends.code} {friends.keys[1]}")
     expect opening.contains("\nLevel: easy.\n") and opening.count(": hi\n") == 16
     expect opening.contains("\n40 moves left. You have 0 messages.")
@@ -669,4 +678,25 @@ test "any two requests and an answer agree with the referee, before or after the
   before: List<Event> = each([], [:step(0, :e)], [:finish])
   answer = each(Event.again(0), Event.again(1), Event.ask(0, :normal), Event.ask(0, :easy))
   play_out(before + [:ask(0, :easy), :ask(1, each(Tier.all)), answer])
+}
+
+test "a player who comes back after an escape sees the stars and the latest request"
+    with scenarios {
+  with_server(() => {
+    var friends = Friends(:easy)
+    for event in [Event.finish, :ask(0, :normal), :ask(0, :hard)] { friends.play(event) }
+    friends.quit(1)
+    heard = friends.hear(1, "join {friends.code} {friends.keys[1]}")
+    friends.judge.come_back(1, heard)
+    expect heard[1].contains(`Your friend wants new mazes (hard). Type "again" to agree.`)
+    expect heard[1].contains("\nStars: 3 of 3.\n")
+
+    friends.play(:again(1))
+    expect friends.judge.round.tier == :hard
+    expect send("bob", "score").starts_with("easy: 1 escaped, 0 given up, 3 stars\n")
+
+    // Another room has a record of its own.
+    _ = start_game("cat", "dan")
+    expect send("cat", "score").count(": 0 escaped, 0 given up, 0 stars\n") == 3
+  })
 }

@@ -15,6 +15,7 @@ spec fn hides_friend(before: Twins, after: Twins) -> Bool {
 spec fn Twins.look_alike(self) -> Bool {
   @one.code == @another.code
     and @one.keys.at(@reader) == @another.keys.at(@reader)
+    and @one.record == @another.record
     and @seat_alike(:left)
     and @seat_alike(:right)
     and match (@one.game, @another.game) {
@@ -100,6 +101,7 @@ pub fn Twins.act(
     :step(way) => @step(actor, way)
     :undo => @undo(actor)
     :look => @look(actor)
+    :score => @score(actor)
     :say(message) => @say(actor, message)
     :again(named) => @again(actor, named, dealt, other_dealt)
   }
@@ -136,6 +138,11 @@ fn Twins.look(edit self, actor: Seat) {
   }
 
   prove hides_friend(old self, self) by { cases @reader }
+}
+
+fn Twins.score(edit self, actor: Seat) {
+  @one.act(actor, :score)
+  @another.act(actor, :score)
 }
 
 fn Twins.say(edit self, actor: Seat, message: Str) {

@@ -144,6 +144,7 @@ pub type Referee {
   pub readonly round: Round,
   pub readonly away: Int? = none,
   requests: [Tier?; 2] = [none, none],
+  ended: List<(Tier, Int)> = [],  // each finished game's level and stars
 }
 
 pub fn Referee.new(openings: Heard, tier: Tier) -> Referee {
@@ -181,6 +182,7 @@ pub fn Referee.step(edit self, mover: Int, way: Str, heard: Heard) {
   before = @round.spots()
   @round.move(as_seen_by(mover, way))
   @requests[mover] = none
+  if @round.outlook is :escaped { @ended.push((@round.tier, @round.stars())) }
   for reader, text in heard {
     effort = if reader == mover { "You step" } else { "Your friend pulls you" }
     expect text.starts_with("{effort} {@round.news(reader, before)}\n\n+")
@@ -206,6 +208,16 @@ pub fn Referee.look(self, actor: Int, heard: Heard) {
   expect heard[actor].starts_with("\n+---+")
   @round.check_scene(actor, heard[actor])
   expect heard[1 - actor] == ""
+}
+
+pub fn Referee.score(self, actor: Int, heard: Heard) {
+  lines = Tier.all.map(tier => {
+    earned = @ended.filter(game => game.0 == tier).map(game => game.1)
+    stars = if earned.sum() == 1 { "1 star" } else { "{earned.sum()} stars" }
+    "{tier.name}: {earned.size} escaped, 0 given up, {stars}"
+  })
+
+  check_words(heard, actor, lines.join("\n"))
 }
 
 pub fn Referee.say(edit self, sender: Int, message: Str, heard: Heard) {
@@ -252,7 +264,7 @@ pub fn Referee.again(edit self, actor: Int, named: Tier?, heard: Heard) {
 
 fn Referee.agree(edit self, tier: Tier, heard: Heard) {
   expect Model(heard[0], heard[1]) != @round.drawn
-  self = Referee(heard, tier)
+  self = Referee { ..Referee(heard, tier), ended: @ended }
 }
 
 pub fn Referee.leave(edit self, leaver: Int, friend_hears: Str) {

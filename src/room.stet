@@ -6,6 +6,7 @@ import ./deal { Deal }
 import ./game { Game, Message }
 import ./level { Level }
 import ./maze { Direction }
+import ./record { Record }
 import ./seat { Both, Seat }
 import ./story
 
@@ -27,6 +28,7 @@ pub type Room {
   first_deal: Frozen<Deal>,
   players: Both<Player?>,
   game: Game? = none,
+  record: Record = Record {},
 }
   claim @keys.left != @keys.right
   claim every method except [player, current_game] {
@@ -191,7 +193,8 @@ pub fn Room.level_to_deal(self, actor: Seat, action: Action) -> Level? {
   if @request_of(actor.other()) == wanted { wanted } else { none }
 }
 
-// While a seat is empty the game is paused, and the other player can only look at it.
+// While a seat is empty the game is paused, and the other player can only look at it and
+// at the record.
 pub fn Room.act(edit self, actor: Seat, action: Action, dealt: Frozen<Deal>? = none) {
   proved require if @level_to_deal(actor, action) is some(needed) { dealt?.level == needed }
   spec asked = (old self).level_asked(actor, action)
@@ -229,7 +232,7 @@ pub fn Room.act(edit self, actor: Seat, action: Action, dealt: Frozen<Deal>? = n
   // an agreement, or a message that was paid for.
   claim if not identical(@players.at(actor.other()), (old @players).at(actor.other())) {
     match action {
-      :look => false
+      :look | :score => false
       :again(_) => is_agreed or @request_of(actor) != (old self).request_of(actor)
       :step(_) | :undo => not identical(@game, old @game)
       :say(_) => old @game is some(before)
@@ -251,7 +254,7 @@ pub fn Room.act(edit self, actor: Seat, action: Action, dealt: Frozen<Deal>? = n
       }
   }
 
-  may_act = if action is :look { @game is not none } else { @is_full() }
+  may_act = if action is :look | :score { @game is not none } else { @is_full() }
   if not may_act { return @tell(actor, @waiting_notice()) }
   @perform(actor, action, dealt) catch reason { @tell(actor, story.refusal(reason)) }
 }
@@ -263,6 +266,7 @@ fn Room.perform(edit self, actor: Seat, action: Action, dealt: Frozen<Deal>?) {
     :again(named) => @ask_for_new_game(actor, @level_meant(actor, named), dealt)
     :say(message) => @say(actor, message)
     :look => @tell(actor, story.scene(@current_game(), actor))
+    :score => @tell(actor, story.score(@record))
   }
 }
 
@@ -270,6 +274,12 @@ fn Room.step(edit self, mover: Seat, way: Direction) {
   before = Both { left: @current_game().view(:left), right: @current_game().view(:right) }
   @current_game().step(mover, way)
   @player(mover).request = none
+  if @current_game().stars() is some(earned) {
+    edit tally = @record.at(@current_game().level())
+    tally.escaped += 1
+    tally.stars += earned
+  }
+
   @tell(:left, story.latest_move(@current_game(), :left, before.left))
   @tell(:right, story.latest_move(@current_game(), :right, before.right))
 }

@@ -20,7 +20,11 @@ fn room_with(pair: Pair, level: Level = :normal) -> Room {
 // Returns what each player is sent in answer to the line.
 fn Room.hear(edit self, actor: Seat, line: Str) -> Both<Text> {
   :act(action) = command.parse(line) else panic("that isn't an action")
-  @act(actor, action, @level_to_deal(actor, action).map(needed => deal_of(sample_pair(), needed)))
+  @act(
+    actor,
+    action,
+    @level_to_deal(actor, action).map(needed => deal_of(pair_with_trap(), needed)),
+  )
   Both { left: @collect(:left), right: @collect(:right) }
 }
 
@@ -103,6 +107,45 @@ test "an escape earns stars for few moves and few undos" {
   }
 }
 
+test "an escape is counted at once, at its own level, and the record is shown to the asker alone" {
+  var room = room_with(pair_with_trap(), :easy)
+  _ = room.escape(undos: 4, extra: 0)
+  expect room.hear(:right, "score") == Both {
+    left: "",
+    right: """
+        easy: 1 escaped, 0 given up, 1 star
+        normal: 0 escaped, 0 given up, 0 stars
+        hard: 0 escaped, 0 given up, 0 stars
+
+        """,
+  }
+}
+
+test "five escapes add up, and nothing that follows counts one again" {
+  var room = room_with(pair_with_trap())
+  for at, (undos, extra) in [(0, 10), (0, 11), (1, 0), (3, 0), (4, 0)] {
+    if at > 0 {
+      for asker in Seat.all { _ = room.hear(asker, "again") }
+    }
+
+    _ = room.escape(undos, extra)
+  }
+
+  score = room.hear(:left, "score").left
+  expect score.contains("\nnormal: 5 escaped, 0 given up, 10 stars\n")
+  _ = room.play("look n undo")
+  room.leave(:right)
+  _ = room.collect(:left)
+  expect room.hear(:left, "score").left == score
+
+  _ = room.enter(sample_keys.right)
+  for asker in Seat.all {
+    expect not room.hear(asker, "again").left.contains("You gave up.")
+  }
+
+  expect room.hear(:right, "score").right == score
+}
+
 test "both are told of a fatal move, and either can undo it" {
   var room = room_with(pair_with_trap())
   before = Both { left: room.hear(:left, "look").left, right: room.hear(:right, "look").right }
@@ -134,7 +177,7 @@ test "nothing that a player is sent shows their friend's walls or bumps" {
 test "the game waits while a seat is empty" {
   waiting = "Waiting for your friend, who should type: join CODE\n"
   var unplayed = Room("CODE", sample_keys, deal_of(sample_pair(), :normal))
-  expect unplayed.hear(:left, each("n", "undo", "look", "say hi", "again")).left
+  expect unplayed.hear(:left, each("n", "undo", "look", "score", "say hi", "again")).left
     == waiting.repeat(2)
 
   var room = room_with(sample_pair())

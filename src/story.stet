@@ -3,6 +3,7 @@ import ./game { Game, Message, Refusal }
 import ./level { Level }
 import ./maze { Direction }
 import ./mirror { seen_from }
+import ./record { Record, Tally }
 import ./seat { Seat }
 import ./view { View, legend }
 
@@ -125,6 +126,15 @@ fn changes(before: View, after: View) -> Text {
   }
 
   news
+}
+
+pub fn score(record: Record) -> Text {
+  "{tally(record, :easy)}\n{tally(record, :normal)}\n{tally(record, :hard)}"
+}
+
+fn tally(record: Record, level: Level) -> Text {
+  Tally { escaped, given_up, stars } = record.at(level)
+  "{level.name}: {escaped} escaped, {given_up} given up, {stars.with_noun("star", "stars")}"
 }
 
 pub fn request(level: Level) -> Text {
