@@ -29,11 +29,14 @@ pub type Refusal = not_your_turn | must_undo | game_over | nothing_to_undo | out
 
 pub data Message { sender: Seat, text: Text }
 
+// What the players are shown of a game that they've given up.
+pub data Answer { level: Level, start: Both<View>, route: List<Direction> }
+
 pub type Game {
   deal: Frozen<Deal>,
   pub readonly now: Progress,
   previous: Progress,
-  pub readonly undos: Int = 0,
+  pub readonly undos: Size = 0,
   pub readonly messages: List<Message> = [],  // those that were paid for, oldest first
 }
   claim is_earned(@deal, @now) and is_earned(@deal, @previous)
@@ -207,4 +210,23 @@ pub fn Game.stars(self) -> Int? {
   best = try @shortest_route()
   if @undos == 0 and @now.route.size - best.size <= max_extra_moves { return 3 }
   if @undos <= max_undos { 2 } else { 1 }
+}
+
+// Whether anyone has stepped. An undone step is still a step.
+pub fn Game.has_begun(self) -> Bool { not @now.route.is_empty() or @undos > 0 }
+
+// Makes way for a new game. If that gives this one up, it returns the answer, which can no longer
+// spoil anything.
+pub fn Game.start_over(edit self, dealt: Frozen<Deal>) -> Answer? {
+  claim identical(self, Game(dealt))
+  claim (result is not none) == ((old self).has_begun() and (old self).status() is not :escaped)
+
+  ended = replace(edit self, Game(dealt))
+  if not ended.has_begun() or ended.status() is :escaped { return none }
+  pair = ended.pair()
+  Answer {
+    level: ended.level(),
+    start: Both { left: View(pair, pair.start(), :left), right: View(pair, pair.start(), :right) },
+    route: ended.deal.chart.shortest_route(pair.start()) else panic("a deal can be escaped"),
+  }
 }

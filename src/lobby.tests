@@ -103,10 +103,14 @@ test "if a request changes while its mazes are dealt, they're dealt again" with 
 
 test "two who agree at once to each other's requests get one new game" with Shared = new() {
   (host, guest) = seat_two()
+  host.act(:step(:north))
   host.act(:again(:easy))
   guest.act(:again(:hard))
   simulate(only: [], () => tasks.all(() => host.act(:again(none)), () => guest.act(:again(none))))
   for heard in [host.take_outbox().text, guest.take_outbox().text] {
-    expect heard.count("Level:") == 1
+    expect heard.count("Level:") == 1 and heard.count("You gave up.") == 1
   }
+
+  host.act(:score)
+  expect host.take_outbox().text.count(" 1 given up") == 1
 }

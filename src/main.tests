@@ -700,3 +700,19 @@ test "a player who comes back after an escape sees the stars and the latest requ
     expect send("cat", "score").count(": 0 escaped, 0 given up, 0 stars\n") == 3
   })
 }
+
+test "a request that was made before the escape gives nothing up after it" with scenarios {
+  with_server(() => {
+    var friends = Friends()
+    drawn = friends.judge.round.drawn
+    route = drawn.shortest_route(drawn.players()) else panic("the deal has no escape")
+    friends.follow(route[..route.size - 1])
+    last_mover = friends.judge.round.turn()
+    for event in [Event.ask(1 - last_mover, :hard), :finish, :again(last_mover)] {
+      friends.play(event)
+    }
+
+    expect friends.judge.round.tier == :hard
+    expect send("ann", "score").contains("\nnormal: 1 escaped, 0 given up, 3 stars\n")
+  })
+}

@@ -18,6 +18,7 @@ pub data Round {
   drawn: Model,
   tier: Tier,
   route: Text = "",
+  steps: Int = 0,  // including those that were undone
   undos: Int = 0,
   messages: [Int; 2],
   paid_for: List<(Int, Text)> = [],  // each message's sender and text
@@ -30,6 +31,7 @@ pub fn Round.turn(self) -> Int { @route.size % 2 }
 
 fn Round.move(edit self, way: Str) {
   @route.add(way)
+  @steps += 1
   @outlook = match @drawn.shortest_route(@spots())?.size {
     none => :shut_in
     some(0) => :escaped
@@ -135,8 +137,25 @@ fn Round.check_result(self, reader: Int, lines: [Str]) {
   expect lines[1] == "The shortest escape is {fewest} moves. {comparison}"
   expect lines[2] == "Stars: {@stars()} of 3."
   expect as_seen_by(reader, lines[4].replace(" ", "").trim_prefix("yours:")) == @route
-  best = as_seen_by(reader, lines[5].replace(" ", "").trim_prefix("shortest:"))
-  expect best.size == fewest and @drawn.end_of(best) == @drawn.exits()
+  @check_shortest(reader, lines[5])
+}
+
+fn Round.check_shortest(self, reader: Int, line: Str) {
+  best = as_seen_by(reader, line.trim_prefix("  shortest: ").replace(" ", ""))
+  expect best.size == @fewest_moves() and @drawn.end_of(best) == @drawn.exits()
+}
+
+// Checks the answer that a text begins with, and returns the rest.
+fn Round.check_answer(self, reader: Int, text: Str) -> Text {
+  heading = """
+      You gave up. The shortest escape was {@fewest_moves()} moves.
+      {@drawn.picture(reader, @drawn.players())}
+      From your side of the mirror:
+
+      """
+  (line, rest) = (text.strip_prefix(heading) else panic("no answer in:\n{text}")).cut_text("\n\n")
+  @check_shortest(reader, line)
+  rest else panic("no new game in:\n{text}")
 }
 
 // Each method follows one thing that a player did, and checks what both were sent.
@@ -144,7 +163,7 @@ pub type Referee {
   pub readonly round: Round,
   pub readonly away: Int? = none,
   requests: [Tier?; 2] = [none, none],
-  ended: List<(Tier, Int)> = [],  // each finished game's level and stars
+  ended: List<(Tier, Int)> = [],  // each finished game's level, and its stars or 0 if given up
 }
 
 pub fn Referee.new(openings: Heard, tier: Tier) -> Referee {
@@ -214,7 +233,8 @@ pub fn Referee.score(self, actor: Int, heard: Heard) {
   lines = Tier.all.map(tier => {
     earned = @ended.filter(game => game.0 == tier).map(game => game.1)
     stars = if earned.sum() == 1 { "1 star" } else { "{earned.sum()} stars" }
-    "{tier.name}: {earned.size} escaped, 0 given up, {stars}"
+    given_up = earned.count(count => count == 0)
+    "{tier.name}: {earned.size - given_up} escaped, {given_up} given up, {stars}"
   })
 
   check_words(heard, actor, lines.join("\n"))
@@ -263,8 +283,15 @@ pub fn Referee.again(edit self, actor: Int, named: Tier?, heard: Heard) {
 }
 
 fn Referee.agree(edit self, tier: Tier, heard: Heard) {
-  expect Model(heard[0], heard[1]) != @round.drawn
-  self = Referee { ..Referee(heard, tier), ended: @ended }
+  var openings = heard
+  if @round.steps > 0 and @round.outlook is not :escaped {
+    @ended.push((@round.tier, 0))
+    for reader, text in heard { openings[reader] = @round.check_answer(reader, text) }
+  }
+
+  expect openings.all(text => text.starts_with("Level: "))
+  expect Model(openings[0], openings[1]) != @round.drawn
+  self = Referee { ..Referee(openings, tier), ended: @ended }
 }
 
 pub fn Referee.leave(edit self, leaver: Int, friend_hears: Str) {

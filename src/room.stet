@@ -341,7 +341,13 @@ fn Room.replace_game(edit self, dealt: Frozen<Deal>) {
   claim every asker: Seat { @request_of(asker) is none }
 
   for asker in Seat.all { @player(asker).request = none }
-  @game = Game(dealt)
+  if @current_game().start_over(dealt) is some(answer) {
+    @record.at(answer.level).given_up += 1
+    for reader in Seat.all {
+      @tell(reader, story.surrender(answer.start.at(reader), answer.route, reader))
+    }
+  }
+
   @introduce_game()
 }
 

@@ -146,6 +146,53 @@ test "five escapes add up, and nothing that follows counts one again" {
   expect room.hear(:right, "score").right == score
 }
 
+test "giving up shows each player their opening picture and the way out, and is counted" {
+  var room = room_with(sample_pair())
+  _ = room.play("e")
+  expect room.hear(:left, "again easy") == Both { left: wait_notice, right: notice("easy") }
+
+  heard = room.hear(:right, "again")
+  for (reader, picture, route) in [
+    (Seat.left, left_picture, "eess"),
+    (Seat.right, right_picture, "wwss"),
+  ] {
+    expect heard.at(reader).starts_with("""
+        You gave up. The shortest escape was 4 moves.
+        {picture}
+        From your side of the mirror:
+          shortest: {route}
+
+        Level: easy.
+        """)
+  }
+
+  expect room.hear(:left, "score").left == """
+      easy: 0 escaped, 0 given up, 0 stars
+      normal: 0 escaped, 1 given up, 0 stars
+      hard: 0 escaped, 0 given up, 0 stars
+
+      """
+}
+
+test "a bump, a fatal step or one that was undone makes new mazes count as giving up" {
+  var room = room_with(pair_with_trap(), :hard)
+  (words, prompt) =
+    each(("n", "54 moves left"), ("s", "no way out remains"), ("s undo", "55 moves left"))
+  expect room.play(words).left.contains(prompt)
+  _ = room.hear(:left, "again")
+  heard = room.hear(:right, "again")
+  for reader in Seat.all { expect heard.at(reader).starts_with("You gave up.") }
+  expect room.hear(:left, "score").left.ends_with("\nhard: 0 escaped, 1 given up, 0 stars\n")
+}
+
+test "a game in which nobody has stepped is replaced with no answer, and isn't counted" {
+  var room = room_with(sample_pair())
+  for line in ["n", "undo", "say hi", "again"] { _ = room.hear(:right, line) }
+  heard = room.hear(:left, "again")
+  for reader in Seat.all { expect heard.at(reader).starts_with("Level: normal.") }
+  expect room.hear(:left, "score").left.count(": 0 escaped, 0 given up, 0 stars\n") == 3
+}
+
 test "both are told of a fatal move, and either can undo it" {
   var room = room_with(pair_with_trap())
   before = Both { left: room.hear(:left, "look").left, right: room.hear(:right, "look").right }
@@ -258,6 +305,7 @@ test "requests for different levels both stand, and can't be changed before the 
 
   heard = room.hear(:left, each("again", "again hard"))
   for reader in Seat.all { expect heard.at(reader).starts_with("Level: hard.\n") }
+  expect room.hear(:left, "score").left.count(": 0 escaped, 0 given up, 0 stars\n") == 3
   expect room.hear(:right, "again") == Both { left: notice("hard"), right: wait_notice }
 }
 

@@ -87,6 +87,17 @@ fn verdict(game: Game, reader: Seat) -> Text {
       """
 }
 
+// `start` is the reader's maze as the game began, and `best` is a shortest escape from there.
+pub fn surrender(start: View, best: [Direction], reader: Seat) -> Text {
+  """
+      You gave up. The shortest escape was {best.size} moves.
+      {start.picture()}
+      From your side of the mirror:
+        shortest: {spelled(best, reader)}
+
+      """
+}
+
 // Writes the moves in fives, so that the longest route fits on a line.
 fn spelled(route: [Direction], reader: Seat) -> Text {
   letters = route.map(move => seen_from(reader, move).letter)
