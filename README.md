@@ -3,7 +3,7 @@
 A game for two, served over TCP. You and a friend are trapped in two mazes, and each can see only their
 own. You take turns to step, and each step pulls the other player too, with east and west swapped. A
 wall stops only the one who meets it, so bumping is how you get out of step. Stand on both exits at
-once within 50 moves, and the server shows how your escape compares with the shortest.
+once within your moves, and the server shows how your escape compares with the shortest.
 
     +---+---+---+---+---+
     |   |           A   |     @    you
@@ -26,16 +26,32 @@ Each player connects with a line-by-line client, as in `nc 127.0.0.1 9000`.
 
 | Type | To |
 |-|-|
-| `new` | open a room, and get a code to give your friend |
+| `new LEVEL` | open a room, and get a code to give your friend. A bare `new` means normal |
 | `join CODE` | join your friend. You're each given a key then, to keep to yourselves |
 | `join CODE KEY` | come back to your own seat after losing your connection, and see the messages that you've both paid for in this game |
 | `n` `s` `e` `w` | step north (up), south, east (right) or west |
-| `say TEXT` | send up to 120 characters. You each have 6 messages, and talk is free once you're out |
+| `say TEXT` | send up to 120 characters. You each have your level's messages, and talk is free once you're out |
 | `undo` | take back a move that made escape impossible. You're told when one does |
-| `again` | get new mazes, once you've both asked |
+| `again LEVEL` | get new mazes, once you've both asked for that level. Before the escape you can't change your request, except by agreeing to your friend's |
+| `again` | ask for the level of your friend's request, or else of your own, or else of this game |
+| `score` | see the room's record: its escapes, games given up and stars at each level |
 | `look`, `help`, `quit` | see your maze, read the rules, or leave |
 
-Nothing is saved. A room lasts until both players have left, or the server stops.
+| Level | Shortest escape | Moves | Messages each |
+|-|-|-|-|
+| easy | 7 to 11 | 40 | 8 |
+| normal | 12 to 18 | 50 | 6 |
+| hard | 20 to 26 | 55 | 4 |
+
+Every hard deal has a trap: some series of at most 12 moves from the start leaves no way out.
+
+An escape earns 3 stars with no undo and at most 10 moves more than the shortest. Otherwise it earns 2
+with at most 3 undos, and else 1.
+
+Agreeing to new mazes before the escape gives the game up, and you're each shown your old maze and the
+shortest way out. If nobody has stepped yet, the game is just replaced, and nothing is counted.
+
+Nothing is saved. A room and its record last until both players have left, or the server stops.
 
 The host is trusted not to join their own room first. One who does can see both mazes and keep both
 keys, and the friend's only sign is being invited with a key as well as a code.

@@ -170,7 +170,7 @@ test "a slip doesn't end the connection, in a room or outside one" with scenario
   with_server(() => {
     _ = if is_in_room { open_room("ann") } else { receive("ann") }
     expect send("ann", "dance").starts_with("That isn't a command.")
-    expect send("ann", "help").contains("send one of your 6 messages, of up to 120 characters")
+    expect send("ann", "help").contains("send one of your messages, of up to 120 characters")
     expect send("ann", "  ") == ""
     expect send("ann", "help".pad_end(1024)).contains("send one of your")
     expect send("ann", "help".pad_end(1025)) == "That line is too long.\n"
@@ -714,5 +714,22 @@ test "a request that was made before the escape gives nothing up after it" with 
 
     expect friends.judge.round.tier == :hard
     expect send("ann", "score").contains("\nnormal: 1 escaped, 0 given up, 3 stars\n")
+  })
+}
+
+test "the help explains levels, stars and the score, in 80 columns" with scenarios {
+  with_server(() => {
+    text = send("ann", "help")
+    expect text.contains("""
+          Level    Shortest escape   Moves   Messages each
+          easy     7 to 11           40      8
+          normal   12 to 18          50      6
+          hard     20 to 26          55      4
+
+        """)
+    expect text.replace("\n", " ").contains(
+      "3 stars with no undo and at most 10 moves more than the shortest, or else 2 with at most 3 undos"
+    )
+    expect text.contains("\n  score ") and text.lines().all(line => line.size <= 80)
   })
 }

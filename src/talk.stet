@@ -4,6 +4,7 @@ import tasks
 import server/auth_throttle
 import server/listener
 import ./command
+import ./game { max_extra_moves, max_undos }
 import ./level { Level }
 import ./lobby { Member }
 import ./room { max_message_chars }
@@ -25,22 +26,38 @@ const no_seat = """
     To come back to a game, type "join CODE KEY", with the key that you were given.
     """
 
+fn level_row(level: Level) -> Text {
+  shortest = "{level.min_escape} to {level.max_escape}"
+  "  {level.name.pad_end(9)}{shortest.pad_end(18)}{"{level.moves}".pad_end(8)}{level.messages}"
+}
+
 const help: Text = """
-    You and your friend win by standing on both exits at once, within {Level.normal.moves} moves.
-    You take turns. A step pulls the other player too, with east and west swapped.
-    A wall stops only the one who meets it, even on their own turn, so bump into
-    walls to get out of step. A door is open while your friend is on its plate.
+    You and your friend win by standing on both exits at once, within the moves that
+    your level allows. You take turns. A step pulls the other player too, with east
+    and west swapped. A wall stops only the one who meets it, even on their own
+    turn, so bump into walls to get out of step. A door is open while your friend is
+    on its plate.
 
     {legend}
 
-      new         open a room
-      join CODE   join your friend's room. To come back to a game, add your key
-      n s e w     step north (up), south (down), east (right) or west (left)
-      say TEXT    send one of your {Level.normal.messages} messages, of up to {max_message_chars} characters
-      undo        take back a move that made escape impossible
-      look        see your maze
-      again       get new mazes, once you've both asked
-      quit        leave
+      Level    Shortest escape   Moves   Messages each
+    {Level.all.map(level => level_row(level)).join("\n")}
+
+    Hard mazes always have a trap near the start. An escape earns 3 stars with no
+    undo and at most {max_extra_moves} moves more than the shortest, or else 2 with at most {max_undos}
+    undos, or else 1. Agreeing to new mazes after a step, but before the escape,
+    gives the game up and shows the way out.
+
+      new LEVEL     open a room. Without a level, it's normal
+      join CODE     join your friend's room. To come back to a game, add your key
+      n s e w       step north (up), south (down), east (right) or west (left)
+      say TEXT      send one of your messages, of up to {max_message_chars} characters
+      undo          take back a move that made escape impossible
+      look          see your maze
+      score         see the room's escapes, games given up and stars at each level
+      again LEVEL   get new mazes, once you've both asked for the same level
+      again         agree to your friend's level, or else ask for the same again
+      quit          leave
     """
 
 pub const options: listener.Options = listener.Options {
