@@ -10,6 +10,15 @@ import unix
 const room_count = 200
 const longest_message: Text = "🪞".repeat(120)
 
+// The rooms take turns at the levels.
+table Level | moves: Int | messages: Int {
+  easy      | 40         | 8
+  normal    | 50         | 6
+  hard      | 55         | 4
+}
+
+fn level_of(room: Int) -> Level { Level.all[room % Level.all.size] }
+
 // Reads until `wanted` has arrived in a whole line, and returns all that was read.
 fn read_until(client: net.Conn, wanted: Str) -> Text {
   var text = ""
@@ -30,11 +39,11 @@ fn read_scene(client: net.Conn) -> Text {
   text
 }
 
-fn send_largest_inputs(host: net.Conn, guest: net.Conn) {
+fn send_largest_inputs(host: net.Conn, guest: net.Conn, level: Level) {
   host.add("{"x".repeat(1 << 20)}\n".bytes)
   _ = read_until(host, "That line is too long.")
 
-  for _ in 0..6 {
+  for _ in 0..level.messages {
     send_longest_message(host, guest)
     send_longest_message(guest, host)
   }
@@ -47,20 +56,20 @@ fn send_longest_message(sender: net.Conn, friend: net.Conn) {
 }
 
 // The guest types, on a new connection, the line that their opening gave them for coming back.
-fn come_back(host: net.Conn, guest: net.Conn, opening: Str) {
+fn come_back(host: net.Conn, guest: net.Conn, opening: Str, level: Level) {
   advice = opening.cut_text("If you're cut off, type: ").1 else panic("no key")
   guest.add("{advice.cut('\n').0}\n".bytes)
   _ = read_scene(host)
   exchange = "  Your friend: {longest_message}\n  You: {longest_message}\n"
-  if not read_scene(guest).contains("Messages so far:\n{exchange.repeat(6)}\n+") {
-    panic("the guest wasn't shown the twelve messages")
+  if not read_scene(guest).contains("Messages so far:\n{exchange.repeat(level.messages)}\n+") {
+    panic("the guest wasn't shown all the messages")
   }
 }
 
 // Moves at random, and undoes when told to. If the warnings are right, that always gets out.
-fn blunder_out(host: net.Conn, guest: net.Conn) {
+fn blunder_out(host: net.Conn, guest: net.Conn, level: Level) {
   var moves = 0
-  while moves < 50 {
+  while moves < level.moves {
     line = "{["n", "s", "e", "w"][Random.below(4)]}\n"
     if moves % 2 == 0 { host.add(line.bytes) } else { guest.add(line.bytes) }
     scenes = [read_scene(host), read_scene(guest)]
@@ -74,6 +83,31 @@ fn blunder_out(host: net.Conn, guest: net.Conn) {
   }
 
   panic("the moves ran out with no warning")
+}
+
+// Only the built server shows how long dealing takes.
+fn give_up_hard_games(port: net.Port) {
+  (host, guest) = (net.connect("127.0.0.1", port), net.connect("127.0.0.1", port))
+  host.add("new hard\n".bytes)
+  invitation = read_until(host, "should type")
+  guest.add("join {invitation.words().last() else panic("no code")}\n".bytes)
+  _ = [read_scene(host), read_scene(guest)]
+  for _ in 0..40 {
+    host.add("n\n".bytes)
+    _ = [read_scene(host), read_scene(guest)]
+    host.add("again\n".bytes)
+    _ = [read_until(host, "Waiting"), read_until(guest, "wants new mazes (hard)")]
+
+    began = Clock.monotonic()
+    guest.add("again\n".bytes)
+    _ = [read_scene(host), read_scene(guest)]
+    if Clock.monotonic() - began >= 1s { panic("a hard deal took a second") }
+  }
+
+  host.add("score\n".bytes)
+  if not read_until(host, "hard:").ends_with("hard: 0 escaped, 40 given up, 0 stars\n") {
+    panic("the record is wrong")
+  }
 }
 
 fn main() {
@@ -90,7 +124,7 @@ fn main() {
     guests.push(net.connect("127.0.0.1", port))
   }
 
-  for host in hosts { host.add("new\n".bytes) }
+  for room, host in hosts { host.add("new {level_of(room).name}\n".bytes) }
   for room, host in hosts {
     invitation = read_until(host, "should type")
     guests[room].add("join {invitation.words().last() else panic("no code")}\n".bytes)
@@ -99,11 +133,13 @@ fn main() {
   _ = tasks.map_index(room_count, room => {
     _ = read_scene(hosts[room])
     opening = read_scene(guests[room])
-    send_largest_inputs(hosts[room], guests[room])
+    send_largest_inputs(hosts[room], guests[room], level_of(room))
     returner = net.connect("127.0.0.1", port)
-    come_back(hosts[room], returner, opening)
-    blunder_out(hosts[room], returner)
+    come_back(hosts[room], returner, opening, level_of(room))
+    blunder_out(hosts[room], returner, level_of(room))
   })
+
+  give_up_hard_games(port)
 
   // On Windows, :term is a kill.
   stopped = exec.stop(server, :term, 10s)
