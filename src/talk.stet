@@ -65,7 +65,8 @@ pub const options: listener.Options = listener.Options {
   shutdown_timeout: 4s,
   files_per_connection: 0,
   memory_per_connection: 160 << 10,  // a full outbox, one that's being sent, and a game
-  limits: tasks.Limits { cpu: :per_slice(10s), memory: 2 << 20 },
+  // Queued, new rooms would be dealt one at a time, however many cores there are.
+  limits: tasks.Limits { cpu: :per_slice(10s), memory: 2 << 20, queues_new_callers: false },
 }
 
 pub fn handle_connection(edit connection: listener.Connection) {
