@@ -58,9 +58,11 @@ keys, and the friend's only sign is being invited with a key as well as a code.
 
 ## What's proved, and what's only tested
 
-- **Every deal can be escaped in 50 moves.** Proved: each random pair is checked by a solver that's
-  proved exact, and only one that passes can become a game. That the dealer soon finds one, and that
-  it needs both players' plates, is only tested.
+- **Every deal can be escaped in its level's moves.** Proved: each random pair is checked by a solver
+  that's proved exact, and only one that passes can become a game. It's also proved that the dealer's
+  shortest escapes are in the level's range, and that its hard deals have a trap which no earlier
+  warning blocks. That it finds one within a second, while other rooms play on, and that a deal needs
+  both players' plates, is only tested.
 - **Moves are fair.** It's proved that turns alternate, that the friend is pulled the mirrored way, and
   that each goes one cell unless a wall or a shut door is there. While both are seated, a step on your
   turn or an undo that's due is always carried out, and nothing else moves you within a game. That the
@@ -68,22 +70,29 @@ keys, and the friend's only sign is being invited with a key as well as a code.
 - **You win exactly when you're on both exits at once.** Proved.
 - **A game is judged impossible exactly when no escape fits in the moves left.** Proved, and so is that
   undo then restores the positions, the turn and the move count, with an escape open again.
-- **The shortest escape works, and none is shorter.** Proved.
-- **You're never shown your friend's maze, place or key.** It's proved that all a room tells you,
-  refusals included, depends on their side only through what they type, the plate they stand on, whether
-  you've both escaped, whether escape is impossible and for which of two reasons, and the shortest route
-  once you're out. The proof ends where a room hands over a seat's text. That this goes to the right
-  connection is only tested, and so is that the two mazes differ. Nothing checks what timing might give
-  away.
+- **The shortest escape works, and none is shorter,** in a result or after giving up. Proved.
+- **You're never shown your friend's maze, place or key, or the way out of a game that you can still
+  play.** It's proved that all a room tells you, refusals included, depends on their side only through
+  what they type, the plate they stand on, whether you've both escaped, whether escape is impossible and
+  for which of two reasons, the record, and the shortest route once you're out or the game has been
+  given up and replaced. The proof ends where a room hands over a seat's text. That this goes to the
+  right connection is only tested, and so is that the two mazes differ, and that new mazes aren't the
+  old ones. Nothing checks what timing might give away.
 - **Once a game has begun, a seat always opens to its key, and to nothing else.** Proved, and so is
   that keys never change, and that your own never opens your friend's seat. That keys are random, and
   that the connection which had the seat loses it, is only tested. The server knows keys and not
   people, so someone who has both can see both mazes.
 - **It takes both of you to give up a game.** It's proved that the mazes change only when both have
-  asked, that a request lapses just when its maker moves or leaves, and that leaving, coming back or
-  typing while a seat is empty changes nothing in the game.
-- **Each player can pay for just 6 messages before the escape,** and no message is passed on that
-  wasn't paid for. Proved, and so is that only new mazes give any back. The limits on a message's
+  asked for the same level, that the new ones are at that level, and that they end both requests.
+  It's also proved that a request otherwise lapses just when its maker moves or leaves, that it can be
+  replaced only after the escape, that a repeat isn't passed on, and that leaving, coming back or typing
+  while a seat is empty changes nothing in the game. That an agreement always gets its mazes is only
+  tested.
+- **Each game that you escape or give up is counted once, at its own level, with the stars that it
+  earned.** Proved, and so is that the record starts at zero and that nothing else changes it. That
+  `score` and a result print those numbers is only tested.
+- **Each player can pay for just their level's messages before the escape,** and no message is passed on
+  that wasn't paid for. Proved, and so is that only new mazes give any back. The limits on a message's
   length and characters are only tested.
 - **When you come back, you're shown every message that was paid for in this game.** It's proved that a
   game keeps just those, once each, in order, with their senders and their text unchanged, and that only
@@ -94,9 +103,13 @@ keys, and the friend's only sign is being invited with a key as well as a code.
 
 The proofs are about calls that finish, and don't rule out a crash. These are only tested:
 
-- That the allowances are 50 moves and 6 messages. The proofs take both numbers from the code.
+- That each level's moves and messages are those in the table. The proofs take them from the code.
 - Reading commands, passing each to the right room and seat, and putting the results into words, such
-  as the warnings and the count of undos. On a simulated network, random mixes of play, leaving, coming
-  back and `again` are judged by a referee that knows only the pictures.
+  as the warnings, the count of undos and the answer after giving up. On a simulated network, random
+  mixes of play, leaving, coming back, `again` and `score` are judged at each level by a referee that
+  knows only the pictures.
 - Opening and closing rooms, the wait after many wrong codes, and dropping silent or slow players.
 - 200 games at once, on the built server.
+
+A hard deal takes about 20 ms of one core, on average. Rooms that are dealt at the same moment share the
+cores, so on four, 200 hard deals at once take a little over a second.

@@ -30,19 +30,58 @@ pub fn Deal.fewest_moves(self) -> Size {
   @chart.distance(@chart.pair.start()) else panic("a deal can be escaped")
 }
 
+spec fn is_dead_end(pair: Pair, position: Position) -> Bool {
+  every moves: Int { not can_escape(pair, position, moves) }
+}
+
+// Whether some series of at most `depth` moves leaves no way out. The game has to be winnable until
+// the last of them, or the players would be stopped sooner.
+spec fn can_be_trapped(pair: Pair, from: Position, moves_left: Int, depth: Int) -> Bool {
+  if depth <= 0 or not can_escape(pair, from, moves_left) { return false }
+  any move: Direction {
+    is_dead_end(pair, pair.after(from, move))
+      or can_be_trapped(pair, pair.after(from, move), moves_left - 1, depth - 1)
+  }
+}
+
+// The players can still win from there after that many moves, and a trap that's near enough to it
+// is near enough to the start.
+spec fn Deal.is_on_the_way(self, place: Position, made: Int) -> Bool {
+  pair = @chart.pair
+  can_escape(pair, place, @level.moves - made)
+    and if can_be_trapped(pair, place, @level.moves - made, trap_depth - made) {
+      can_be_trapped(pair, pair.start(), @level.moves, trap_depth)
+    }
+}
+
 // Whether a few moves from the start can leave no way out. The search stops where too few moves
 // would be left, since the players are stopped there too.
 fn Deal.has_trap(self) -> Bool {
+  claim if result {
+    can_be_trapped(@chart.pair, @chart.pair.start(), @level.moves, trap_depth)
+  }
+
   start = @chart.pair.start()
   var seen = Set.of([start]), frontier: List<Position> = [start]
-  for made in 1..=trap_depth {
-    for from in replace(edit frontier, []) {
+  for made in 0..trap_depth {
+    invariant every place in frontier { @is_on_the_way(place, made) }
+
+    var further = List<Position>()
+    for from in frontier {
+      invariant every place in further { @is_on_the_way(place, made + 1) }
+
       for move in Direction.all {
+        invariant every place in further { @is_on_the_way(place, made + 1) }
+
         next = @chart.pair.after(from, move)
-        fewest = @chart.distance(next) else return true
-        if made + fewest <= @level.moves and seen.add(next) { frontier.push(next) }
+        if @chart.distance(next) is none { return true }
+        if @chart.has_escape(next, @level.moves - made - 1) and seen.add(next) {
+          further.push(next)
+        }
       }
     }
+
+    frontier = further
   }
 
   false
@@ -54,6 +93,10 @@ pub fn Deal.from_seed(seed: Int, level: Level) -> Deal {
     :easy => 7 <= result.fewest_moves() <= 11
     :normal => 12 <= result.fewest_moves() <= 18
     :hard => 20 <= result.fewest_moves() <= 26
+  }
+
+  claim if level is :hard {
+    can_be_trapped(result.chart.pair, result.chart.pair.start(), 55, 12)
   }
 
   var rng = random.new(seed)

@@ -42,6 +42,8 @@ pub type Game {
   claim is_earned(@deal, @now) and is_earned(@deal, @previous)
   // The players are never stranded: one undo always gives them an escape again.
   claim is_winnable(@deal, @previous)
+  // No move is made from the exits, so an undo never leads to them.
+  claim if @previous.position == @deal.chart.pair.exits() { @now.position == @previous.position }
   claim every player: Seat { count_from(@messages, player) <= @deal.level.messages }
 
 fn count_from(messages: [Message], sender: Seat) -> Int {
@@ -74,6 +76,10 @@ pub spec fn Game.is_step_from(self, earlier: Game, mover: Seat, way: Direction) 
 pub spec fn Game.is_undo_of(self, earlier: Game) -> Bool {
   @undos == earlier.undos + 1
     and identical(self, Game { ..earlier, now: earlier.previous, undos: @undos })
+}
+
+pub spec fn Game.is_start_of(self, dealt: Frozen<Deal>) -> Bool {
+  identical(@deal, dealt) and @now.route.is_empty() and @undos == 0 and @messages.is_empty()
 }
 
 pub fn Game.new(dealt: Frozen<Deal>) -> Game {
@@ -136,7 +142,7 @@ pub fn Game.is_shut_in(self) -> Bool {
 pub fn Game.step(edit self, mover: Seat, way: Direction) {
   claim succeeds == ((old self).status() is :playing and mover == old @now.turn)
   claim if fails { identical(self, old self) }
-  claim if succeeds { @is_step_from(old self, mover, way) }
+  claim if succeeds { @is_step_from(old self, mover, way) and @has_begun() }
 
   match @status() {
     :escaped => fail Refusal.game_over
@@ -159,7 +165,9 @@ pub fn Game.step(edit self, mover: Seat, way: Direction) {
 pub fn Game.undo(edit self) {
   claim succeeds == ((old self).status() is :stuck)
   claim if fails { identical(self, old self) }
-  claim if succeeds { @is_undo_of(old self) and is_winnable(@deal, @now) }
+  claim if succeeds {
+    @is_undo_of(old self) and is_winnable(@deal, @now) and @status() is :playing and @has_begun()
+  }
 
   if @status() is not :stuck { fail Refusal.nothing_to_undo }
   @now = @previous
@@ -199,15 +207,20 @@ pub fn Game.shortest_route(self) -> List<Direction>? {
   @deal.chart.shortest_route(@pair().start())
 }
 
+// What the play so far is worth, if it has ended in an escape.
+pub spec fn Game.stars_due(self) -> Int {
+  is_wasteful = can_escape(@pair(), @pair().start(), @now.route.size - 11)
+  if @undos > 3 { 1 } else if @undos > 0 or is_wasteful { 2 } else { 3 }
+}
+
 // Returns the stars that the escape earned, or none if there hasn't been one.
 pub fn Game.stars(self) -> Int? {
   claim (result is not none) == (@status() is :escaped)
-  claim if result is some(earned) {
-    is_wasteful = can_escape(@pair(), @pair().start(), @now.route.size - 11)
-    earned == if @undos > 3 { 1 } else if @undos != 0 or is_wasteful { 2 } else { 3 }
-  }
+  claim if result is some(earned) { earned == @stars_due() }
 
   best = try @shortest_route()
+  proof mirror.every_route_counts(@pair(), @pair().start(), best, best.size)
+  prove best.size == @deal.fewest_moves()
   if @undos == 0 and @now.route.size - best.size <= max_extra_moves { return 3 }
   if @undos <= max_undos { 2 } else { 1 }
 }
@@ -215,11 +228,32 @@ pub fn Game.stars(self) -> Int? {
 // Whether anyone has stepped. An undone step is still a step.
 pub fn Game.has_begun(self) -> Bool { not @now.route.is_empty() or @undos > 0 }
 
+spec fn Game.solution(self) -> List<Direction>? { @deal.chart.shortest_route(@pair().start()) }
+
+// The two games agree on what the viewer learns by giving up, beyond what `looks_like` lists: a
+// shortest escape, and the plate that their friend started on.
+pub spec fn Game.ends_like(self, another: Game, viewer: Seat) -> Bool {
+  theirs = @pair().mazes.at(viewer.other())
+  other_theirs = another.pair().mazes.at(viewer.other())
+  @solution() == another.solution()
+    and theirs.plate(theirs.start) == other_theirs.plate(other_theirs.start)
+}
+
 // Makes way for a new game. If that gives this one up, it returns the answer, which can no longer
 // spoil anything.
 pub fn Game.start_over(edit self, dealt: Frozen<Deal>) -> Answer? {
-  claim identical(self, Game(dealt))
+  claim @is_start_of(dealt)
   claim (result is not none) == ((old self).has_begun() and (old self).status() is not :escaped)
+  claim if result is some(answer) {
+    mazes = (old self).pair()
+    answer.level == (old self).level()
+      and answer.route == (old self).solution()
+      and end_of(mazes, mazes.start(), answer.route) == mazes.exits()
+      and not can_escape(mazes, mazes.start(), answer.route.size - 1)
+      and every viewer: Seat {
+        answer.start.at(viewer) == View(mazes, mazes.start(), viewer)
+      }
+  }
 
   ended = replace(edit self, Game(dealt))
   if not ended.has_begun() or ended.status() is :escaped { return none }

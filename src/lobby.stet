@@ -116,11 +116,13 @@ fn Member.try_to_act(self, action: Action, dealt: Frozen<Deal>?) -> Level? {
   shared_state.change(Shared, (lobby, tx) => {
     if not lobby.honors(@pass) { return none }
     edit booking = lobby.rooms.at_to_edit(@pass.code)
-    if booking.room.level_to_deal(@pass.seat, action) is some(needed) and dealt?.level != needed {
-      return needed
+    match (booking.room.level_to_deal(@pass.seat, action), dealt) {
+      (none, _) => booking.room.act(@pass.seat, action)
+      (some(needed), some(ready)) if ready.level == needed =>
+        booking.room.agree(@pass.seat, action, ready)
+      (some(needed), _) => return needed
     }
 
-    booking.room.act(@pass.seat, action, dealt)
     tx.wake_all(changes_to(@pass.code))
     none
   })

@@ -1,5 +1,6 @@
 // Proves that a room tells a player nothing of their friend's maze, place or key, beyond what
-// `Game.looks_like` lists. Nothing calls this code.
+// `Game.looks_like` lists, and `Game.ends_like` for a game that's given up. So it tells them
+// nothing of the shortest escape while they can still play. Nothing calls this code.
 part of room
 
 // Two rooms in which the same things happen. The reader's friend may have another maze, place and
@@ -9,7 +10,22 @@ pub type Twins { one: Room, another: Room, reader: Seat }
 
 // If the rooms look alike before and after something happens, the reader is sent the same text.
 spec fn hides_friend(before: Twins, after: Twins) -> Bool {
-  if before.look_alike() and before.read_alike() and after.look_alike() { after.read_alike() }
+  if before.look_alike()
+      and before.read_alike()
+      and after.look_alike()
+      and (not gave_up(before.one, after.one) or before.end_alike()) {
+    after.read_alike()
+  }
+}
+
+// Only `Room.agree` counts a game as given up, and it replaces that game.
+spec fn gave_up(before: Room, after: Room) -> Bool {
+  before.game is some(ended)
+    and after.record.at(ended.level()).given_up > before.record.at(ended.level()).given_up
+}
+
+spec fn Twins.end_alike(self) -> Bool {
+  @alike_games() is some((here, there)) and here.ends_like(there, @reader)
 }
 
 spec fn Twins.look_alike(self) -> Bool {
@@ -82,20 +98,33 @@ pub fn Twins.take_outbox(edit self, taker: Seat) {
   _ = @another.take_outbox(taker)
 }
 
-spec fn Twins.can_deal(self, actor: Seat, action: Action, dealt: Deal, other_dealt: Deal) -> Bool {
-  (if @one.level_to_deal(actor, action) is some(needed) { dealt.level == needed })
-    and (if @another.level_to_deal(actor, action) is some(needed) { other_dealt.level == needed })
+// Rooms that look alike take the same actions for agreements, and are dealt the same level.
+pub proof fn deals_alike(twins: Twins, actor: Seat, action: Action) {
+  require twins.look_alike()
+  claim twins.one.level_to_deal(actor, action) == twins.another.level_to_deal(actor, action)
 }
 
-// One proof for all the actions would be too large, so each has its own.
-pub fn Twins.act(
+pub fn Twins.agree(
   edit self,
   actor: Seat,
   action: Action,
   dealt: Frozen<Deal>,
   other_dealt: Frozen<Deal>,
 ) {
-  proved require @can_deal(actor, action, dealt, other_dealt)
+  proved require @one.level_to_deal(actor, action) == dealt.level
+  proved require @another.level_to_deal(actor, action) == other_dealt.level
+
+  @one.agree(actor, action, dealt)
+  @another.agree(actor, action, other_dealt)
+  prove hides_friend(old self, self) by {
+    unfold Room.agree
+    unfold Room.introduce_game
+  }
+}
+
+// One proof for all the actions would be too large, so each has its own.
+pub fn Twins.act(edit self, actor: Seat, action: Action) {
+  proved require not @one.is_agreement(actor, action), not @another.is_agreement(actor, action)
 
   match action {
     :step(way) => @step(actor, way)
@@ -103,7 +132,7 @@ pub fn Twins.act(
     :look => @look(actor)
     :score => @score(actor)
     :say(message) => @say(actor, message)
-    :again(named) => @again(actor, named, dealt, other_dealt)
+    :again(named) => @again(actor, named)
   }
 }
 
@@ -150,23 +179,20 @@ fn Twins.say(edit self, actor: Seat, message: Str) {
   @another.act(actor, :say(message))
 }
 
-fn Twins.again(
-  edit self,
-  actor: Seat,
-  named: Level?,
-  dealt: Frozen<Deal>,
-  other_dealt: Frozen<Deal>,
-) {
-  proved require @can_deal(actor, :again(named), dealt, other_dealt)
+fn Twins.again(edit self, actor: Seat, named: Level?) {
+  proved require not @one.is_agreement(actor, :again(named))
+  proved require not @another.is_agreement(actor, :again(named))
 
-  @one.act(actor, :again(named), dealt)
-  @another.act(actor, :again(named), other_dealt)
+  @one.act(actor, :again(named))
+  @another.act(actor, :again(named))
+  prove if (old self).look_alike() {
+    (old @one).level_asked(actor, :again(named)) == (old @another).level_asked(actor, :again(named))
+  }
 
   prove if not (old @one).is_full() { hides_friend(old self, self) }
-  prove if not (old @one).is_agreement(actor, :again(named)) { hides_friend(old self, self) }
   prove hides_friend(old self, self) by {
+    unfold Room.act
+    unfold Room.perform
     unfold Room.ask_for_new_game
-    unfold Room.replace_game
-    unfold Room.introduce_game
   }
 }

@@ -6,7 +6,7 @@ import ./deal { Deal }
 import ./game { Game, Message }
 import ./level { Level }
 import ./maze { Direction }
-import ./record { Record }
+import ./record { Record, Tally }
 import ./seat { Both, Seat }
 import ./story
 
@@ -36,10 +36,37 @@ pub type Room {
   }
   // A second request for the same level settles the first.
   claim @players.left?.request is none or @players.left?.request != @players.right?.request
-  // Only `again` can lose a game, and `act` says when. The last two here change nothing themselves.
-  claim every method except [act, perform, ask_for_new_game, replace_game, player, current_game] {
-    @keeps_game_of(old self)
+  // Only an agreement can lose a game. The last two here change nothing themselves.
+  claim every method except [agree, player, current_game] { @keeps_game_of(old self) }
+  // Only that or a step can change the record, and `agree` and `act` say how.
+  claim every method except [agree, act, perform, step, player, current_game] {
+    @record == old @record
   }
+
+// The record has just that much added to it, at that level.
+spec fn grows(
+  earlier: Record,
+  level: Level,
+  escaped: Int,
+  given_up: Int,
+  stars: Int,
+  later: Record,
+) -> Bool {
+  later.at(level).escaped == earlier.at(level).escaped + escaped
+    and later.at(level).given_up == earlier.at(level).given_up + given_up
+    and later.at(level).stars == earlier.at(level).stars + stars
+    and every other: Level { other == level or later.at(other) == earlier.at(other) }
+}
+
+spec fn counts_escape(earlier: Record, before: Game, after: Game, later: Record) -> Bool {
+  if before.status() is :escaped or after.status() is not :escaped { return later == earlier }
+  grows(earlier, before.level(), escaped: 1, given_up: 0, stars: after.stars_due(), later: later)
+}
+
+spec fn counts_giving_up(earlier: Record, replaced: Game, later: Record) -> Bool {
+  if replaced.status() is :escaped or not replaced.has_begun() { return later == earlier }
+  grows(earlier, replaced.level(), escaped: 0, given_up: 1, stars: 0, later: later)
+}
 
 spec fn Room.keeps_game_of(self, earlier: Room) -> Bool {
   if earlier.game is some(before) { @game is some(after) and after.continues(before) }
@@ -74,6 +101,9 @@ spec fn Room.is_agreement(self, actor: Seat, action: Action) -> Bool {
 pub fn Room.new(code: Str, keys: Both<Text>, first_deal: Frozen<Deal>) -> Room {
   proved require keys.left != keys.right
   claim result.code == code and result.keys == keys and identical(result.first_deal, first_deal)
+  claim every level: Level {
+    result.record.at(level) == Tally { escaped: 0, given_up: 0, stars: 0 }
+  }
 
   var room = Room { code, keys, first_deal, players: Both { left: Player {}, right: none } }
   room.tell(:left, room.waiting_notice())
@@ -185,55 +215,72 @@ pub fn Room.leave(edit self, leaver: Seat) {
   @tell(leaver.other(), "Your friend has left.\n{@waiting_notice()}")
 }
 
-// Returns the level of the mazes that `act` would need for this action, if it would need any.
+// If the action agrees to the friend's request, this returns the level, and the action is one for
+// `agree`. Any other is one for `act`.
 pub fn Room.level_to_deal(self, actor: Seat, action: Action) -> Level? {
+  claim result == if @is_agreement(actor, action) { @level_asked(actor, action) } else { none }
+
   :again(named) = action else return none
   if not @is_full() { return none }
   wanted = @level_meant(actor, named)
   if @request_of(actor.other()) == wanted { wanted } else { none }
 }
 
-// While a seat is empty the game is paused, and the other player can only look at it and
-// at the record.
-pub fn Room.act(edit self, actor: Seat, action: Action, dealt: Frozen<Deal>? = none) {
-  proved require if @level_to_deal(actor, action) is some(needed) { dealt?.level == needed }
-  spec asked = (old self).level_asked(actor, action)
-  spec is_agreed = (old self).is_agreement(actor, action)
+// It takes both players to leave a game for a new one, at a level that both have asked for.
+pub fn Room.agree(edit self, actor: Seat, action: Action, dealt: Frozen<Deal>) {
+  proved require @is_agreement(actor, action), @level_asked(actor, action) == dealt.level
+  claim @game is some(fresh) and fresh.is_start_of(dealt)
+  claim old @game is some(replaced) and counts_giving_up(old @record, replaced, @record)
+
+  // An agreement is good for just one new game.
+  claim every asker: Seat { @request_of(asker) is none }
+
+  @player(:left).request = none
+  @player(:right).request = none
+  if @current_game().start_over(dealt) is some(answer) {
+    @record.at(answer.level).given_up += 1
+    @tell(:left, story.surrender(answer.start.left, answer.route, :left))
+    @tell(:right, story.surrender(answer.start.right, answer.route, :right))
+  }
+
+  @introduce_game()
+}
+
+// While a seat is empty the game is paused, and the other player can only look, or see the score.
+pub fn Room.act(edit self, actor: Seat, action: Action) {
+  proved require not @is_agreement(actor, action)
   claim if not (old self).is_full() { identical(@game, old @game) }
 
   // A step or an undo is carried out for whoever typed it, and nothing else moves the players.
-  claim if (old self).is_full() and not is_agreed and old @game is some(before) {
+  claim if (old self).is_full() and old @game is some(before) {
     @game is some(after) and obeys(before, actor, action, after)
   }
 
-  // One player alone can't throw the game away, and an agreement is good for just one new game, at
-  // the level that both asked for.
-  claim if is_agreed {
-    @game is some(fresh)
-      and fresh.now.route.is_empty()
-      and fresh.level() == asked
-      and every asker: Seat { @request_of(asker) is none }
-  } else {
-    @keeps_game_of(old self)
+  // A game is counted by the move that escapes it, and the record changes in no other way.
+  claim match (old @game, @game) {
+    (some(before), some(after)) => counts_escape(old @record, before, after, @record)
+    else => @record == old @record
   }
 
-  // Otherwise a request stands from its maker's own "again" until their own next move, and can be
-  // replaced only after the escape.
-  claim if not is_agreed {
-    standing = (old self).request_of(actor)
-    may_ask = standing is none or (old @game)?.status() == :escaped
-    has_moved = action is :step(_) and not identical(@game, old @game)
-    @request_of(actor.other()) == (old self).request_of(actor.other())
-      and @request_of(actor)
-        == if has_moved { none } else if asked is not none and may_ask { asked } else { standing }
+  // A request stands from its maker's own "again" until their own next move, and can be replaced
+  // only after the escape.
+  spec asked = (old self).level_asked(actor, action)
+  spec standing = (old self).request_of(actor)
+  spec may_ask = asked is not none and (standing is none or (old @game)?.status() == :escaped)
+  claim if action is :step(_) and not identical(@game, old @game) {
+    @request_of(actor) is none
+  } else {
+    @request_of(actor) == if may_ask { asked } else { standing }
   }
+
+  claim @request_of(actor.other()) == (old self).request_of(actor.other())
 
   // Whatever a player does, their friend hears of it only if it's a move, an undo, a new request,
-  // an agreement, or a message that was paid for.
+  // or a message that was paid for.
   claim if not identical(@players.at(actor.other()), (old @players).at(actor.other())) {
     match action {
       :look | :score => false
-      :again(_) => is_agreed or @request_of(actor) != (old self).request_of(actor)
+      :again(_) => @request_of(actor) != standing
       :step(_) | :undo => not identical(@game, old @game)
       :say(_) => old @game is some(before)
         and @game is some(after)
@@ -243,27 +290,28 @@ pub fn Room.act(edit self, actor: Seat, action: Action, dealt: Frozen<Deal>? = n
   }
 
   // A message that's paid for is kept as it was typed, under its sender's name and after the rest.
-  // Nothing else is ever added, and only new mazes take any away.
+  // Nothing else is ever added or taken away.
   claim if old @game is some(before) {
     @game is some(after)
       and after.messages == match action {
         :say(text) if after.messages_left(actor) < before.messages_left(actor) =>
           before.messages + [Message { sender: actor, text }]
-        :again(_) if is_agreed => []
         else => before.messages
       }
   }
 
   may_act = if action is :look | :score { @game is not none } else { @is_full() }
   if not may_act { return @tell(actor, @waiting_notice()) }
-  @perform(actor, action, dealt) catch reason { @tell(actor, story.refusal(reason)) }
+  @perform(actor, action) catch reason { @tell(actor, story.refusal(reason)) }
 }
 
-fn Room.perform(edit self, actor: Seat, action: Action, dealt: Frozen<Deal>?) {
+fn Room.perform(edit self, actor: Seat, action: Action) {
+  proved require not @is_agreement(actor, action), @is_full() or action is :look | :score
+
   match action {
     :step(way) => @step(actor, way)
     :undo => @undo(actor)
-    :again(named) => @ask_for_new_game(actor, @level_meant(actor, named), dealt)
+    :again(named) => @ask_for_new_game(actor, @level_meant(actor, named))
     :say(message) => @say(actor, message)
     :look => @tell(actor, story.scene(@current_game(), actor))
     :score => @tell(actor, story.score(@record))
@@ -271,6 +319,16 @@ fn Room.perform(edit self, actor: Seat, action: Action, dealt: Frozen<Deal>?) {
 }
 
 fn Room.step(edit self, mover: Seat, way: Direction) {
+  claim old @game is some(earlier)
+    and @game is some(later)
+    and counts_escape(old @record, earlier, later, @record)
+  claim if succeeds {
+    @request_of(mover) is none
+      and @request_of(mover.other()) == (old self).request_of(mover.other())
+  } else {
+    identical(self, old self)
+  }
+
   before = Both { left: @current_game().view(:left), right: @current_game().view(:right) }
   @current_game().step(mover, way)
   @player(mover).request = none
@@ -313,14 +371,14 @@ fn Room.say(edit self, sender: Seat, message: Str) {
 }
 
 fn Room.level_meant(self, asker: Seat, named: Level?) -> Level {
+  claim if @is_full() { result == @level_asked(asker, :again(named)) }
+
   named else @request_of(asker.other()) else @request_of(asker) else @current_game().level()
 }
 
-// It takes both players to leave a game for a new one. A request lapses if its maker plays on.
-fn Room.ask_for_new_game(edit self, asker: Seat, wanted: Level, dealt: Frozen<Deal>?) {
-  if @request_of(asker.other()) == wanted {
-    return @replace_game(dealt else panic("an agreement comes with a deal"))
-  }
+// A request lapses if its maker plays on.
+fn Room.ask_for_new_game(edit self, asker: Seat, wanted: Level) {
+  proved require @request_of(asker.other()) != wanted
 
   // Requests are free, so changing one at will would be a way around the limit on messages.
   standing = @request_of(asker)
@@ -331,24 +389,6 @@ fn Room.ask_for_new_game(edit self, asker: Seat, wanted: Level, dealt: Frozen<De
   @player(asker).request = wanted
   if standing != wanted { @tell(asker.other(), story.request(wanted)) }
   @tell(asker, `Waiting for your friend to type "again" too.`)
-}
-
-fn Room.replace_game(edit self, dealt: Frozen<Deal>) {
-  claim @game is some(fresh)
-    and fresh.now.route.is_empty()
-    and fresh.messages.is_empty()
-    and fresh.level() == dealt.level
-  claim every asker: Seat { @request_of(asker) is none }
-
-  for asker in Seat.all { @player(asker).request = none }
-  if @current_game().start_over(dealt) is some(answer) {
-    @record.at(answer.level).given_up += 1
-    for reader in Seat.all {
-      @tell(reader, story.surrender(answer.start.at(reader), answer.route, reader))
-    }
-  }
-
-  @introduce_game()
 }
 
 // Queues a line for the player in that seat, if there is one.

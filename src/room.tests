@@ -20,11 +20,11 @@ fn room_with(pair: Pair, level: Level = :normal) -> Room {
 // Returns what each player is sent in answer to the line.
 fn Room.hear(edit self, actor: Seat, line: Str) -> Both<Text> {
   :act(action) = command.parse(line) else panic("that isn't an action")
-  @act(
-    actor,
-    action,
-    @level_to_deal(actor, action).map(needed => deal_of(pair_with_trap(), needed)),
-  )
+  match @level_to_deal(actor, action) {
+    some(needed) => @agree(actor, action, deal_of(pair_with_trap(), needed))
+    none => @act(actor, action)
+  }
+
   Both { left: @collect(:left), right: @collect(:right) }
 }
 
