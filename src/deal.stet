@@ -71,8 +71,6 @@ fn Deal.has_trap(self) -> Bool {
       invariant every place in further { @is_on_the_way(place, made + 1) }
 
       for move in Direction.all {
-        invariant every place in further { @is_on_the_way(place, made + 1) }
-
         next = @chart.pair.after(from, move)
         if @chart.distance(next) is none { return true }
         if @chart.has_escape(next, @level.moves - made - 1) and seen.add(next) {

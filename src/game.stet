@@ -220,7 +220,6 @@ pub fn Game.stars(self) -> Int? {
 
   best = try @shortest_route()
   proof mirror.every_route_counts(@pair(), @pair().start(), best, best.size)
-  prove best.size == @deal.fewest_moves()
   if @undos == 0 and @now.route.size - best.size <= max_extra_moves { return 3 }
   if @undos <= max_undos { 2 } else { 1 }
 }

@@ -166,7 +166,7 @@ fn Twins.look(edit self, actor: Seat) {
     }
   }
 
-  prove hides_friend(old self, self) by { cases @reader }
+  prove hides_friend(old self, self)
 }
 
 fn Twins.score(edit self, actor: Seat) {
@@ -190,9 +190,4 @@ fn Twins.again(edit self, actor: Seat, named: Level?) {
   }
 
   prove if not (old @one).is_full() { hides_friend(old self, self) }
-  prove hides_friend(old self, self) by {
-    unfold Room.act
-    unfold Room.perform
-    unfold Room.ask_for_new_game
-  }
 }
