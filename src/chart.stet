@@ -1,5 +1,4 @@
 // Solves a pair of mazes: finds how far every position is from an escape.
-import arrays
 import ./maze { Cell, Direction, cell_count }
 import ./mirror { Pair, Position, can_escape, end_of }
 import ./seat { Both }
@@ -22,7 +21,12 @@ fn position_at(index: PositionIndex) -> Position {
 type Successors = [[PositionIndex; 4]; position_count]
 
 fn successors_of(pair: Pair, from: Position) -> [PositionIndex; 4] {
-  arrays.map([Direction.north, :south, :east, :west], move => index_of(pair.after(from, move)))
+  [
+    index_of(pair.after(from, :north)),
+    index_of(pair.after(from, :south)),
+    index_of(pair.after(from, :east)),
+    index_of(pair.after(from, :west)),
+  ]
 }
 
 spec fn is_table_for(pair: Pair, successors: Successors) -> Bool {
