@@ -105,7 +105,7 @@ test "two who agree at once to each other's requests get one new game" with Shar
   (host, guest) = seat_two()
   host.act(:step(:north))
   host.act(:again(:easy))
-  guest.act(:again(:hard))
+  guest.act(:again(:normal))
   simulate(only: [], () => tasks.all(() => host.act(:again(none)), () => guest.act(:again(none))))
   for heard in [host.take_outbox().text, guest.take_outbox().text] {
     expect heard.count("Level:") == 1 and heard.count("You gave up.") == 1
