@@ -1,10 +1,13 @@
 # Notes
 
 ## Open questions about the spec
-- Should leaving let a player change their request before the escape? A request lapses when its maker
-  leaves, so one who comes back can ask for another level, and their friend is told. That's a free
-  signal of one in three, though no words of the player's own (rule 10). For now it's allowed, since
-  the ticket has requests lapse as they did.
+- Should a friend see a name that's given during a game? The ticket says so, but `name go north` would
+  then be a free message, as often as one likes, and so would a name brought to `join CODE KEY` (rules 7
+  and 10). For now the name is accepted, but kept from the friend until that game is over. That goes for
+  a first name too. It could instead cost a message.
+- May a player be called "You"? The ticket allows it, but under "Messages so far:" their messages would
+  look like their friend's own (rule 9). For now that list alone calls them "Your friend", as it does if
+  their name begins with "You:".
 
 ## Rules that must always hold
 1. Every pair of mazes that we're dealt can be escaped within its level's moves.
@@ -25,6 +28,8 @@
     earned, and nothing else changes our record.
 12. After our first game, we're dealt mazes only at a level that we both asked for.
 13. We're never shown the shortest escape of a game that we can still play.
+14. Only I can set or change my name.
+15. Naming myself never moves either of us, or changes whose turn it is, our requests or our record.
 
 ## Other rules
 - The mirror swaps east and west, and keeps north and south.
@@ -48,7 +53,7 @@
   removes nothing from it, and new mazes empty it.
 - Each player can have one request for new mazes open, and the two may be for different levels. A
   request lapses when its maker steps or leaves, and new mazes end both. A friend who comes back is
-  told of it, with its level.
+  told of it, with its level. A maker who comes back may ask for any level.
 - A bare `again` asks for the level of the friend's request, or else of your own, or else of the game.
 - Before the escape, a request can't be changed, except by agreeing to the friend's. After it, a new
   one replaces the old, and the friend is told. A repeat is never passed on.
@@ -61,6 +66,11 @@
   who loses their key as well as their connection can't come back, and the two have to open a new room.
 - A key works even while its seat's old connection seems alive. That connection is told and closed, and
   the player counts as having left and come back.
+- A name that's given during a game, even a paused one, or brought back to one, is held back, and its
+  owner is told so. The friend goes on seeing the earlier name, or none. They're told the latest one, if
+  it differs, just ahead of the move that escapes or of the new mazes.
+- "Messages so far:" uses the name that the friend is known by now, even for earlier messages.
+- Both players may have the same name. A name that's typed outside a room outlasts a refused `join`.
 - The host is trusted not to join their own room before their friend does.
 - A public address that tries many wrong codes or keys has to wait before it can try more.
 - Anything but a level after `new` or `again` gets the list of levels, in a room or outside one.
