@@ -1,20 +1,29 @@
 // What a player can type.
 import ./level { Level }
 import ./maze { Direction }
+import ./name { Name }
 
 pub type Command =
   | new(Level)
   | join(code: Text, key: Text?)
   | help
   | quit
+  | name(Name)
   | act(Action)
   | unknown_level
+  | invalid_name
 
 // The commands that need a room.
 pub type Action = step(Direction) | undo | look | score | say(Text) | again(Level?)
 
 // Returns none if the line isn't a command. Case and the spaces around words don't matter.
 pub fn parse(line: [u8]) -> Command? {
+  // A name that isn't UTF-8 gets the same answer as any other that's invalid.
+  (first, others) = line.trim().cut(' ')
+  if first.equals_no_case_ascii("name") {
+    return :name(parse_name(others) else return :invalid_name)
+  }
+
   (word, rest) = (try line.utf8()).trim().cut(' ')
   verb = word.lower_ascii()
   argument = rest else return parse_word(verb)
@@ -29,6 +38,8 @@ pub fn parse(line: [u8]) -> Command? {
     else => none
   }
 }
+
+fn parse_name(typed: [u8]?) -> Name? { Name.of(try (try typed).trim().utf8()) }
 
 fn parse_level(word: Str) -> Level? { Level.from_name(word.trim().lower_ascii()) }
 
@@ -61,6 +72,12 @@ expect parse("Again ") == :act(:again(none))
 expect parse("again EASY") == :act(:again(:easy))
 expect parse("again please") == :unknown_level
 expect parse([0xff]) is none
+expect parse(" NAME  Mary  Ann \r") == :name("Mary  Ann")
+expect parse("name x") == :name("x")
+expect parse("name  ") == :invalid_name
+expect parse("name Mary\tAnn") == :invalid_name
+expect parse(concat(["name Zo", [0xeb]])) == :invalid_name
+expect parse("names") is none
 
 test "a direction can be typed by its name or its letter" {
   way = each(Direction.all)

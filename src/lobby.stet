@@ -5,6 +5,7 @@ import tasks
 import ./command { Action }
 import ./deal { Deal }
 import ./level { Level }
+import ./name { Name }
 import ./room { Outbox, Room }
 import ./seat { Both, Seat }
 
@@ -67,12 +68,12 @@ fn random_deal(level: Level) -> Frozen<Deal> {
     else panic("only a cancel or a deadline stops the work")
 }
 
-pub fn open_room(level: Level) -> Member {
+pub fn open_room(level: Level, name: Name? = none) -> Member {
   dealt = random_deal(level)
   pass = shared_state.change(Shared, (lobby, _) => {
     var unused = random_code()
     while lobby.rooms.has(unused) { unused = random_code() }
-    lobby.rooms.put(unused, Booking { room: Room(unused, random_keys(), dealt) })
+    lobby.rooms.put(unused, Booking { room: Room(unused, random_keys(), dealt, name) })
     lobby.issue_pass(unused, :left)
   })
 
@@ -80,14 +81,14 @@ pub fn open_room(level: Level) -> Member {
 }
 
 // Returns none if no room has that code and a seat for the caller.
-pub fn join(code: Str, key: Text?) -> Member? {
-  pass = try shared_state.change(Shared, (lobby, tx) => lobby.enter(edit tx, code, key))
+pub fn join(code: Str, key: Text?, name: Name? = none) -> Member? {
+  pass = try shared_state.change(Shared, (lobby, tx) => lobby.enter(edit tx, code, key, name))
   Member { pass }
 }
 
-fn Lobby.enter(edit self, edit tx: Tx, code: Str, key: Text?) -> Pass? {
+fn Lobby.enter(edit self, edit tx: Tx, code: Str, key: Text?, name: Name?) -> Pass? {
   edit booking = @rooms.get_to_edit(code) else return none
-  given = try booking.room.enter(key)
+  given = try booking.room.enter(key, name)
   tx.wake_all(changes_to(code))
   @issue_pass(code, given)
 }

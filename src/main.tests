@@ -4,7 +4,7 @@ import net
 import tasks
 import server/scenarios { checkpoint, close, send_sigterm, wait, write_bytes }
 import ./model { Model, picture_lines }
-import ./referee { Heard, Referee, Tier, below_legend }
+import ./referee { Heard, Names, Referee, Tier, below_legend }
 
 const names: List<Text> = ["ann", "bob"]
 
@@ -373,11 +373,21 @@ type Events = List<Event> where it.size <= 24
 // Ann and bob, in a room on the real server, with a referee who checks all that they're sent.
 data Friends { code: Text, keys: [Text; 2], judge: Referee, connections: List<Text> = names }
 
-fn Friends.new(tier: Tier = :normal) -> Friends {
+// Has a connection that's in no room give a name.
+fn give_name(player: Str, name: Str) {
+  expect send(player, "name {name}").lines().last() == "You are now called {name}."
+}
+
+fn Friends.new(tier: Tier = :normal, called: Names = [none, none]) -> Friends {
+  for at, player in names {
+    if called[at] is some(name) { give_name(player, name) }
+  }
+
   code = open_room("ann", "new {tier.name}")
   bobs_opening = send("bob", "join {code}")
   openings = [receive("ann"), bobs_opening]
-  Friends { code, keys: [key_in(openings[0]), key_in(openings[1])], judge: Referee(openings, tier) }
+  keys = [key_in(openings[0]), key_in(openings[1])]
+  Friends { code, keys, judge: Referee(openings, tier, called) }
 }
 
 fn Friends.hear(self, actor: Player, line: Str) -> Heard {
@@ -731,5 +741,71 @@ test "the help explains levels, stars and the score, in 80 columns" with scenari
       "3 stars with no undo and at most 10 moves more than the shortest, or else 2 with at most 3 undos"
     )
     expect text.contains("\n  score ") and text.lines().all(line => line.size <= 80)
+  })
+}
+
+test "players who name themselves before entering are spoken of by name" with scenarios {
+  with_server(() => {
+    _ = receive("ann")
+    expect send("ann", "NAME  Mary Ann ") == "You are now called Mary Ann.\n"
+    code = open_room("ann")
+    give_name("zoe", "Zoë")
+    guest_sees = send("zoe", "join {code}")
+    expect guest_sees.starts_with("You have joined Mary Ann.\n")
+    expect guest_sees.ends_with("\n50 moves left. You have 6 messages. Mary Ann's turn.\n")
+    host_sees = receive("ann")
+    expect host_sees.starts_with("Zoë is here.\n") and host_sees.ends_with(" Your turn.\n")
+    expect send("zoe", "n") == "It's Mary Ann's turn.\n"
+  })
+}
+
+test "a name that's missing, too long or unsafe changes nothing" with scenarios {
+  with_server(() => {
+    give_name("ann", "é".repeat(20))
+    give_name("ann", "Ann")
+    for line in ["name", "name {"x".repeat(21)}", "name A{Char(27)}[2J"] {
+      expect send("ann", line) == "A name has 1 to 20 characters, and no control characters.\n"
+    }
+
+    expect send("bob", "join {open_room("ann")}").contains("\nYou have joined Ann.\n")
+  })
+}
+
+test "moves, undos and requests are told by name, and names outlast new mazes" with scenarios {
+  with_server(() => {
+    var friends = Friends(:hard, ["Ann", "Bob"])
+    for event in [Event.blunder(:e), :undo(1), :ask(1, :easy), :again(0)] { friends.play(event) }
+    expect send("bob", "look").ends_with("\n40 moves left. You have 8 messages. Ann's turn.\n")
+  })
+}
+
+test "a name stays with its seat while its player is away" with scenarios {
+  with_server(() => {
+    var friends = Friends(called: ["Ann", "Bob"])
+    friends.say(0, "wait")
+    friends.say(1, "ok")
+    expect friends.hear(1, "quit")[0]
+      == "Bob has left.\n"
+        + "Waiting for your friend, who should type \"join {friends.code}\" and their own key.\n"
+    heard = friends.hear(1, "join {friends.code} {friends.keys[1]}")
+    expect heard[0].starts_with("Bob is here.\n")
+    expect below_legend(heard[1]) == "Messages so far:\n  Ann: wait\n  You: ok\n"
+  })
+}
+
+test "a name comes in only with the seat's key" with scenarios {
+  with_server(() => {
+    var friends = Friends(:easy, ["Ann", "Bob"])
+    friends.play(:finish)
+    friends.quit(1)
+    give_name("eve", "Eve")
+    expect send("eve", "join {friends.code} AAAA-AAA0") == no_seat
+    expect receive("ann") == ""
+
+    give_name("bob", "Robert")
+    expect send("bob", "join {friends.code}") == no_seat
+    expect send("bob", "join {friends.code} {friends.keys[1]}")
+      .starts_with("You have joined Ann.\n")
+    expect receive("ann").starts_with("Robert is here.\n")
   })
 }

@@ -32,6 +32,7 @@ spec fn Twins.look_alike(self) -> Bool {
   @one.code == @another.code
     and @one.keys.at(@reader) == @another.keys.at(@reader)
     and @one.record == @another.record
+    and @one.known_as == @another.known_as
     and @seat_alike(:left)
     and @seat_alike(:right)
     and match (@one.game, @another.game) {
@@ -83,7 +84,7 @@ pub fn Twins.enter(edit self, key: Text?, other_key: Text?) {
   prove if (old self).look_alike() { given == also_given }
   proof {
     if @alike_games() is some((here, there)) {
-      story.words_hide_friend(@reader, here, there, here.view(@reader))
+      story.words_hide_friend(@reader, here, there, here.view(@reader), @one.friend_of(@reader))
     }
   }
 }
@@ -142,7 +143,7 @@ fn Twins.step(edit self, actor: Seat, way: Direction) {
   @another.act(actor, :step(way))
   proof {
     if old @one.game is some(earlier) and @alike_games() is some((here, there)) {
-      story.words_hide_friend(@reader, here, there, earlier.view(@reader))
+      story.words_hide_friend(@reader, here, there, earlier.view(@reader), @one.friend_of(@reader))
     }
   }
 }
@@ -152,7 +153,7 @@ fn Twins.undo(edit self, actor: Seat) {
   @another.act(actor, :undo)
   proof {
     if @alike_games() is some((here, there)) {
-      story.words_hide_friend(@reader, here, there, here.view(@reader))
+      story.words_hide_friend(@reader, here, there, here.view(@reader), @one.friend_of(@reader))
     }
   }
 }
@@ -162,7 +163,7 @@ fn Twins.look(edit self, actor: Seat) {
   @another.act(actor, :look)
   proof {
     if @alike_games() is some((here, there)) {
-      story.words_hide_friend(@reader, here, there, here.view(@reader))
+      story.words_hide_friend(@reader, here, there, here.view(@reader), @one.friend_of(@reader))
     }
   }
 

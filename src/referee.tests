@@ -5,6 +5,11 @@ import ./model { Model, Spots, as_seen_by }
 // What each player was sent in answer to one thing that happened.
 pub type Heard = [Text; 2]
 
+// The name that each player goes by, if any.
+pub type Names = [Text?; 2]
+
+fn called(names: Names, player: Int) -> Text { names[player] else "Your friend" }
+
 pub type Outlook = open | too_slow | shut_in | escaped
 
 pub table Tier | fewest: Int | most: Int | moves: Int | messages: Int {
@@ -67,13 +72,13 @@ fn Round.news(self, reader: Int, before: Spots) -> Text {
 fn is_plate(mark: Str) -> Bool { "abcd".contains(mark) }
 
 // Checks the picture that a text ends with, and the words below it.
-fn Round.check_scene(self, reader: Int, text: Str) {
+fn Round.check_scene(self, reader: Int, text: Str, names: Names) {
   (_, below) = text.cut_text("\n{@drawn.picture(reader, @spots())}\n")
   prompt = below else panic("player {reader} wasn't shown their maze as it stands:\n{text}")
   match @outlook {
     :open => {
       moves = (@tier.moves - @route.size).with_noun("move", "moves")
-      turn = if reader == @turn() { "Your turn." } else { "Your friend's turn." }
+      turn = if reader == @turn() { "Your turn." } else { "{called(names, 1 - reader)}'s turn." }
       expect prompt == "{moves} left. {@allowance(reader)} {turn}\n"
     }
     :too_slow | :shut_in => {
@@ -84,11 +89,11 @@ fn Round.check_scene(self, reader: Int, text: Str) {
   }
 }
 
-fn Round.check_opening(self, reader: Int, text: Str) {
+fn Round.check_opening(self, reader: Int, text: Str, names: Names) {
   expect "\n{text}".contains(
     "\nLevel: {@tier.name}.\nStand on both exits at once, within {@tier.moves} moves."
   )
-  @check_scene(reader, text)
+  @check_scene(reader, text, names)
 }
 
 fn Round.fewest_moves(self) -> Int {
@@ -96,10 +101,12 @@ fn Round.fewest_moves(self) -> Int {
 }
 
 // What a player who comes back has to be shown below the legend.
-fn Round.recap(self, reader: Int) -> Text {
+fn Round.recap(self, reader: Int, names: Names) -> Text {
   var recap: Text = if @paid_for.is_empty() { "" } else { "Messages so far:\n" }
   for (sender, text) in @paid_for {
-    recap.add(if sender == reader { "  You: {text}\n" } else { "  Your friend: {text}\n" })
+    recap.add(
+      if sender == reader { "  You: {text}\n" } else { "  {called(names, sender)}: {text}\n" }
+    )
   }
 
   recap
@@ -162,19 +169,20 @@ fn Round.check_answer(self, reader: Int, text: Str) -> Text {
 pub type Referee {
   pub readonly round: Round,
   pub readonly away: Int? = none,
+  names: Names,
   requests: [Tier?; 2] = [none, none],
   ended: List<(Tier, Int)> = [],  // each finished game's level, and its stars or 0 if given up
 }
 
-pub fn Referee.new(openings: Heard, tier: Tier) -> Referee {
+pub fn Referee.new(openings: Heard, tier: Tier, names: Names = [none, none]) -> Referee {
   round = Round { drawn: Model(openings[0], openings[1]), tier, messages: [tier.messages; 2] }
   expect tier.fewest <= round.fewest_moves() <= tier.most
   for reader, text in openings {
     expect below_legend(text) == ""
-    round.check_opening(reader, text)
+    round.check_opening(reader, text, names)
   }
 
-  Referee { round }
+  Referee { round, names }
 }
 
 fn check_words(heard: Heard, actor: Int, reply: Str, friend_hears: Str = "") {
@@ -196,16 +204,19 @@ pub fn Referee.step(edit self, mover: Int, way: Str, heard: Heard) {
     return check_words(heard, mover, `There's no escape from here. Type "undo".`)
   }
 
-  if mover != @round.turn() { return check_words(heard, mover, "It's your friend's turn.") }
+  if mover != @round.turn() {
+    friend = @names[1 - mover] else "your friend"
+    return check_words(heard, mover, "It's {friend}'s turn.")
+  }
 
   before = @round.spots()
   @round.move(as_seen_by(mover, way))
   @requests[mover] = none
   if @round.outlook is :escaped { @ended.push((@round.tier, @round.stars())) }
   for reader, text in heard {
-    effort = if reader == mover { "You step" } else { "Your friend pulls you" }
+    effort = if reader == mover { "You step" } else { "{called(@names, mover)} pulls you" }
     expect text.starts_with("{effort} {@round.news(reader, before)}\n\n+")
-    @round.check_scene(reader, text)
+    @round.check_scene(reader, text, @names)
   }
 }
 
@@ -219,13 +230,13 @@ pub fn Referee.undo(edit self, actor: Int, heard: Heard) {
   @round.outlook = :open
   @round.undos += 1
   expect heard[actor].starts_with("You take back")
-    and heard[1 - actor].starts_with("Your friend takes back")
-  for reader, text in heard { @round.check_scene(reader, text) }
+    and heard[1 - actor].starts_with("{called(@names, actor)} takes back")
+  for reader, text in heard { @round.check_scene(reader, text, @names) }
 }
 
 pub fn Referee.look(self, actor: Int, heard: Heard) {
   expect heard[actor].starts_with("\n+---+")
-  @round.check_scene(actor, heard[actor])
+  @round.check_scene(actor, heard[actor], @names)
   expect heard[1 - actor] == ""
 }
 
@@ -259,11 +270,12 @@ pub fn Referee.say(edit self, sender: Int, message: Str, heard: Heard) {
     @round.paid_for.push((sender, message))
   }
 
-  check_words(heard, sender, "Sent. {@round.allowance(sender)}", "Your friend says: {message}")
+  passed_on = "{called(@names, sender)} says: {message}"
+  check_words(heard, sender, "Sent. {@round.allowance(sender)}", passed_on)
 }
 
-fn request_notice(tier: Tier) -> Text {
-  "Your friend wants new mazes ({tier.name}). Type \"again\" to agree."
+fn Referee.request_notice(self, asker: Int, tier: Tier) -> Text {
+  "{called(@names, asker)} wants new mazes ({tier.name}). Type \"again\" to agree."
 }
 
 pub fn Referee.again(edit self, actor: Int, named: Tier?, heard: Heard) {
@@ -278,7 +290,7 @@ pub fn Referee.again(edit self, actor: Int, named: Tier?, heard: Heard) {
     return check_words(heard, actor, "You have already asked for {tier.name} mazes.")
   }
 
-  check_words(heard, actor, wait, request_notice(wanted))
+  check_words(heard, actor, wait, @request_notice(actor, wanted))
   @requests[actor] = wanted
 }
 
@@ -291,27 +303,34 @@ fn Referee.agree(edit self, tier: Tier, heard: Heard) {
 
   expect openings.all(text => text.starts_with("Level: "))
   expect Model(openings[0], openings[1]) != @round.drawn
-  self = Referee { ..Referee(openings, tier), ended: @ended }
+  self = Referee { ..Referee(openings, tier, @names), ended: @ended }
 }
 
 pub fn Referee.leave(edit self, leaver: Int, friend_hears: Str) {
   @away = leaver
   @requests[leaver] = none
-  expect friend_hears.starts_with("Your friend has left.\n") and friend_hears.count("\n") == 2
+  expect friend_hears.starts_with("{called(@names, leaver)} has left.\n")
+    and friend_hears.count("\n") == 2
 }
 
 pub fn Referee.come_back(edit self, returner: Int, heard: Heard) {
   if @away == returner { @away = none }
   @requests[returner] = none
-  expect heard[returner].contains("You have joined your friend.") == (@away is none)
+  friend = @names[1 - returner] else "your friend"
+  expect heard[returner].contains("You have joined {friend}.") == (@away is none)
+  expect heard[1 - returner].starts_with("{called(@names, returner)} is here.\nLevel: ")
+    == (@away is none)
   expect heard[returner].contains("Waiting for your friend, who") == (@away is not none)
   for reader, text in heard {
     // A new connection knows nothing, so it's told of a request just if one is open.
     request = if reader == returner { @requests[1 - returner] } else { none }
     expect text.contains("wants new mazes") == (request is not none)
-    if request is some(tier) { expect text.contains("\n{request_notice(tier)}\n") }
+    if request is some(tier) {
+      expect text.contains("\n{@request_notice(1 - returner, tier)}\n")
+    }
+
     if @away == reader { continue }
-    expect below_legend(text) == if reader == returner { @round.recap(reader) } else { "" }
-    @round.check_opening(reader, text)
+    expect below_legend(text) == if reader == returner { @round.recap(reader, @names) } else { "" }
+    @round.check_opening(reader, text, @names)
   }
 }

@@ -6,6 +6,7 @@ import ./deal { Deal }
 import ./game { Game, Message }
 import ./level { Level }
 import ./maze { Direction }
+import ./name { Name, is_safe_to_show }
 import ./record { Record, Tally }
 import ./seat { Both, Seat }
 import ./story
@@ -29,6 +30,7 @@ pub type Room {
   players: Both<Player?>,
   game: Game? = none,
   record: Record = Record {},
+  known_as: Both<Name?> = Both { left: none, right: none },  // to the other player
 }
   claim @keys.left != @keys.right
   claim every method except [player, current_game] {
@@ -98,7 +100,7 @@ spec fn Room.is_agreement(self, actor: Seat, action: Action) -> Bool {
 }
 
 // Opens a room, with its first player in the left seat.
-pub fn Room.new(code: Str, keys: Both<Text>, first_deal: Frozen<Deal>) -> Room {
+pub fn Room.new(code: Str, keys: Both<Text>, first_deal: Frozen<Deal>, host: Name? = none) -> Room {
   proved require keys.left != keys.right
   claim result.code == code and result.keys == keys and identical(result.first_deal, first_deal)
   claim every level: Level {
@@ -106,6 +108,7 @@ pub fn Room.new(code: Str, keys: Both<Text>, first_deal: Frozen<Deal>) -> Room {
   }
 
   var room = Room { code, keys, first_deal, players: Both { left: Player {}, right: none } }
+  room.known_as.left = host
   room.tell(:left, room.waiting_notice())
   room
 }
@@ -124,6 +127,11 @@ fn Room.is_full(self) -> Bool { @players.left is not none and @players.right is 
 
 fn Room.request_of(self, asker: Seat) -> Level? { @players.at(asker)?.request }
 
+// A game is in play until it's escaped or replaced, even while a seat is empty.
+fn Room.is_in_play(self) -> Bool { @game is some(current) and current.status() is not :escaped }
+
+fn Room.friend_of(self, reader: Seat) -> read Name? { @known_as.at(reader.other()) }
+
 fn Room.player(self, taken: Seat) -> edit Player {
   @players.at(taken) else panic("the seat is taken")
 }
@@ -140,7 +148,7 @@ fn Room.seat_for(self, key: Text?) -> Seat? {
 // Seats the invited friend, who has no key yet, or a player who comes back with theirs. Returns
 // none for anyone else. A key works even if its seat is taken, since a connection can die without
 // the server's knowing.
-pub fn Room.enter(edit self, key: Text?) -> Seat? {
+pub fn Room.enter(edit self, key: Text?, name: Name? = none) -> Seat? {
   // Nobody loses their seat to a caller who doesn't have its key.
   claim if result is some(given) { (old @players).at(given) is none or key == @keys.at(given) }
 
@@ -169,14 +177,17 @@ pub fn Room.enter(edit self, key: Text?) -> Seat? {
   // They're sent the whole list of the game's messages, unless that would overflow their outbox.
   claim if result is some(given) and old @game is some(resumed) {
     @players.at(given)?.outbox is some(sent)
-      and (sent.is_last or sent.text.contains(story.recap(resumed.messages, given)))
+      and (sent.is_last
+        or sent.text.contains(story.recap(resumed.messages, given, @friend_of(given))))
   }
 
   own = try @seat_for(key)
   @players.at(own) = Player {}
-  @tell(own, if @is_full() { "You have joined your friend." } else { @waiting_notice() })
-  @tell(own.other(), "Your friend is here.")
-  if @request_of(own.other()) is some(wanted) { @tell(own, story.request(wanted)) }
+  if name is not none and not @is_in_play() { @known_as.at(own) = name }
+  greeting = "You have joined {story.mention(@friend_of(own))}."
+  @tell(own, if @is_full() { greeting } else { @waiting_notice() })
+  @tell(own.other(), "{story.subject(@known_as.at(own))} is here.")
+  if @request_of(own.other()) is some(wanted) { @tell(own, story.request(wanted, @friend_of(own))) }
   if @game is none {
     @game = Game(@first_deal)
     for reader in Seat.all { @tell(reader, @key_notice(reader)) }
@@ -196,7 +207,8 @@ fn Room.current_game(self) -> edit Game { @game else panic("a room that has been
 // seated is shown them all.
 fn Room.introduce_game(edit self, newcomer: Seat? = none) {
   for reader in Seat.all {
-    @tell(reader, story.opening(@current_game(), reader, with_messages: reader == newcomer))
+    friend = @friend_of(reader)
+    @tell(reader, story.opening(@current_game(), reader, friend, with_messages: reader == newcomer))
   }
 }
 
@@ -212,7 +224,7 @@ pub fn Room.leave(edit self, leaver: Seat) {
   }
 
   @players.at(leaver) = none
-  @tell(leaver.other(), "Your friend has left.\n{@waiting_notice()}")
+  @tell(leaver.other(), "{story.subject(@known_as.at(leaver))} has left.\n{@waiting_notice()}")
 }
 
 // If the action agrees to the friend's request, this returns the level, and the action is one for
@@ -302,7 +314,7 @@ pub fn Room.act(edit self, actor: Seat, action: Action) {
 
   may_act = if action is :look | :score { @game is not none } else { @is_full() }
   if not may_act { return @tell(actor, @waiting_notice()) }
-  @perform(actor, action) catch reason { @tell(actor, story.refusal(reason)) }
+  @perform(actor, action) catch reason { @tell(actor, story.refusal(reason, @friend_of(actor))) }
 }
 
 fn Room.perform(edit self, actor: Seat, action: Action) {
@@ -313,7 +325,7 @@ fn Room.perform(edit self, actor: Seat, action: Action) {
     :undo => @undo(actor)
     :again(named) => @ask_for_new_game(actor, @level_meant(actor, named))
     :say(message) => @say(actor, message)
-    :look => @tell(actor, story.scene(@current_game(), actor))
+    :look => @tell(actor, story.scene(@current_game(), actor, @friend_of(actor)))
     :score => @tell(actor, story.score(@record))
   }
 }
@@ -338,15 +350,16 @@ fn Room.step(edit self, mover: Seat, way: Direction) {
     tally.stars += earned
   }
 
-  @tell(:left, story.latest_move(@current_game(), :left, before.left))
-  @tell(:right, story.latest_move(@current_game(), :right, before.right))
+  @tell(:left, story.latest_move(@current_game(), :left, @friend_of(:left), before.left))
+  @tell(:right, story.latest_move(@current_game(), :right, @friend_of(:right), before.right))
 }
 
 fn Room.undo(edit self, actor: Seat) {
   @current_game().undo()
   for reader in Seat.all {
-    who = if reader == actor { "You take" } else { "Your friend takes" }
-    @tell(reader, "{who} back the last move.\n{story.scene(@current_game(), reader)}")
+    friend = @friend_of(reader)
+    who = if reader == actor { "You take" } else { "{story.subject(friend)} takes" }
+    @tell(reader, "{who} back the last move.\n{story.scene(@current_game(), reader, friend)}")
   }
 }
 
@@ -360,13 +373,12 @@ fn Room.say(edit self, sender: Seat, message: Str) {
     return @tell(sender, "Not sent: a message can have at most {max_message_chars} characters.")
   }
 
-  // These could redraw the friend's terminal, or pass for the server's own words.
-  if message.char_list().any(char => char.is_unsafe_to_print()) {
+  if not is_safe_to_show(message) {
     return @tell(sender, "Not sent: a message can't have control characters.")
   }
 
   @current_game().spend_message(sender, message)
-  @tell(sender.other(), "Your friend says: {message}")
+  @tell(sender.other(), "{story.subject(@known_as.at(sender))} says: {message}")
   @tell(sender, "Sent. {story.messages_left(@current_game(), sender)}")
 }
 
@@ -387,7 +399,10 @@ fn Room.ask_for_new_game(edit self, asker: Seat, wanted: Level) {
   }
 
   @player(asker).request = wanted
-  if standing != wanted { @tell(asker.other(), story.request(wanted)) }
+  if standing != wanted {
+    @tell(asker.other(), story.request(wanted, @known_as.at(asker)))
+  }
+
   @tell(asker, `Waiting for your friend to type "again" too.`)
 }
 

@@ -1,3 +1,4 @@
+import ./maze { Cell }
 import ./mirror { Pair }
 import ./samples { left_picture, pair_with_trap, right_picture, sample_pair }
 
@@ -339,4 +340,25 @@ test "the opening and the longest escape fit in 80 columns" {
   room.introduce_game()
   text = room.collect(:left) + room.play("n ".repeat(51) + "w e s s").left
   expect text.contains("escaped, in 55 moves") and text.lines().all(line => line.size <= 80)
+}
+
+test "a fatal first step, its undo and a request are told by name" {
+  // Going east takes both off their plates, and shuts the only doors that lead on.
+  var pair = pair_with_trap()
+  pair.mazes.left.east_sides[0] = :door(:a)
+  pair.mazes.right.east_sides[3] = :door(:d)
+  pair.mazes.left.exit = Cell.at(5)
+  pair.mazes.right.exit = Cell.at(9)
+  var room = Room("CODE", sample_keys, deal_of(pair, :hard), "Ann")
+  _ = room.enter(none, "Bob")
+  _ = room.play("look")
+
+  heard = room.play("e")
+  expect heard.left.starts_with("You step east.") and heard.left.contains("no way out remains")
+  expect heard.right.starts_with("Ann pulls you west.")
+  expect room.hear(:right, "undo").left.starts_with("Bob takes back the last move.\n")
+  expect room.hear(:right, "again easy").left
+    == "Bob wants new mazes (easy). Type \"again\" to agree.\n"
+  expect room.hear(:left, "again").right
+    .ends_with("\n40 moves left. You have 8 messages. Ann's turn.\n")
 }

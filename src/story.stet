@@ -1,25 +1,40 @@
-// Puts a game into words for one of its players.
+// Puts a game into words for one of its players. `friend` is the name that they know the other by.
 import ./game { Game, Message, Refusal }
 import ./level { Level }
 import ./maze { Direction }
 import ./mirror { seen_from }
+import ./name { Name }
 import ./record { Record, Tally }
 import ./seat { Seat }
 import ./view { View, legend }
 
 // The words around a picture give away no more of the friend's side than the game is meant to.
-pub proof fn words_hide_friend(reader: Seat, one: Game, another: Game, before: View) {
+pub proof fn words_hide_friend(
+  reader: Seat,
+  one: Game,
+  another: Game,
+  before: View,
+  friend: Name?,
+) {
   require one.looks_like(another, reader)
-  claim opening(one, reader, false) == opening(another, reader, false)
-  claim opening(one, reader, true) == opening(another, reader, true)
-  claim scene(one, reader) == scene(another, reader)
-  claim latest_move(one, reader, before) == latest_move(another, reader, before)
+  claim opening(one, reader, friend, false) == opening(another, reader, friend, false)
+  claim opening(one, reader, friend, true) == opening(another, reader, friend, true)
+  claim scene(one, reader, friend) == scene(another, reader, friend)
+  claim latest_move(one, reader, friend, before) == latest_move(another, reader, friend, before)
   claim messages_left(one, reader) == messages_left(another, reader)
 }
 
-pub fn opening(game: Game, reader: Seat, with_messages: Bool) -> Text {
+// How a sentence about the friend begins.
+pub fn subject(friend: Name?) -> Text { friend else "Your friend" }
+
+// How they're spoken of later in a sentence.
+pub fn mention(friend: Name?) -> Text { friend else "your friend" }
+
+pub fn naming(own: Name) -> Text { "You are now called {own}." }
+
+pub fn opening(game: Game, reader: Seat, friend: Name?, with_messages: Bool) -> Text {
   level = game.level()
-  messages = if with_messages { recap(game.messages, reader) } else { "" }
+  messages = if with_messages { recap(game.messages, reader, friend) } else { "" }
   """
       Level: {level.name}.
       Stand on both exits at once, within {level.moves} moves. Take turns to type n, s, e or w.
@@ -27,15 +42,15 @@ pub fn opening(game: Game, reader: Seat, with_messages: Bool) -> Text {
       A door is open only while your friend stands on its plate, in their maze.
       Type "say" and a message to tell your friend what you need.
       {legend}
-      {messages}{scene(game, reader)}
+      {messages}{scene(game, reader, friend)}
       """
 }
 
-pub fn recap(messages: [Message], reader: Seat) -> Text {
+pub fn recap(messages: [Message], reader: Seat, friend: Name?) -> Text {
   if messages.is_empty() { return "" }
   var lines = "Messages so far:\n"
   for message in messages {
-    name = if message.sender == reader { "You" } else { "Your friend" }
+    name = if message.sender == reader { "You" } else { subject(friend) }
     lines.add("  {name}: {message.text}\n")
   }
 
@@ -43,9 +58,9 @@ pub fn recap(messages: [Message], reader: Seat) -> Text {
 }
 
 // The reader's maze, and what they can do next.
-pub fn scene(game: Game, reader: Seat) -> Text {
+pub fn scene(game: Game, reader: Seat, friend: Name?) -> Text {
   prompt = match game.status() {
-    :playing => whose_turn(game, reader)
+    :playing => whose_turn(game, reader, friend)
     :stuck => dead_end(game)
     :escaped => verdict(game, reader)
   }
@@ -53,8 +68,8 @@ pub fn scene(game: Game, reader: Seat) -> Text {
   "\n{game.view(reader).picture()}\n{prompt}"
 }
 
-fn whose_turn(game: Game, reader: Seat) -> Text {
-  turn = if game.now.turn == reader { "Your turn." } else { "Your friend's turn." }
+fn whose_turn(game: Game, reader: Seat, friend: Name?) -> Text {
+  turn = if game.now.turn == reader { "Your turn." } else { "{subject(friend)}'s turn." }
   moves = game.moves_left().with_noun("move", "moves")
   "{moves} left. {messages_left(game, reader)} {turn}"
 }
@@ -105,10 +120,10 @@ fn spelled(route: [Direction], reader: Seat) -> Text {
 }
 
 // Tells what the latest move did to the reader, who saw `before` until then.
-pub fn latest_move(game: Game, reader: Seat, before: View) -> Text {
+pub fn latest_move(game: Game, reader: Seat, friend: Name?, before: View) -> Text {
   way = seen_from(reader, game.now.route.last() else panic("a move was made"))
   after = game.view(reader)
-  effort = if game.now.turn == reader { "Your friend pulls you" } else { "You step" }
+  effort = if game.now.turn == reader { "{subject(friend)} pulls you" } else { "You step" }
   outcome = if after.cell != before.cell {
     "."
   } else if before.maze.side(before.cell, way) is :door(letter) {
@@ -117,7 +132,7 @@ pub fn latest_move(game: Game, reader: Seat, before: View) -> Text {
     ", but a wall stops you."
   }
 
-  "{effort} {way.name}{outcome}{changes(before, after)}\n{scene(game, reader)}"
+  "{effort} {way.name}{outcome}{changes(before, after)}\n{scene(game, reader, friend)}"
 }
 
 fn changes(before: View, after: View) -> Text {
@@ -148,14 +163,16 @@ fn tally(record: Record, level: Level) -> Text {
   "{level.name}: {escaped} escaped, {given_up} given up, {stars.with_noun("star", "stars")}"
 }
 
-pub fn request(level: Level) -> Text {
-  "Your friend wants new mazes ({level.name}). Type \"again\" to agree."
+pub fn request(level: Level, friend: Name?) -> Text {
+  "{subject(friend)} wants new mazes ({level.name}). Type \"again\" to agree."
 }
 
-pub table refusal(reason: Refusal) -> Str {
-  :not_your_turn   => "It's your friend's turn."
-  :must_undo       => "There's no escape from here. Type \"undo\"."
-  :game_over       => "You have already escaped."
-  :nothing_to_undo => "Only a move that made escape impossible can be undone."
-  :out_of_messages => "You have no messages left."
+pub fn refusal(reason: Refusal, friend: Name?) -> Text {
+  match reason {
+    :not_your_turn => "It's {mention(friend)}'s turn."
+    :must_undo => "There's no escape from here. Type \"undo\"."
+    :game_over => "You have already escaped."
+    :nothing_to_undo => "Only a move that made escape impossible can be undone."
+    :out_of_messages => "You have no messages left."
+  }
 }

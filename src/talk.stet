@@ -7,7 +7,9 @@ import ./command
 import ./game { max_extra_moves, max_undos }
 import ./level { Level }
 import ./lobby { Member }
+import ./name { Name, max_name_chars }
 import ./room { max_message_chars }
+import ./story
 import ./view { legend }
 
 const max_line_size = 1024
@@ -20,6 +22,8 @@ const welcome = """
     """
 
 const level_names = "The levels are easy, normal and hard."
+
+const name_rule: Text = "A name has 1 to {max_name_chars} characters, and no control characters."
 
 const no_seat = """
     No room with that code has a free seat for you.
@@ -77,6 +81,7 @@ pub fn handle_connection(edit connection: listener.Connection) {
 
 // Returns none if the player quits first.
 fn find_room(edit connection: listener.Connection) -> Member? {
+  var name: Name? = none
   loop {
     connection.mark_idle()
     line = connection.read_line(max_line_size) catch :too_long {
@@ -85,10 +90,10 @@ fn find_room(edit connection: listener.Connection) -> Member? {
     }
 
     match command.parse(line) {
-      :new(level) => return lobby.open_room(level)
+      :new(level) => return lobby.open_room(level, name)
       :join(code, key) => match take auth_throttle.attempt(
         auth_throttle.from_conn(connection.socket),
-        () => lobby.join(code, key),
+        () => lobby.join(code, key, name),
       ) {
         :valid(member) => return member
         :invalid => connection.send("{no_seat}\n")
@@ -96,6 +101,11 @@ fn find_room(edit connection: listener.Connection) -> Member? {
       }
       :help => connection.send("{help}\n")
       :unknown_level => connection.send("{level_names}\n")
+      :invalid_name => connection.send("{name_rule}\n")
+      :name(chosen) => {
+        name = chosen
+        connection.send("{story.naming(chosen)}\n")
+      }
       :act(_) => connection.send("First type \"new\", or \"join CODE\".\n")
       :quit => {
         connection.send("Goodbye.\n")
@@ -127,7 +137,8 @@ fn play(edit connection: listener.Connection, member: Member) {
       :act(action) => member.act(action)
       :help => connection.send("{help}\n")
       :unknown_level => connection.send("{level_names}\n")
-      :new(_) | :join(_, _) => connection.send("You're in a room already.\n")
+      :invalid_name => connection.send("{name_rule}\n")
+      :new(_) | :join(_, _) | :name(_) => connection.send("You're in a room already.\n")
       :quit => return connection.send("Goodbye.\n")
       none => reject(edit connection, line)
     }

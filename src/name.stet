@@ -1,0 +1,11 @@
+// What a player can be called.
+
+pub const max_name_chars = 20
+
+pub type Name = Text where 1 <= it.char_count() <= max_name_chars and is_safe_to_show(it)
+
+// A name or a message that isn't safe could redraw the friend's terminal, or pass for the server's
+// own words.
+pub fn is_safe_to_show(text: Str) -> Bool {
+  not text.char_list().any(char => char.is_unsafe_to_print())
+}
