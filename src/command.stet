@@ -8,20 +8,19 @@ pub type Command =
   | join(code: Text, key: Text?)
   | help
   | quit
-  | name(Name)
   | act(Action)
   | unknown_level
   | invalid_name
 
-// The commands that need a room.
-pub type Action = step(Direction) | undo | look | score | say(Text) | again(Level?)
+// The commands that a room carries out. Only `name` works outside one too.
+pub type Action = step(Direction) | undo | look | score | say(Text) | again(Level?) | name(Name)
 
 // Returns none if the line isn't a command. Case and the spaces around words don't matter.
 pub fn parse(line: [u8]) -> Command? {
   // A name that isn't UTF-8 gets the same answer as any other that's invalid.
   (first, others) = line.trim().cut(' ')
   if first.equals_no_case_ascii("name") {
-    return :name(parse_name(others) else return :invalid_name)
+    return :act(:name(parse_name(others) else return :invalid_name))
   }
 
   (word, rest) = (try line.utf8()).trim().cut(' ')
@@ -72,8 +71,8 @@ expect parse("Again ") == :act(:again(none))
 expect parse("again EASY") == :act(:again(:easy))
 expect parse("again please") == :unknown_level
 expect parse([0xff]) is none
-expect parse(" NAME  Mary  Ann \r") == :name("Mary  Ann")
-expect parse("name x") == :name("x")
+expect parse(" NAME  Mary  Ann \r") == :act(:name("Mary  Ann"))
+expect parse("name x") == :act(:name("x"))
 expect parse("name  ") == :invalid_name
 expect parse("name Mary\tAnn") == :invalid_name
 expect parse(concat(["name Zo", [0xeb]])) == :invalid_name

@@ -32,10 +32,12 @@ test "a member who has lost their seat can't act, read or leave for its new hold
   _ = host.take_outbox()
 
   stale.act(:say("hi"))
+  stale.act(:name("Eve"))
   leave(stale.pass)
   expect not host.has_output()
   expect stale.has_output() and stale.take_outbox().is_last
-  expect fresh.take_outbox().text.starts_with("You have joined")
+  shown = fresh.take_outbox().text
+  expect shown.starts_with("You have joined") and not shown.contains("Eve")
 
   // It may even outlast the room.
   leave(host.pass)

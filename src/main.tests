@@ -809,3 +809,33 @@ test "a name comes in only with the seat's key" with scenarios {
     expect receive("ann").starts_with("Robert is here.\n")
   })
 }
+
+test "a host can be named while waiting, and a guest needs no name" with scenarios {
+  with_server(() => {
+    code = open_room("ann")
+    for name in ["Anne", "Ann"] {
+      expect send("ann", "name {name}") == "You are now called {name}.\n"
+    }
+
+    expect send("bob", "join {code}").contains("\nYou have joined Ann.\n")
+    expect receive("ann").starts_with("Your friend is here.\n")
+    _ = send("ann", "say hello")
+    expect receive("bob") == "Ann says: hello\n"
+    _ = send("bob", "say hello")
+    expect receive("ann") == "Your friend says: hello\n"
+  })
+}
+
+test "after the escape a new name is passed on once, and the request and the record stand"
+    with scenarios {
+  with_server(() => {
+    var friends = Friends(:easy, ["Ann", "Bob"])
+    for event in [Event.finish, :ask(1, :hard)] { friends.play(event) }
+    reply = "You are now called Rob.\n"
+    expect friends.hear(1, "name Rob") == ["Your friend is now called Rob.\n", reply]
+    expect friends.hear(1, "name Rob") == ["", reply]
+    expect friends.hear(0, "again").all(text => text.starts_with("Level: hard.\n"))
+    expect send("ann", "score").starts_with("easy: 1 escaped, 0 given up, 3 stars\n")
+    expect friends.hear(1, "say hi")[0] == "Rob says: hi\n"
+  })
+}

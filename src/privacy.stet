@@ -1,10 +1,11 @@
 // Proves that a room tells a player nothing of their friend's maze, place or key, beyond what
 // `Game.looks_like` lists, and `Game.ends_like` for a game that's given up. So it tells them
-// nothing of the shortest escape while they can still play. Nothing calls this code.
+// nothing of the shortest escape while they can still play. Nor does it tell them of a name that's
+// held back. Nothing calls this code.
 part of room
 
-// Two rooms in which the same things happen. The reader's friend may have another maze, place and
-// key in each.
+// Two rooms in which the same things happen. The reader's friend may have another maze, place, key
+// and held name in each.
 pub type Twins { one: Room, another: Room, reader: Seat }
   claim every method { hides_friend(old self, self) }
 
@@ -33,6 +34,7 @@ spec fn Twins.look_alike(self) -> Bool {
     and @one.keys.at(@reader) == @another.keys.at(@reader)
     and @one.record == @another.record
     and @one.known_as == @another.known_as
+    and @one.names.at(@reader) == @another.names.at(@reader)
     and @seat_alike(:left)
     and @seat_alike(:right)
     and match (@one.game, @another.game) {
@@ -134,6 +136,7 @@ pub fn Twins.act(edit self, actor: Seat, action: Action) {
     :score => @score(actor)
     :say(message) => @say(actor, message)
     :again(named) => @again(actor, named)
+    :name(chosen) => @rename(actor, chosen, chosen)
   }
 }
 
@@ -191,4 +194,10 @@ fn Twins.again(edit self, actor: Seat, named: Level?) {
   }
 
   prove if not (old @one).is_full() { hides_friend(old self, self) }
+}
+
+// The friend may give another name in each room.
+pub fn Twins.rename(edit self, actor: Seat, chosen: Name, other_chosen: Name) {
+  @one.act(actor, :name(chosen))
+  @another.act(actor, :name(other_chosen))
 }

@@ -15,6 +15,8 @@ import ./story
 pub const max_message_chars = 120
 const max_outbox_size = 64 << 10  // A player who falls further behind than this is disconnected.
 
+const held_name_notice = "Your friend will see your new name once this game is over."
+
 // If `is_last` is set, the player's connection ends after the text is sent.
 pub data Outbox { text: Text = "", is_last: Bool = false }
 
@@ -30,7 +32,8 @@ pub type Room {
   players: Both<Player?>,
   game: Game? = none,
   record: Record = Record {},
-  known_as: Both<Name?> = Both { left: none, right: none },  // to the other player
+  names: Both<Name?> = Both { left: none, right: none },     // the latest that each player gave
+  known_as: Both<Name?> = Both { left: none, right: none },  // what their friend is shown
 }
   claim @keys.left != @keys.right
   claim every method except [player, current_game] {
@@ -108,6 +111,7 @@ pub fn Room.new(code: Str, keys: Both<Text>, first_deal: Frozen<Deal>, host: Nam
   }
 
   var room = Room { code, keys, first_deal, players: Both { left: Player {}, right: none } }
+  room.names.left = host
   room.known_as.left = host
   room.tell(:left, room.waiting_notice())
   room
@@ -131,6 +135,8 @@ fn Room.request_of(self, asker: Seat) -> Level? { @players.at(asker)?.request }
 fn Room.is_in_play(self) -> Bool { @game is some(current) and current.status() is not :escaped }
 
 fn Room.friend_of(self, reader: Seat) -> read Name? { @known_as.at(reader.other()) }
+
+fn Room.has_held_name(self, owner: Seat) -> Bool { @names.at(owner) != @known_as.at(owner) }
 
 fn Room.player(self, taken: Seat) -> edit Player {
   @players.at(taken) else panic("the seat is taken")
@@ -183,9 +189,11 @@ pub fn Room.enter(edit self, key: Text?, name: Name? = none) -> Seat? {
 
   own = try @seat_for(key)
   @players.at(own) = Player {}
-  if name is not none and not @is_in_play() { @known_as.at(own) = name }
+  if name is not none { @names.at(own) = name }
+  if not @is_in_play() { @known_as.at(own) = @names.at(own) }
   greeting = "You have joined {story.mention(@friend_of(own))}."
   @tell(own, if @is_full() { greeting } else { @waiting_notice() })
+  if @has_held_name(own) { @tell(own, held_name_notice) }
   @tell(own.other(), "{story.subject(@known_as.at(own))} is here.")
   if @request_of(own.other()) is some(wanted) { @tell(own, story.request(wanted, @friend_of(own))) }
   if @game is none {
@@ -255,10 +263,13 @@ pub fn Room.agree(edit self, actor: Seat, action: Action, dealt: Frozen<Deal>) {
     @tell(:right, story.surrender(answer.start.right, answer.route, :right))
   }
 
+  @reveal_name(:left)
+  @reveal_name(:right)
   @introduce_game()
 }
 
-// While a seat is empty the game is paused, and the other player can only look, or see the score.
+// While a seat is empty the game is paused, and the other player can only look, see the score, or
+// give a name.
 pub fn Room.act(edit self, actor: Seat, action: Action) {
   proved require not @is_agreement(actor, action)
   claim if not (old self).is_full() { identical(@game, old @game) }
@@ -288,11 +299,12 @@ pub fn Room.act(edit self, actor: Seat, action: Action) {
   claim @request_of(actor.other()) == (old self).request_of(actor.other())
 
   // Whatever a player does, their friend hears of it only if it's a move, an undo, a new request,
-  // or a message that was paid for.
+  // a message that was paid for, or a new name while no game is in play.
   claim if not identical(@players.at(actor.other()), (old @players).at(actor.other())) {
     match action {
       :look | :score => false
       :again(_) => @request_of(actor) != standing
+      :name(chosen) => not @is_in_play() and chosen != (old @known_as).at(actor)
       :step(_) | :undo => not identical(@game, old @game)
       :say(_) => old @game is some(before)
         and @game is some(after)
@@ -312,19 +324,25 @@ pub fn Room.act(edit self, actor: Seat, action: Action) {
       }
   }
 
-  may_act = if action is :look | :score { @game is not none } else { @is_full() }
+  may_act = match action {
+    :name(_) => true
+    :look | :score => @game is not none
+    else => @is_full()
+  }
+
   if not may_act { return @tell(actor, @waiting_notice()) }
   @perform(actor, action) catch reason { @tell(actor, story.refusal(reason, @friend_of(actor))) }
 }
 
 fn Room.perform(edit self, actor: Seat, action: Action) {
-  proved require not @is_agreement(actor, action), @is_full() or action is :look | :score
+  proved require not @is_agreement(actor, action), @is_full() or action is :look | :score | :name(_)
 
   match action {
     :step(way) => @step(actor, way)
     :undo => @undo(actor)
     :again(named) => @ask_for_new_game(actor, @level_meant(actor, named))
     :say(message) => @say(actor, message)
+    :name(chosen) => @rename(actor, chosen)
     :look => @tell(actor, story.scene(@current_game(), actor, @friend_of(actor)))
     :score => @tell(actor, story.score(@record))
   }
@@ -348,6 +366,8 @@ fn Room.step(edit self, mover: Seat, way: Direction) {
     edit tally = @record.at(@current_game().level())
     tally.escaped += 1
     tally.stars += earned
+    @reveal_name(:left)
+    @reveal_name(:right)
   }
 
   @tell(:left, story.latest_move(@current_game(), :left, @friend_of(:left), before.left))
@@ -380,6 +400,22 @@ fn Room.say(edit self, sender: Seat, message: Str) {
   @current_game().spend_message(sender, message)
   @tell(sender.other(), "{story.subject(@known_as.at(sender))} says: {message}")
   @tell(sender, "Sent. {story.messages_left(@current_game(), sender)}")
+}
+
+// Names are free, so passing one on during a game would be a way around the limit on messages. It's
+// held back until that game is over.
+fn Room.rename(edit self, owner: Seat, chosen: Name) {
+  @names.at(owner) = chosen
+  @tell(owner, story.naming(chosen))
+  if not @is_in_play() { @reveal_name(owner) }
+  if @has_held_name(owner) { @tell(owner, held_name_notice) }
+}
+
+fn Room.reveal_name(edit self, owner: Seat) {
+  if @has_held_name(owner) and @names.at(owner) is some(latest) {
+    @known_as.at(owner) = latest
+    @tell(owner.other(), "Your friend is now called {latest}.")
+  }
 }
 
 fn Room.level_meant(self, asker: Seat, named: Level?) -> Level {

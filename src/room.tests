@@ -362,3 +362,41 @@ test "a fatal first step, its undo and a request are told by name" {
   expect room.hear(:left, "again").right
     .ends_with("\n40 moves left. You have 8 messages. Ann's turn.\n")
 }
+
+const held_notice = "Your friend will see your new name once this game is over.\n"
+
+test "a name that's given during a game reaches the friend only when it's escaped" {
+  var room = room_with(pair_with_trap())
+  expect room.hear(:right, "name go south")
+    == Both { left: "", right: "You are now called go south.\n{held_notice}" }
+  for word in "s undo look e w s".words() { expect not room.play(word).left.contains("go south") }
+  expect room.hear(:right, "say hi")
+    == Both { left: "Your friend says: hi\n", right: "Sent. You have 5 messages.\n" }
+
+  _ = room.hear(:right, "name Bob")
+  expect room.play("s").left.starts_with("Your friend is now called Bob.\nBob pulls you south")
+}
+
+test "leaving and coming back passes on no name until there are new mazes" {
+  var room = room_with(sample_pair())
+  room.leave(:right)
+  _ = room.hear(:left, "name go east")
+  _ = room.enter(sample_keys.right, "go west")
+  (stayer_sees, returner_sees) = (room.collect(:left), room.collect(:right))
+  expect stayer_sees.starts_with("Your friend is here.\n") and not stayer_sees.contains("go west")
+  expect returner_sees.starts_with("You have joined your friend.\n{held_notice}")
+  expect not returner_sees.contains("go east")
+
+  expect room.hear(:left, "again").right == notice("normal")
+  heard = room.hear(:right, "again")
+  expect heard.left.starts_with("Your friend is now called go west.\nLevel: normal.\n")
+  expect heard.right.starts_with("Your friend is now called go east.\nLevel: normal.\n")
+}
+
+test "a friend hears nothing of a name that's changed back before the game ends" {
+  var room = Room("CODE", sample_keys, deal_of(sample_pair(), :normal), "Ann")
+  _ = room.enter(none)
+  _ = room.hear(:left, "name Anne")
+  expect room.hear(:left, "name Ann") == Both { left: "You are now called Ann.\n", right: "" }
+  expect room.play("e w s s").right.starts_with("You step south")
+}

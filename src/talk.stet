@@ -102,7 +102,7 @@ fn find_room(edit connection: listener.Connection) -> Member? {
       :help => connection.send("{help}\n")
       :unknown_level => connection.send("{level_names}\n")
       :invalid_name => connection.send("{name_rule}\n")
-      :name(chosen) => {
+      :act(:name(chosen)) => {
         name = chosen
         connection.send("{story.naming(chosen)}\n")
       }
@@ -138,7 +138,7 @@ fn play(edit connection: listener.Connection, member: Member) {
       :help => connection.send("{help}\n")
       :unknown_level => connection.send("{level_names}\n")
       :invalid_name => connection.send("{name_rule}\n")
-      :new(_) | :join(_, _) | :name(_) => connection.send("You're in a room already.\n")
+      :new(_) | :join(_, _) => connection.send("You're in a room already.\n")
       :quit => return connection.send("Goodbye.\n")
       none => reject(edit connection, line)
     }
