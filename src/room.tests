@@ -400,3 +400,14 @@ test "a friend hears nothing of a name that's changed back before the game ends"
   expect room.hear(:left, "name Ann") == Both { left: "You are now called Ann.\n", right: "" }
   expect room.play("e w s s").right.starts_with("You step south")
 }
+
+test "no name gets a friend's message listed as the reader's own" {
+  (name, listed) = each(("You", "Your friend"), ("You: no", "Your friend"), ("Youssef", "Youssef"))
+  var room = Room("CODE", sample_keys, deal_of(sample_pair(), :normal))
+  _ = room.hear(:left, "name {name}")
+  _ = room.enter(none)
+  expect room.hear(:left, "say hi").right.ends_with("\n{name} says: hi\n")
+  _ = room.hear(:right, "say ok")
+  _ = room.enter(sample_keys.right)
+  expect room.collect(:right).contains("\nMessages so far:\n  {listed}: hi\n  You: ok\n")
+}

@@ -50,11 +50,16 @@ pub fn recap(messages: [Message], reader: Seat, friend: Name?) -> Text {
   if messages.is_empty() { return "" }
   var lines = "Messages so far:\n"
   for message in messages {
-    name = if message.sender == reader { "You" } else { subject(friend) }
+    name = if message.sender == reader { "You" } else { label(friend) }
     lines.add("  {name}: {message.text}\n")
   }
 
   lines
+}
+
+// In the list of messages, the friend's mustn't pass for the reader's own.
+fn label(friend: Name?) -> Text {
+  subject(if friend is some(name) and name.cut(':').0 == "You" { none } else { friend })
 }
 
 // The reader's maze, and what they can do next.
