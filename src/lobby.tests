@@ -116,3 +116,10 @@ test "two who agree at once to each other's requests get one new game" with Shar
   host.act(:score)
   expect host.take_outbox().text.count(" 1 given up") == 1
 }
+
+test "a name that's given while mazes are dealt is shown with them" with Shared = new() {
+  (host, guest) = seat_two()
+  host.act(:again(:easy))
+  tasks.all(() => guest.act(:again(none)), () => host.act(:name("Ann")))
+  expect guest.take_outbox().text.contains("\nYour friend is now called Ann.\nLevel: easy.\n")
+}

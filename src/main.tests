@@ -354,19 +354,32 @@ table Remark.words(self) -> Text {
   :unsafe   => "hi\r  You: done"
 }
 
+type Alias = plain | hint | forged | longest | too_long | unsafe
+
+table Alias.words(self) -> Text {
+  :plain    => "Zoë"
+  :hint     => "go  north"
+  :forged   => "You"
+  :longest  => "🪞".repeat(20)
+  :too_long => "x".repeat(21)
+  :unsafe   => "a\rb"
+}
+
 type Event =
   | step(Player, Way)
   | undo(Player)
   | look(Player)
   | score(Player)
   | say(Player, Remark)
+  | rename(Player, Alias)
   | again(Player)
   | ask(Player, Tier)  // They name a level after "again".
   | leave(Player)      // If someone is away already, they come back instead.
   | reconnect(Player)
-  | take_over(Player)  // They come back while the server still has their old connection.
-  | blunder(Way)       // They repeat this move until the game is decided.
-  | finish             // They take a shortest way out from where they are.
+  | take_over(Player)         // They come back while the server still has their old connection.
+  | return_as(Player, Alias)  // They give a name, and then come back to their seat.
+  | blunder(Way)              // They repeat this move until the game is decided.
+  | finish                    // They take a shortest way out from where they are.
 
 type Events = List<Event> where it.size <= 24
 
@@ -404,6 +417,7 @@ fn Friends.play(edit self, event: Event) {
           | :look(actor)
           | :score(actor)
           | :say(actor, _)
+          | :rename(actor, _)
           | :again(actor)
           | :ask(actor, _) if @judge.away == actor => {
       @come_back()
@@ -414,6 +428,8 @@ fn Friends.play(edit self, event: Event) {
     :look(actor) => @judge.look(actor, @hear(actor, "look"))
     :score(actor) => @judge.score(actor, @hear(actor, "score"))
     :say(actor, remark) => @say(actor, remark.words())
+    :rename(actor, alias) =>
+      @judge.rename(actor, alias.words(), @hear(actor, "name {alias.words()}"))
     :again(actor) => @judge.again(actor, none, @hear(actor, "again"))
     :ask(actor, tier) => @judge.again(actor, tier, @hear(actor, "again {tier.name}"))
     :leave(actor) => if @judge.away is none { @leave(actor) } else { @come_back() }
@@ -422,6 +438,7 @@ fn Friends.play(edit self, event: Event) {
       @come_back()
     }
     :take_over(actor) => _ = @take_over(actor)
+    :return_as(actor, alias) => @return_as(actor, alias)
     :blunder(way) => @follow(way.name.repeat(@judge.round.tier.moves))
     :finish => {
       if @judge.round.outlook is :too_slow | :shut_in {
@@ -481,6 +498,13 @@ fn Friends.take_over(edit self, player: Player) -> Text {
   farewell = write_bytes(stale, "", 1s)
   expect farewell.bytes().utf8_lossy() == replaced and farewell.is_closed()
   shown
+}
+
+fn Friends.return_as(edit self, player: Player, alias: Alias) {
+  @connections[player] = "{@connections[player]}-again"
+  _ = send(@connections[player], "name {alias.words()}")
+  brought: Text? = if alias is :too_long | :unsafe { none } else { alias.words() }
+  @judge.come_back(player, @hear(player, "join {@code} {@keys[player]}"), brought)
 }
 
 // Both players come back at the end, so that the referee sees what's kept of all that was said and
@@ -837,5 +861,31 @@ test "after the escape a new name is passed on once, and the request and the rec
     expect friends.hear(0, "again").all(text => text.starts_with("Level: hard.\n"))
     expect send("ann", "score").starts_with("easy: 1 escaped, 0 given up, 3 stars\n")
     expect friends.hear(1, "say hi")[0] == "Rob says: hi\n"
+  })
+}
+
+test "a new name agrees with the referee, whenever and however it's given" with scenarios {
+  before = each(Event.step(0, :e), Event.blunder(:n), Event.finish)
+  absence = each(Event.look(0), Event.leave(0))
+  naming = each(Event.rename(1, :hint), Event.return_as(1, :hint))
+  play_out(
+    [:say(1, :plain), before, :ask(1, :easy), absence, naming, :rename(1, :too_long)]
+      + [:reconnect(0), :again(1), :again(0), :say(1, :plain), :rename(1, :longest), :finish],
+    :easy,
+  )
+}
+
+test "two who name themselves at once each get their own name" with scenarios {
+  with_server(() => {
+    var friends = Friends(:easy)
+    friends.play(:finish)
+    replies = simulate(only: [], () => tasks.map(names, own => send(own, "name {own}\nsay hi")))
+    for at, own in names {
+      friend = names[1 - at]
+      heard = replies[at] + receive(own)
+      expect heard.lines().filter(line => line.contains(own)) == ["You are now called {own}."]
+      expect heard.lines().filter(line => line.contains(friend))
+        == ["Your friend is now called {friend}.", "{friend} says: hi"]
+    }
   })
 }

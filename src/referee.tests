@@ -103,10 +103,10 @@ fn Round.fewest_moves(self) -> Int {
 // What a player who comes back has to be shown below the legend.
 fn Round.recap(self, reader: Int, names: Names) -> Text {
   var recap: Text = if @paid_for.is_empty() { "" } else { "Messages so far:\n" }
+  friend = called(names, 1 - reader)
+  label = if "{friend}:".starts_with("You:") { "Your friend" } else { friend }
   for (sender, text) in @paid_for {
-    recap.add(
-      if sender == reader { "  You: {text}\n" } else { "  {called(names, sender)}: {text}\n" }
-    )
+    recap.add(if sender == reader { "  You: {text}\n" } else { "  {label}: {text}\n" })
   }
 
   recap
@@ -170,6 +170,7 @@ pub type Referee {
   pub readonly round: Round,
   pub readonly away: Int? = none,
   names: Names,
+  held: Names = [none, none],  // new names that the friend isn't to see until this round is over
   requests: [Tier?; 2] = [none, none],
   ended: List<(Tier, Int)> = [],  // each finished game's level, and its stars or 0 if given up
 }
@@ -213,7 +214,8 @@ pub fn Referee.step(edit self, mover: Int, way: Str, heard: Heard) {
   @round.move(as_seen_by(mover, way))
   @requests[mover] = none
   if @round.outlook is :escaped { @ended.push((@round.tier, @round.stars())) }
-  for reader, text in heard {
+  told = if @round.outlook is :escaped { @release_names(heard) } else { heard }
+  for reader, text in told {
     effort = if reader == mover { "You step" } else { "{called(@names, mover)} pulls you" }
     expect text.starts_with("{effort} {@round.news(reader, before)}\n\n+")
     @round.check_scene(reader, text, @names)
@@ -301,9 +303,46 @@ fn Referee.agree(edit self, tier: Tier, heard: Heard) {
     for reader, text in heard { openings[reader] = @round.check_answer(reader, text) }
   }
 
+  openings = @release_names(openings)
   expect openings.all(text => text.starts_with("Level: "))
   expect Model(openings[0], openings[1]) != @round.drawn
   self = Referee { ..Referee(openings, tier, @names), ended: @ended }
+}
+
+const held_notice = "Your friend will see your new name once this game is over."
+
+fn Referee.take_name(edit self, owner: Int, name: Text) {
+  if @round.outlook is :escaped { @names[owner] = name }
+  @held[owner] = if @names[owner] == name { none } else { name }
+}
+
+pub fn Referee.rename(edit self, owner: Int, name: Text, heard: Heard) {
+  if name.char_count() is not 1..=20 or name.bytes.any(byte => byte < ' ') {
+    return check_words(heard, owner, "A name has 1 to 20 characters, and no control characters.")
+  }
+
+  reply = "You are now called {name}."
+  is_new = @names[owner] != name
+  @take_name(owner, name)
+  match (is_new, @round.outlook) {
+    (false, _) => check_words(heard, owner, reply)
+    (true, :escaped) if @away is not none => check_words(heard, owner, reply)
+    (true, :escaped) => check_words(heard, owner, reply, "Your friend is now called {name}.")
+    (true, _) => check_words(heard, owner, "{reply}\n{held_notice}")
+  }
+}
+
+// Checks that each text begins with any name that was held back, and returns the rest.
+fn Referee.release_names(edit self, heard: Heard) -> Heard {
+  var rest = heard
+  for owner in 0..2 {
+    name = @held[owner].take() else continue
+    @names[owner] = name
+    rest[1 - owner] = heard[1 - owner].strip_prefix("Your friend is now called {name}.\n")
+      else panic("no new name in:\n{heard[1 - owner]}")
+  }
+
+  rest
 }
 
 pub fn Referee.leave(edit self, leaver: Int, friend_hears: Str) {
@@ -313,7 +352,9 @@ pub fn Referee.leave(edit self, leaver: Int, friend_hears: Str) {
     and friend_hears.count("\n") == 2
 }
 
-pub fn Referee.come_back(edit self, returner: Int, heard: Heard) {
+pub fn Referee.come_back(edit self, returner: Int, heard: Heard, brought: Text? = none) {
+  if brought is some(name) { @take_name(returner, name) }
+  expect heard[returner].contains(held_notice) == (@held[returner] is not none)
   if @away == returner { @away = none }
   @requests[returner] = none
   friend = @names[1 - returner] else "your friend"
