@@ -26,6 +26,7 @@ Each player connects with a line-by-line client, as in `nc 127.0.0.1 9000`.
 
 | Type | To |
 |-|-|
+| `name NAME` | go by a name of 1 to 20 characters. It works outside a room or in one, and stays with your seat |
 | `new LEVEL` | open a room, and get a code to give your friend. A bare `new` means normal |
 | `join CODE` | join your friend. You're each given a key then, to keep to yourselves |
 | `join CODE KEY` | come back to your own seat after losing your connection, and see the messages that you've both paid for in this game |
@@ -50,6 +51,9 @@ with at most 3 undos, and else 1.
 
 Agreeing to new mazes before the escape gives the game up, and you're each shown your old maze and the
 shortest way out. If nobody has stepped yet, the game is just replaced, and nothing is counted.
+
+Give your name before `new` or `join`. If you give or change it during a game, your friend sees it only
+once you've escaped or have new mazes, since it would otherwise be a free message.
 
 Nothing is saved. A room and its record last until both players have left, or the server stops.
 

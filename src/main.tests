@@ -889,3 +889,10 @@ test "two who name themselves at once each get their own name" with scenarios {
     }
   })
 }
+
+test "the welcome and the help mention `name`" with scenarios {
+  with_server(() => {
+    expect receive("ann").contains(`"name NAME"`)
+    expect send("ann", "help").contains("\n  name NAME ")
+  })
+}

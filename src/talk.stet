@@ -19,6 +19,7 @@ const welcome = """
     You and a friend are trapped in two mazes, and each can see only their own.
     Type "new" to open a room, "join CODE" to join your friend's, or "help".
     To pick a level, type "new easy", "new normal" or "new hard".
+    To go by your name, first type "name NAME".
     """
 
 const level_names = "The levels are easy, normal and hard."
@@ -52,6 +53,8 @@ const help: Text = """
     undos, or else 1. Agreeing to new mazes after a step, but before the escape,
     gives the game up and shows the way out.
 
+      name NAME     go by a name of up to {max_name_chars} characters. If you give one during a
+                    game, your friend sees it once that game is over
       new LEVEL     open a room. Without a level, it's normal
       join CODE     join your friend's room. To come back to a game, add your key
       n s e w       step north (up), south (down), east (right) or west (left)
