@@ -9,6 +9,7 @@ import unix
 
 const room_count = 200
 const longest_message: Text = "🪞".repeat(120)
+const longest_name: Text = "🪞".repeat(20)
 
 // The rooms take turns at the levels.
 table Level | moves: Int | messages: Int {
@@ -43,6 +44,12 @@ fn send_largest_inputs(host: net.Conn, guest: net.Conn, level: Level) {
   host.add("{"x".repeat(1 << 20)}\n".bytes)
   _ = read_until(host, "That line is too long.")
 
+  // The guest goes on seeing the longest name, since a game is in play.
+  host.add("name {"x".repeat(1019)}\nname Ann\n".bytes)
+  if not read_until(host, "once this game is over").starts_with("A name has 1 to 20") {
+    panic("an overlong name wasn't refused")
+  }
+
   for _ in 0..level.messages {
     send_longest_message(host, guest)
     send_longest_message(guest, host)
@@ -52,7 +59,7 @@ fn send_largest_inputs(host: net.Conn, guest: net.Conn, level: Level) {
 fn send_longest_message(sender: net.Conn, friend: net.Conn) {
   sender.add("say {longest_message}\n".bytes)
   _ = read_until(sender, "Sent.")
-  _ = read_until(friend, "Your friend says: {longest_message}")
+  _ = read_until(friend, "{longest_name} says: {longest_message}")
 }
 
 // The guest types, on a new connection, the line that their opening gave them for coming back.
@@ -60,7 +67,7 @@ fn come_back(host: net.Conn, guest: net.Conn, opening: Str, level: Level) {
   advice = opening.cut_text("If you're cut off, type: ").1 else panic("no key")
   guest.add("{advice.cut('\n').0}\n".bytes)
   _ = read_scene(host)
-  exchange = "  Your friend: {longest_message}\n  You: {longest_message}\n"
+  exchange = "  {longest_name}: {longest_message}\n  You: {longest_message}\n"
   if not read_scene(guest).contains("Messages so far:\n{exchange.repeat(level.messages)}\n+") {
     panic("the guest wasn't shown all the messages")
   }
@@ -124,7 +131,11 @@ fn main() {
     guests.push(net.connect("127.0.0.1", port))
   }
 
-  for room, host in hosts { host.add("new {level_of(room).name}\n".bytes) }
+  for guest in guests { guest.add("name {longest_name}\n".bytes) }
+  for room, host in hosts {
+    host.add("name {longest_name}\nnew {level_of(room).name}\n".bytes)
+  }
+
   for room, host in hosts {
     invitation = read_until(host, "should type")
     guests[room].add("join {invitation.words().last() else panic("no code")}\n".bytes)
