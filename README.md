@@ -104,6 +104,13 @@ keys, and the friend's only sign is being invited with a key as well as a code.
   the allowances, and that the list is queued for whoever comes back, unless 64 KB would then be waiting
   for them. That it always fits, that its lines have the right names and texts, and that the friend who
   stayed isn't shown it, is only tested.
+- **Only you can set or change your name.** It's proved that a seat's name changes just when its player
+  gives one, or someone who's let into that seat brings one, and that `name` changes nothing in the game,
+  the requests or the record. Keeping a name until you're in a room, the limits on its length and
+  characters, and the lines that it appears in are only tested.
+- **A name is never a free message.** It's proved that the name your friend knows you by stays the same
+  until the game is escaped or replaced, and then becomes your latest, and that nothing a room tells them
+  depends on a name that's held back.
 
 The proofs are about calls that finish, and don't rule out a crash. These are only tested:
 

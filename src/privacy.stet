@@ -55,8 +55,39 @@ spec fn Twins.seat_alike(self, which: Seat) -> Bool {
     and @one.request_of(which) == @another.request_of(which)
 }
 
-spec fn Twins.read_alike(self) -> Bool {
-  @one.players.at(@reader)?.outbox == @another.players.at(@reader)?.outbox
+spec fn Twins.read_alike(self) -> Bool { @one.outbox_of(@reader) == @another.outbox_of(@reader) }
+
+spec fn Room.outbox_of(self, reader: Seat) -> Outbox? { @players.at(reader)?.outbox }
+
+// The outbox with one more line. It's enough to know that equal lines have equal effects.
+spec fn told(outbox: Outbox?, line: Str) -> Outbox? {
+  opaque
+  with_line(try outbox, line)
+}
+
+fn with_line(take outbox: Outbox, line: Str) -> Outbox {
+  outbox.add(line)
+  outbox
+}
+
+// The reader's outbox in `earlier`, with the news of any name that their friend has been known by
+// since.
+spec fn Room.told_of_name(self, earlier: Room, reader: Seat) -> Outbox? {
+  outbox = earlier.outbox_of(reader)
+  name = @friend_of(reader) else return outbox
+  if name == earlier.friend_of(reader) { outbox } else { told(outbox, story.renaming(name)) }
+}
+
+spec fn Room.has_told(self, earlier: Room, reader: Seat, line: Str) -> Bool {
+  @outbox_of(reader) == told(earlier.outbox_of(reader), line)
+    and identical(@players.at(reader.other()), earlier.players.at(reader.other()))
+}
+
+spec fn Room.has_told_move(self, earlier: Room) -> Bool {
+  earlier.game is some(before) and @game is some(after) and every reader: Seat {
+    news = story.latest_move(after, reader, @friend_of(reader), before.view(reader))
+    @outbox_of(reader) == told(@told_of_name(earlier, reader), news)
+  }
 }
 
 pub fn Twins.new(
@@ -65,24 +96,29 @@ pub fn Twins.new(
   other_keys: Both<Text>,
   dealt: Frozen<Deal>,
   other_dealt: Frozen<Deal>,
+  host: Name?,
   reader: Seat,
 ) -> Twins {
   proved require keys.left != keys.right, other_keys.left != other_keys.right
   proved require keys.at(reader) == other_keys.at(reader)
   claim result.look_alike() and result.read_alike()
 
-  Twins { one: Room(code, keys, dealt), another: Room(code, other_keys, other_dealt), reader }
+  Twins {
+    one: Room(code, keys, dealt, host),
+    another: Room(code, other_keys, other_dealt, host),
+    reader,
+  }
 }
 
 // The rooms' keys may differ, so a caller who has a seat's key in one has it in the other too.
-pub fn Twins.enter(edit self, key: Text?, other_key: Text?) {
+pub fn Twins.enter(edit self, key: Text?, other_key: Text?, name: Name?, other_name: Name?) {
   proved require (key is none) == (other_key is none)
   proved require every own: Seat {
     (key == @one.keys.at(own)) == (other_key == @another.keys.at(own))
   }
 
-  given = @one.enter(key)
-  also_given = @another.enter(other_key)
+  given = @one.enter(key, name)
+  also_given = @another.enter(other_key, other_name)
   prove if (old self).look_alike() { given == also_given }
   proof {
     if @alike_games() is some((here, there)) {
@@ -142,13 +178,35 @@ pub fn Twins.act(edit self, actor: Seat, action: Action) {
 
 fn Twins.step(edit self, actor: Seat, way: Direction) {
   prove if @alike_games() is some((here, there)) { here.view(@reader) == there.view(@reader) }
-  @one.act(actor, :step(way))
-  @another.act(actor, :step(way))
+  try_step(edit @one, actor, way)
+  try_step(edit @another, actor, way)
   proof {
     if old @one.game is some(earlier) and @alike_games() is some((here, there)) {
       story.words_hide_friend(@reader, here, there, earlier.view(@reader), @one.friend_of(@reader))
     }
   }
+}
+
+spec fn refusal_of_step(current: Game, mover: Seat) -> game.Refusal? {
+  match current.status() {
+    :escaped => :game_over
+    :stuck => :must_undo
+    :playing => if mover == current.now.turn { none } else { :not_your_turn }
+  }
+}
+
+// Sums up what one room says of a step, since following two through all its code takes too long.
+fn try_step(edit room: Room, actor: Seat, way: Direction) {
+  claim if (old room).is_full() and (old room).game is some(earlier) {
+    match refusal_of_step(earlier, actor) {
+      none => room.has_told_move(old room)
+      some(reason) => room.has_told(old room, actor, story.refusal(reason, room.friend_of(actor)))
+    }
+  } else {
+    not (old room).is_full() and room.has_told(old room, actor, (old room).waiting_notice())
+  }
+
+  room.act(actor, :step(way))
 }
 
 fn Twins.undo(edit self, actor: Seat) {

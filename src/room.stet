@@ -47,6 +47,26 @@ pub type Room {
   claim every method except [agree, act, perform, step, player, current_game] {
     @record == old @record
   }
+  // Only a name's owner can change it, and `enter` and `act` say how.
+  claim every method except [enter, act, perform, rename, player, current_game] {
+    @names == old @names
+  }
+  claim every owner: Seat { @names.at(owner) is not none or @known_as.at(owner) is none }
+  claim every method except [player, current_game] { @shows_given_names(old self) }
+  // No name can carry a message, since those that are shown stay the same until the escape.
+  claim every method except [agree, reveal_name, player, current_game] {
+    if old @game is not none and @game?.status() != :escaped { @known_as == old @known_as }
+  }
+
+// A player only comes to be known by the latest name that they gave, and only a game in play can
+// delay that.
+spec fn Room.shows_given_names(self, earlier: Room) -> Bool {
+  every owner: Seat {
+    was_overdue = earlier.has_held_name(owner) and not earlier.is_in_play()
+    @known_as.at(owner) == @names.at(owner)
+      or (@known_as.at(owner) == earlier.known_as.at(owner) and (@is_in_play() or was_overdue))
+  }
+}
 
 // The record has just that much added to it, at that level.
 spec fn grows(
@@ -88,6 +108,12 @@ spec fn obeys(before: Game, actor: Seat, action: Action, after: Game) -> Bool {
 
 spec fn Room.is_taken(self, place: Seat) -> Bool { @players.at(place) is not none }
 
+spec fn Room.keeps_seats_of(self, earlier: Room) -> Bool {
+  every place: Seat {
+    @is_taken(place) == earlier.is_taken(place) and @request_of(place) == earlier.request_of(place)
+  }
+}
+
 // The level that an action asks for new mazes at, if it does.
 spec fn Room.level_asked(self, actor: Seat, action: Action) -> Level? {
   if not @is_full() { return none }
@@ -106,6 +132,7 @@ spec fn Room.is_agreement(self, actor: Seat, action: Action) -> Bool {
 pub fn Room.new(code: Str, keys: Both<Text>, first_deal: Frozen<Deal>, host: Name? = none) -> Room {
   proved require keys.left != keys.right
   claim result.code == code and result.keys == keys and identical(result.first_deal, first_deal)
+  claim result.names.left == host and result.names.right is none and result.known_as == result.names
   claim every level: Level {
     result.record.at(level) == Tally { escaped: 0, given_up: 0, stars: 0 }
   }
@@ -175,6 +202,14 @@ pub fn Room.enter(edit self, key: Text?, name: Name? = none) -> Seat? {
   claim if old @game is not none { identical(@game, old @game) }
   claim if old @game is none and result is not none { @game?.level() == @first_deal.level }
 
+  // A name is brought only to the seat that's given. Without one, the seat keeps the name it had.
+  claim every owner: Seat {
+    @names.at(owner)
+      == if result == owner and name is not none { name } else { (old @names).at(owner) }
+  }
+
+  claim if old @game is none and result is some(given) { @known_as.at(given) == @names.at(given) }
+
   // A player who comes back had left, so their request lapses.
   claim every asker: Seat {
     @request_of(asker) == if result == asker { none } else { (old self).request_of(asker) }
@@ -191,10 +226,9 @@ pub fn Room.enter(edit self, key: Text?, name: Name? = none) -> Seat? {
   @players.at(own) = Player {}
   if name is not none { @names.at(own) = name }
   if not @is_in_play() { @known_as.at(own) = @names.at(own) }
-  greeting = "You have joined {story.mention(@friend_of(own))}."
-  @tell(own, if @is_full() { greeting } else { @waiting_notice() })
+  @tell(own, if @is_full() { story.greeting(@friend_of(own)) } else { @waiting_notice() })
   if @has_held_name(own) { @tell(own, held_name_notice) }
-  @tell(own.other(), "{story.subject(@known_as.at(own))} is here.")
+  @tell(own.other(), story.arrival(@known_as.at(own)))
   if @request_of(own.other()) is some(wanted) { @tell(own, story.request(wanted, @friend_of(own))) }
   if @game is none {
     @game = Game(@first_deal)
@@ -214,6 +248,20 @@ fn Room.current_game(self) -> edit Game { @game else panic("a room that has been
 // The server can't know which messages reached a player's last connection, so one who has just been
 // seated is shown them all.
 fn Room.introduce_game(edit self, newcomer: Seat? = none) {
+  claim @keeps_seats_of(old self)
+  claim if @game is some(current) {
+    every reader: Seat {
+      opening = story.opening(current, reader, @friend_of(reader), reader == newcomer)
+      @outbox_of(reader) == told((old self).outbox_of(reader), opening)
+    }
+  }
+
+  claim if newcomer is some(seated)
+      and @game is some(current)
+      and @outbox_of(seated) is some(sent) {
+    sent.is_last or sent.text.contains(story.recap(current.messages, seated, @friend_of(seated)))
+  }
+
   for reader in Seat.all {
     friend = @friend_of(reader)
     @tell(reader, story.opening(@current_game(), reader, friend, with_messages: reader == newcomer))
@@ -251,6 +299,7 @@ pub fn Room.agree(edit self, actor: Seat, action: Action, dealt: Frozen<Deal>) {
   proved require @is_agreement(actor, action), @level_asked(actor, action) == dealt.level
   claim @game is some(fresh) and fresh.is_start_of(dealt)
   claim old @game is some(replaced) and counts_giving_up(old @record, replaced, @record)
+  claim @known_as == @names
 
   // An agreement is good for just one new game.
   claim every asker: Seat { @request_of(asker) is none }
@@ -297,6 +346,13 @@ pub fn Room.act(edit self, actor: Seat, action: Action) {
   }
 
   claim @request_of(actor.other()) == (old self).request_of(actor.other())
+
+  // A player can always name themselves, and never their friend.
+  claim @names.at(actor) == if action is :name(chosen) { chosen } else { (old @names).at(actor) }
+  claim @names.at(actor.other()) == (old @names).at(actor.other())
+  claim if action is :name(_) {
+    identical(@game, old @game) and @record == old @record and @request_of(actor) == standing
+  }
 
   // Whatever a player does, their friend hears of it only if it's a move, an undo, a new request,
   // a message that was paid for, or a new name while no game is in play.
@@ -359,6 +415,8 @@ fn Room.step(edit self, mover: Seat, way: Direction) {
     identical(self, old self)
   }
 
+  claim if succeeds { @has_told_move(old self) }
+
   before = Both { left: @current_game().view(:left), right: @current_game().view(:right) }
   @current_game().step(mover, way)
   @player(mover).request = none
@@ -412,9 +470,14 @@ fn Room.rename(edit self, owner: Seat, chosen: Name) {
 }
 
 fn Room.reveal_name(edit self, owner: Seat) {
+  claim @known_as.at(owner) == @names.at(owner)
+  claim @known_as.at(owner.other()) == (old @known_as).at(owner.other())
+  claim identical(@game, old @game) and @keeps_seats_of(old self)
+  claim every reader: Seat { @outbox_of(reader) == @told_of_name(old self, reader) }
+
   if @has_held_name(owner) and @names.at(owner) is some(latest) {
     @known_as.at(owner) = latest
-    @tell(owner.other(), "Your friend is now called {latest}.")
+    @tell(owner.other(), story.renaming(latest))
   }
 }
 
@@ -444,12 +507,19 @@ fn Room.ask_for_new_game(edit self, asker: Seat, wanted: Level) {
 
 // Queues a line for the player in that seat, if there is one.
 fn Room.tell(edit self, reader: Seat, line: Str) {
+  claim @has_told(old self, reader, line)
+  claim if @outbox_of(reader) is some(sent) { sent.is_last or sent.text.contains(line) }
+  claim @keeps_seats_of(old self)
+
   edit player = @players.at(reader) else return
-  edit outbox = player.outbox
-  if outbox.is_last { return }
-  outbox.is_last = outbox.text.size + line.size > max_outbox_size
-  outbox.text.add(if outbox.is_last { "You fell too far behind. Goodbye." } else { line })
-  outbox.text.push('\n')
+  player.outbox.add(line)
+}
+
+fn Outbox.add(edit self, line: Str) {
+  if @is_last { return }
+  @is_last = @text.size + line.size > max_outbox_size
+  @text.add(if @is_last { "You fell too far behind. Goodbye." } else { line })
+  @text.push('\n')
 }
 
 pub fn Room.has_output(self, reader: Seat) -> Bool {

@@ -28,9 +28,15 @@ pub proof fn words_hide_friend(
 pub fn subject(friend: Name?) -> Text { friend else "Your friend" }
 
 // How they're spoken of later in a sentence.
-pub fn mention(friend: Name?) -> Text { friend else "your friend" }
+fn mention(friend: Name?) -> Text { friend else "your friend" }
 
 pub fn naming(own: Name) -> Text { "You are now called {own}." }
+
+pub fn renaming(friend: Name) -> Text { "Your friend is now called {friend}." }
+
+pub fn greeting(friend: Name?) -> Text { "You have joined {mention(friend)}." }
+
+pub fn arrival(friend: Name?) -> Text { "{subject(friend)} is here." }
 
 pub fn opening(game: Game, reader: Seat, friend: Name?, with_messages: Bool) -> Text {
   level = game.level()
