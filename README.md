@@ -62,65 +62,60 @@ keys, and the friend's only sign is being invited with a key as well as a code.
 
 ## What's proved, and what's only tested
 
-- **Every deal can be escaped in its level's moves.** Proved: each random pair is checked by a solver
-  that's proved exact, and only one that passes can become a game. It's also proved that the dealer's
-  shortest escapes are in the level's range, and that its hard deals have a trap which no earlier
-  warning blocks. That it finds one within a second, while other rooms play on, and that a deal needs
-  both players' plates, is only tested.
-- **Moves are fair.** It's proved that turns alternate, that the friend is pulled the mirrored way, and
-  that each goes one cell unless a wall or a shut door is there. While both are seated, a step on your
-  turn or an undo that's due is always carried out, and nothing else moves you within a game. That the
-  walls, doors and plates are those in the picture is only tested, against a model that reads it.
+The proofs cover the mazes, the game and what a room decides. They don't rule out a crash or a hang.
+For every rule below, these parts are only tested:
+
+- Reading what you type, passing it to the right room and seat, and sending each reply to the right
+  player.
+- What's printed: that the pictures, warnings, routes, numbers, names and lists of messages match the
+  game.
+- That each level has the moves and messages in the table above.
+
+The rules:
+
+- **Every deal can be escaped within its level's moves.** Proved: a solver that's proved exact checks
+  each pair before it's dealt. It's also proved that the shortest escape is in the level's range, and
+  that a hard deal has a trap that you can reach with no earlier warning. That your two mazes differ,
+  that new ones aren't the old ones, and that you need each other's plates is only tested.
+- **Moves are fair.** It's proved that you take turns, that your friend is pulled the mirrored way, and
+  that each of you goes one cell unless a wall or a shut door is there. While you're both in the room, a
+  step on your turn always works, unless you've escaped or have to undo. Within a game, only a step or
+  an undo moves you.
 - **You win exactly when you're on both exits at once.** Proved.
-- **A game is judged impossible exactly when no escape fits in the moves left.** Proved, and so is that
-  undo then restores the positions, the turn and the move count, with an escape open again.
+- **Escape is called impossible exactly when none fits in the moves left.** Proved, and so is that undo
+  then restores your places, the turn and the move count, with an escape open again.
 - **The shortest escape works, and none is shorter,** in a result or after giving up. Proved.
 - **You're never shown your friend's maze, place or key, or the way out of a game that you can still
-  play.** It's proved that all a room tells you, refusals included, depends on their side only through
-  what they type, the plate they stand on, whether you've both escaped, whether escape is impossible and
-  for which of two reasons, the record, and the shortest route once you're out or the game has been
-  given up and replaced. The proof ends where a room hands over a seat's text. That this goes to the
-  right connection is only tested, and so is that the two mazes differ, and that new mazes aren't the
-  old ones. Nothing checks what timing might give away.
-- **Once a game has begun, a seat always opens to its key, and to nothing else.** Proved, and so is
-  that keys never change, and that your own never opens your friend's seat. That keys are random, and
-  that the connection which had the seat loses it, is only tested. The server knows keys and not
-  people, so someone who has both can see both mazes.
-- **It takes both of you to give up a game.** It's proved that the mazes change only when both have
-  asked for the same level, that the new ones are at that level, and that they end both requests.
-  It's also proved that a request otherwise lapses just when its maker moves or leaves, that it can be
-  replaced only after the escape, that a repeat isn't passed on, and that leaving, coming back or typing
-  while a seat is empty changes nothing in the game. That an agreement always gets its mazes is only
-  tested.
+  play.** It's proved that a room tells you only this about their side: what they do and say, the plate
+  that they're on, whether you've escaped, whether and why escape is impossible, your record, and the
+  shortest escape once the game is over. Nothing checks what the timing of replies might give away.
+- **Once your friend has joined, a seat opens to its own key, and to nothing else.** Proved, and so is
+  that the two keys differ and never change. That they're random, and that using one disconnects whoever
+  had the seat, is only tested. Someone who has both keys can see both mazes.
+- **It takes both of you to give up a game.** It's proved that you get new mazes only when you've both
+  asked for the same level, and that they're at that level. It's also proved that, until then, your
+  request stands unless you step or leave, and can be changed only after the escape. That your friend is
+  told of it, and that the mazes always arrive once you agree, is only tested.
 - **Each game that you escape or give up is counted once, at its own level, with the stars that it
-  earned.** Proved, and so is that the record starts at zero and that nothing else changes it. That
-  `score` and a result print those numbers is only tested.
-- **Each player can pay for just their level's messages before the escape,** and no message is passed on
-  that wasn't paid for. Proved, and so is that only new mazes give any back. The limits on a message's
-  length and characters are only tested.
-- **When you come back, you're shown every message that was paid for in this game.** It's proved that a
-  game keeps just those, once each, in order, with their senders and their text unchanged, and that only
-  new mazes empty the list. It's also proved that leaving and coming back changes neither the list nor
-  the allowances, and that the list is queued for whoever comes back, unless 64 KB would then be waiting
-  for them. That it always fits, that its lines have the right names and texts, and that the friend who
-  stayed isn't shown it, is only tested.
-- **Only you can set or change your name.** It's proved that a seat's name changes just when its player
-  gives one, or someone who's let into that seat brings one, and that `name` changes nothing in the game,
-  the requests or the record. Keeping a name until you're in a room, the limits on its length and
-  characters, and the lines that it appears in are only tested.
-- **A name is never a free message.** It's proved that the name your friend knows you by stays the same
-  until the game is escaped or replaced, and then becomes your latest, and that nothing a room tells them
-  depends on a name that's held back.
+  earned.** Proved, and so is that the record starts at zero and changes only when a game ends. That a
+  game in which nobody has stepped isn't counted as given up is only tested.
+- **Before the escape, you can send no more than your level's messages.** It's proved that each one that
+  reaches your friend is counted, and that only new mazes give any back. Which messages are accepted,
+  and that they do reach your friend, is only tested.
+- **When you come back, you're shown every message that was counted in this game.** It's proved that
+  the game doesn't change while you're away, that it keeps each of those messages once, in order, with
+  its sender and text, and that you're sent the list if it fits in 64 KB. That it always fits, and that
+  the friend who stayed isn't sent it, is only tested.
+- **Only you can set or change your name.** Proved for a name that's given in a room or brought into
+  one, and so is that `name` changes nothing in the game, the requests or the record. Which names are
+  accepted, and that yours is kept until you enter a room, is only tested.
+- **A name is never a free message.** It's proved that your friend learns nothing of a name that you
+  give during a game until you've escaped or have new mazes. They then know you by your latest name.
 
-The proofs are about calls that finish, and don't rule out a crash. These are only tested:
-
-- That each level's moves and messages are those in the table. The proofs take them from the code.
-- Reading commands, passing each to the right room and seat, and putting the results into words, such
-  as the warnings, the count of undos and the answer after giving up. On a simulated network, random
-  mixes of play, leaving, coming back, `again` and `score` are judged at each level by a referee that
-  knows only the pictures.
-- Opening and closing rooms, the wait after many wrong codes, and dropping silent or slow players.
-- 200 games at once, on the built server.
+Opening and closing rooms, the wait after many wrong codes, and dropping silent or slow players are only
+tested. So is that dealing takes under a second, while other rooms play on. The tests include random
+play on a simulated network, judged by a referee that knows only the pictures, and 200 games at once on
+the built server.
 
 A hard deal takes about 20 ms of one core, on average. Rooms that are dealt at the same moment share the
 cores, so on four, 200 hard deals at once take a little over a second.
