@@ -1,13 +1,7 @@
 # Notes
 
 ## Open questions about the spec
-- Should a friend see a name that's given during a game? The ticket says so, but `name go north` would
-  then be a free message, as often as one likes, and so would a name brought to `join CODE KEY` (rules 7
-  and 10). For now the name is accepted, but kept from the friend until that game is over. That goes for
-  a first name too. It could instead cost a message.
-- May a player be called "You"? The ticket allows it, but under "Messages so far:" their messages would
-  look like their friend's own (rule 9). For now that list alone calls them "Your friend", as it does if
-  their name begins with "You:".
+None.
 
 ## Rules that must always hold
 1. Every pair of mazes that we're dealt can be escaped within its level's moves.
@@ -70,6 +64,8 @@
   owner is told so. The friend goes on seeing the earlier name, or none. They're told the latest one, if
   it differs, just ahead of the move that escapes or of the new mazes.
 - "Messages so far:" uses the name that the friend is known by now, even for earlier messages.
+- A player may be called "You". "Messages so far:" alone then calls them "Your friend", as it does if
+  their name begins with "You:".
 - Both players may have the same name. A name that's typed outside a room outlasts a refused `join`.
 - The host is trusted not to join their own room before their friend does.
 - A public address that tries many wrong codes or keys has to wait before it can try more.
