@@ -896,3 +896,87 @@ test "the welcome and the help mention `name`" with scenarios {
     expect send("ann", "help").contains("\n  name NAME ")
   })
 }
+
+// Returns what a new connection is sent in answer to the line, without the welcome.
+fn send_first(player: Str, line: Str) -> Text {
+  _ = receive(player)
+  send(player, line)
+}
+
+fn Friends.key_line(self, player: Player) -> Text { "join {@code} {@keys[player]}" }
+
+fn paused(code: Str) -> Text {
+  "Waiting for your friend, who should type \"join {code}\" and their own key.\n"
+}
+
+test "a game, its messages and the record outlast both connections" with scenarios {
+  with_server(() => {
+    var friends = Friends(:easy, ["Ann", "Bob"])
+    for event in [Event.finish, :again(0), :again(1)] { friends.play(event) }
+    friends.step(0, "n")
+    friends.say(0, "wait")
+    last_seen = send("bob", "look")
+    for player in names { close(player) }
+
+    wait(119m)
+    bob_sees = send_first("bob", friends.key_line(1))
+    expect bob_sees.starts_with(paused(friends.code))
+    expect below_legend(bob_sees) == "Messages so far:\n  Ann: wait\n"
+    expect bob_sees.ends_with(last_seen)
+    expect bob_sees.ends_with("\n39 moves left. You have 8 messages. Your turn.\n")
+    expect send("bob", "n") == paused(friends.code)
+
+    expect send_first("ann", friends.key_line(0)).starts_with("You have joined Bob.\n")
+    expect receive("bob").starts_with("Ann is here.\n")
+    friends.step(1, "n")
+    expect send("bob", "score").starts_with("easy: 1 escaped, 0 given up, 3 stars\n")
+  })
+}
+
+test "a room is kept if one player is cut off and the other quits" with scenarios {
+  first = each(0..2)
+  with_server(() => {
+    var friends = Friends(:easy)
+    friends.leave(1)
+    expect send("ann", "quit") == "Goodbye.\n"
+    expect send_first("eve", "join {friends.code}") == no_seat
+    expect send_first("first", friends.key_line(first)).starts_with(paused(friends.code))
+    expect send_first("second", friends.key_line(1 - first)).starts_with("You have joined")
+  })
+}
+
+test "a room ends at once if all of its players quit" with scenarios {
+  with_server(() => {
+    var friends = Friends(:easy)
+    friends.quit(1)
+    expect send("ann", "quit") == "Goodbye.\n"
+    for player in 0..2 {
+      expect send("eve", friends.key_line(player)).ends_with(no_seat)
+    }
+
+    code = open_room("cat")
+    expect send("cat", "quit") == "Goodbye.\n"
+    expect send("eve", "join {code}") == no_seat
+  })
+}
+
+test "a room is kept for two hours from when it last emptied" with scenarios {
+  with_server(() => {
+    friends = Friends(:easy)
+    wait(60m)
+    for player in names {
+      expect receive(player).ends_with("You've been silent for too long. Goodbye.\n")
+    }
+
+    for player in 0..2 {
+      wait(90m)
+      expect send_first("returner", friends.key_line(player)).starts_with(paused(friends.code))
+      close("returner")
+    }
+
+    wait(121m)
+    for player in 0..2 {
+      expect send("eve", friends.key_line(player)).ends_with(no_seat)
+    }
+  })
+}
