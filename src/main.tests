@@ -376,6 +376,7 @@ type Event =
   | ask(Player, Tier)  // They name a level after "again".
   | leave(Player)      // If someone is away already, they come back instead.
   | reconnect(Player)
+  | desert(Player)            // Both are cut off, and this one comes back after a long break.
   | take_over(Player)         // They come back while the server still has their old connection.
   | return_as(Player, Alias)  // They give a name, and then come back to their seat.
   | blunder(Way)              // They repeat this move until the game is decided.
@@ -437,6 +438,7 @@ fn Friends.play(edit self, event: Event) {
       if @judge.away is none { @leave(actor) }
       @come_back()
     }
+    :desert(returner) => @desert(returner)
     :take_over(actor) => _ = @take_over(actor)
     :return_as(actor, alias) => @return_as(actor, alias)
     :blunder(way) => @follow(way.name.repeat(@judge.round.tier.moves))
@@ -476,6 +478,16 @@ fn Friends.leave(edit self, leaver: Player) {
 fn Friends.quit(edit self, leaver: Player) {
   expect send(@connections[leaver], "quit") == "Goodbye.\n"
   @leave(leaver)
+}
+
+fn Friends.desert(edit self, returner: Player) {
+  for player, connection in @connections {
+    if @judge.away != player { close(connection) }
+  }
+
+  @judge.desert(returner)
+  wait(119m)
+  _ = @rejoin(returner)
 }
 
 fn Friends.come_back(edit self) {
@@ -978,5 +990,74 @@ test "a room is kept for two hours from when it last emptied" with scenarios {
     for player in 0..2 {
       expect send("eve", friends.key_line(player)).ends_with(no_seat)
     }
+  })
+}
+
+test "whatever state a game is in, it's there when the first player comes back" with scenarios {
+  state = each(Event.step(0, :e), Event.blunder(:n), Event.finish)
+  before: List<Event> = [:rename(0, :plain), :say(1, :plain), state, :ask(1, :hard)]
+  play_out(before + [:desert(each(0..2)), :again(0), :finish], :easy)
+}
+
+// A pause is a number of 25-minute spells, so it never ends close to one of the server's deadlines.
+type Spells = Int where 1 <= it <= 5
+type Errand = hang_up(Player) | quit(Player) | come_back(Player) | pause(Spells)
+type Errands = List<Errand> where it.size <= 16
+
+// Where a player is, and the minute at which they last typed or left.
+type Presence = here(Int) | cut_off(Int) | quit(Int)
+
+// A model of how long a room lasts.
+data Attendance { players: [Presence; 2], minute: Int = 0, connections: List<Text> = names }
+
+fn Attendance.is_kept(self) -> Bool {
+  match (@players[0], @players[1]) {
+    (:here(_), _) | (_, :here(_)) => true
+    (:quit(_), :quit(_)) => false
+    (:cut_off(one) | :quit(one), :cut_off(other) | :quit(other)) => @minute < max(one, other) + 120
+  }
+}
+
+// Has the errand run on the server, and checks whether a key lets its player in.
+fn Attendance.follow(edit self, errand: Errand, code: Str, keys: [Text; 2]) {
+  match errand {
+    :hang_up(player) => if @players[player] is :here(_) {
+      close(@connections[player])
+      @players[player] = :cut_off(@minute)
+    }
+    :quit(player) => if @players[player] is :here(_) {
+      expect send(@connections[player], "quit").ends_with("Goodbye.\n")
+      @players[player] = :quit(@minute)
+    }
+    :come_back(player) => {
+      @connections[player].add("-again")
+      reply = send_first(@connections[player], "join {code} {keys[player]}")
+      if not @is_kept() {
+        expect reply == no_seat
+        return
+      }
+
+      is_alone = @players[1 - player] is not :here(_)
+      expect reply.starts_with(if is_alone { paused(code) } else { "You have joined" })
+      @players[player] = :here(@minute)
+    }
+    :pause(spells) => {
+      wait(25m * spells)
+      @minute += 25 * spells
+      for edit presence in @players {
+        if presence is :here(typed) and typed + 60 < @minute { presence = :cut_off(typed + 60) }
+      }
+    }
+  }
+}
+
+test "however its players come and go, a room opens to their keys just while it's to be kept" (
+  errands: Errands,
+) with scenarios {
+  with_server(() => {
+    Friends { code, keys, .. } = Friends(:easy)
+    var model = Attendance { players: [:here(0), :here(0)] }
+    for errand in errands + [:come_back(0), :come_back(1)] { model.follow(errand, code, keys) }
+    expect send_first("eve", "join {code}") == no_seat
   })
 }

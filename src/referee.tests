@@ -352,6 +352,12 @@ pub fn Referee.leave(edit self, leaver: Int, friend_hears: Str) {
     and friend_hears.count("\n") == 2
 }
 
+// Both players have left, and `returner` will be the first to come back.
+pub fn Referee.desert(edit self, returner: Int) {
+  @away = 1 - returner
+  @requests = [none, none]
+}
+
 pub fn Referee.come_back(edit self, returner: Int, heard: Heard, brought: Text? = none) {
   if brought is some(name) { @take_name(returner, name) }
   expect heard[returner].contains(held_notice) == (@held[returner] is not none)
