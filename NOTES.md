@@ -24,6 +24,9 @@ None.
 13. We're never shown the shortest escape of a game that we can still play.
 14. Only I can set or change my name.
 15. Naming myself never moves either of us, or changes whose turn it is, our requests or our record.
+16. While our room is kept, my key brings me back to my own seat, with our game, messages, names and
+    record as they were.
+17. A room that has ended opens to no code or key.
 
 ## Other rules
 - The mirror swaps east and west, and keeps north and south.
@@ -53,7 +56,9 @@ None.
   one replaces the old, and the friend is told. A repeat is never passed on.
 - An undone step, or a bump, is enough to make new mazes count as giving up. A refused step isn't.
 - The answer to a game that's given up is shown once, and not again to a player who comes back.
-- A game that both players walk out of isn't counted, since the record ends with the room.
+- A game that's still in play when its room ends isn't counted, since the record ends with the room.
+- Every way of leaving but `quit` counts as being cut off. A player who quit can still use their key
+  while the room is kept. A refused `join` doesn't start an empty room's two hours again.
 - `score` works while the friend is away, but not before they first arrive.
 - While a seat is empty the game is paused. The code alone only seats the friend who first arrives.
   After that it takes a seat's own key, which stays the same for as long as the room lasts. A player

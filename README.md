@@ -55,7 +55,11 @@ shortest way out. If nobody has stepped yet, the game is just replaced, and noth
 Give your name before `new` or `join`. If you give or change it during a game, your friend sees it only
 once you've escaped or have new mazes, since it would otherwise be a free message.
 
-Nothing is saved. A room and its record last until both players have left, or the server stops.
+You're disconnected after an hour of silence, even if you're only waiting or reading, and can come back
+with your key. An empty room is kept, with its game and record, for two hours from when it last emptied.
+Whoever comes back first waits for the other. A room ends at once only if each of its players last left
+by `quit`. At most 2,000 empty rooms are kept, and one more ends the one that's been empty longest.
+Nothing is saved, so every room ends when the server stops.
 
 The host is trusted not to join their own room first. One who does can see both mazes and keep both
 keys, and the friend's only sign is being invited with a key as well as a code.
@@ -112,10 +116,10 @@ The rules:
 - **A name is never a free message.** It's proved that your friend learns nothing of a name that you
   give during a game until you've escaped or have new mazes. They then know you by your latest name.
 
-Opening and closing rooms, the wait after many wrong codes, and dropping silent or slow players are only
-tested. So is that dealing takes under a second, while other rooms play on. The tests include random
-play on a simulated network, judged by a referee that knows only the pictures, and 200 games at once on
-the built server.
+Opening rooms, keeping empty ones and ending them are only tested, as is that an ended room opens to no
+code or key. So are the wait after many wrong codes, dropping silent or slow players, and that dealing
+takes under a second, while other rooms play on. The tests include random play on a simulated network,
+judged by a referee that knows only the pictures, and 200 games at once on the built server.
 
 A hard deal takes about 20 ms of one core, on average. Rooms that are dealt at the same moment share the
 cores, so on four, 200 hard deals at once take a little over a second.

@@ -1,6 +1,6 @@
 // The rooms, which are all that connections share. A connection reaches its own through a Member.
 import cores
-import shared_state { SharedState, Table, Tx, Visitor }
+import shared_state { KeyQueue, SharedState, Table, Tx, Visitor }
 import tasks
 import ./command { Action }
 import ./deal { Deal }
@@ -14,33 +14,50 @@ const code_letters = "ABCDEFGHJKLMNPQRSTUVWXYZ23456789"
 const code_size = 8
 const room_changed = tasks.Notify.new()
 
+const empty_room_lifetime = 2h
+
 pub shared port Shared = SharedState<Lobby>
 
-// A room lasts only while someone is in it, so the listener's limit on connections bounds these.
-pub type Lobby { rooms: Table<Text, Booking> = Table(), passes_issued: Int = 0 }
+// The listener's limit on connections bounds the rooms that aren't empty.
+pub type Lobby {
+  rooms: Table<Text, Booking> = Table(),
+  empty_rooms: KeyQueue<Text> = KeyQueue(),  // their codes, with the longest empty first
+  max_empty_rooms: Int = 2000,
+  passes_issued: Int = 0,
+}
 
-// `holders` has the number of the latest pass for each seat. No other pass works.
-data Booking { room: Room, holders: Both<Int?> = Both { left: none, right: none } }
+// A seat is held by its latest pass, and no other pass works. It's nobody's until its player first
+// arrives, and after they quit.
+type Holder = pass(number: Int) | cut_off | nobody
+
+data Booking {
+  room: Room,
+  holders: Both<Holder> = Both { left: :nobody, right: :nobody },
+  empty_since: MonotonicTime? = none,
+}
 
 // One connection's right to a seat. No two have the same number.
 data Pass { code: Text, seat: Seat, number: Int }
 
-fn Lobby.visit_tables(edit self, edit visitor: Visitor) { @rooms.visit(edit visitor) }
+fn Lobby.visit_tables(edit self, edit visitor: Visitor) {
+  @rooms.visit(edit visitor)
+  @empty_rooms.visit(edit visitor)
+}
 
 pub fn new() -> SharedState<Lobby> { shared_state.new(Lobby {}, Lobby.visit_tables) }
 
 // A seat in a room, until its key is used on another connection. However its own connection ends,
 // dropping this gives the seat up.
-pub unique type Member { pass: Pass } cleanup leave(pass)
+pub unique type Member { pass: Pass } cleanup cut_off(pass)
 
 fn Lobby.issue_pass(edit self, code: Str, given: Seat) -> Pass {
   @passes_issued += 1
-  @rooms.at_to_edit(code).holders.at(given) = @passes_issued
+  @rooms.at_to_edit(code).holders.at(given) = :pass(@passes_issued)
   Pass { code, seat: given, number: @passes_issued }
 }
 
 fn Lobby.honors(self, pass: Pass) -> Bool {
-  @rooms.get(pass.code) is some(booking) and booking.holders.at(pass.seat) == pass.number
+  @rooms.get(pass.code) is some(booking) and booking.holders.at(pass.seat) == :pass(pass.number)
 }
 
 fn random_code() -> Text {
@@ -87,21 +104,48 @@ pub fn join(code: Str, key: Text?, name: Name? = none) -> Member? {
 }
 
 fn Lobby.enter(edit self, edit tx: Tx, code: Str, key: Text?, name: Name?) -> Pass? {
+  @end_old_rooms()
   edit booking = @rooms.get_to_edit(code) else return none
   given = try booking.room.enter(key, name)
+  booking.empty_since = none
+  @empty_rooms.remove(code)
   tx.wake_all(changes_to(code))
   @issue_pass(code, given)
 }
 
-fn leave(pass: Pass) {
+pub fn Member.quit(self) { leave(@pass, :nobody) }
+
+fn cut_off(pass: Pass) { leave(pass, :cut_off) }
+
+// Only the first call with a pass does anything. A cleanup follows a `quit`, and may run twice.
+fn leave(pass: Pass, next_holder: Holder) {
   shared_state.change(Shared, (lobby, tx) => {
     if not lobby.honors(pass) { return }
     edit booking = lobby.rooms.at_to_edit(pass.code)
-    booking.holders.at(pass.seat) = none  // A cleanup may run twice.
+    booking.holders.at(pass.seat) = next_holder
     booking.room.leave(pass.seat)
-    if booking.room.is_empty() { lobby.rooms.remove(pass.code) }
+    if booking.holders == Both { left: :nobody, right: :nobody } {
+      lobby.rooms.remove(pass.code)
+    } else if booking.room.is_empty() {
+      booking.empty_since = Clock.monotonic()
+      lobby.empty_rooms.push_back(pass.code)
+      lobby.end_old_rooms()
+    }
+
     tx.wake_all(changes_to(pass.code))
   })
+}
+
+// Ends the rooms that have been empty for too long, or are too many. This needs no timer, since
+// only a caller of `enter` could tell that one is still there.
+fn Lobby.end_old_rooms(edit self) {
+  while @empty_rooms.first() is some(code) {
+    since = @rooms.at(code).empty_since else panic("the room is empty")
+    is_overdue = Clock.monotonic() - since >= empty_room_lifetime
+    if not is_overdue and @empty_rooms.size() <= @max_empty_rooms { return }
+    @empty_rooms.remove(code)
+    @rooms.remove(code)
+  }
 }
 
 fn changes_to(code: Str) -> tasks.Notify { room_changed.derive_from_text(code) }

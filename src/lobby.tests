@@ -27,21 +27,22 @@ test "a member who has lost their seat can't act, read or leave for its new hold
   host = open_room(:normal)
   stale = join(host.pass.code, none) else panic("no seat")
   key = stale.read_key()
-  if has_left { leave(stale.pass) }
+  if has_left { cut_off(stale.pass) }
   fresh = join(host.pass.code, key) else panic("no seat")
   _ = host.take_outbox()
 
   stale.act(:say("hi"))
   stale.act(:name("Eve"))
-  leave(stale.pass)
+  stale.quit()
+  cut_off(stale.pass)
   expect not host.has_output()
   expect stale.has_output() and stale.take_outbox().is_last
   shown = fresh.take_outbox().text
   expect shown.starts_with("You have joined") and not shown.contains("Eve")
 
   // It may even outlast the room.
-  leave(host.pass)
-  leave(fresh.pass)
+  host.quit()
+  fresh.quit()
   stale.act(:look)
   expect stale.has_output() and stale.take_outbox().is_last
   expect join(host.pass.code, key) is none
@@ -50,7 +51,7 @@ test "a member who has lost their seat can't act, read or leave for its new hold
 test "a cleanup that runs twice tells the friend once" with Shared = new() {
   host = open_room(:normal)
   guest = join(host.pass.code, none) else panic("no seat")
-  for _ in 0..2 { leave(guest.pass) }
+  for _ in 0..2 { cut_off(guest.pass) }
   expect host.take_outbox().text.count("Your friend has left.") == 1
 }
 
@@ -122,4 +123,64 @@ test "a name that's given while mazes are dealt is shown with them" with Shared 
   host.act(:again(:easy))
   tasks.all(() => guest.act(:again(none)), () => host.act(:name("Ann")))
   expect guest.take_outbox().text.contains("\nYour friend is now called Ann.\nLevel: easy.\n")
+}
+
+test "a `quit` from a connection that has lost its seat doesn't end the room" with Shared = new() {
+  host = open_room(:easy)
+  stale = join(host.pass.code, none) else panic("no seat")
+  key = stale.read_key()
+  cut_off((join(host.pass.code, key) else panic("no seat")).pass)
+  stale.quit()
+  host.quit()
+  expect join(host.pass.code, key) is not none
+}
+
+fn lobby_keeping(max_empty_rooms: Int) -> SharedState<Lobby> {
+  shared_state.new(Lobby { max_empty_rooms }, Lobby.visit_tables)
+}
+
+// Returns the code and the guest's key of a room whose players are then cut off.
+fn deserted_room() -> (Text, Text) {
+  host = open_room(:easy)
+  guest = join(host.pass.code, none) else panic("no seat")
+  (host.pass.code, guest.read_key())
+}
+
+// A visit to a room that's still kept ends with being cut off again. A wrong key isn't a visit.
+type RoomNumber = Int where 0 <= it < 5
+type Traffic = desert_new_room | visit(RoomNumber) | guess(RoomNumber)
+type Day = List<Traffic> where it.size <= 16
+
+test "of too many empty rooms, just those that have been empty longest end" (day: Day)
+    with Shared = lobby_keeping(2) {
+  (host, _guest) = seat_two()
+  var rooms = List.filled_by(3, _ => deserted_room()), emptied: List<Int> = [0, 1, 2]
+  for traffic in day {
+    match traffic {
+      :desert_new_room => {
+        emptied.push(rooms.size)
+        rooms.push(deserted_room())
+      }
+      :visit(number) => if rooms.get(number) is some((code, key)) {
+        is_kept = emptied.last_items(2).has(number)
+        expect (join(code, key) is not none) == is_kept
+        if is_kept {
+          emptied = emptied.filter(other => other != number) + [number]
+        }
+      }
+      :guess(number) => if rooms.get(number) is some((code, _)) { expect join(code, code) is none }
+    }
+
+    expect shared_state.read(Shared, lobby => lobby.rooms.size()) == 3
+  }
+
+  host.act(:look)
+  expect host.take_outbox().text.ends_with("Your turn.\n")
+}
+
+test "an empty room ends at two hours, and not before" with Shared = new() {
+  (absence, is_kept) = each((2h - 1ms, true), (2h, false))
+  (code, key) = deserted_room()
+  _ = tasks.sleep(absence)
+  expect (join(code, key) is not none) == is_kept
 }

@@ -58,7 +58,7 @@ test "of several players who join at once, one gets the seat" with scenarios {
   })
 }
 
-test "a seat is freed when its player goes, and a room when both have" with scenarios {
+test "a seat is freed when its player goes, and a room when both have quit" with scenarios {
   with_server(() => {
     code = open_room("ann")
     _ = send("bob", "join {code}")
@@ -69,8 +69,7 @@ test "a seat is freed when its player goes, and a room when both have" with scen
         + "Waiting for your friend, who should type \"join {code}\" and their own key.\n"
     expect send("ann", "join {code} {key}").contains("You have joined")
 
-    close("ann")
-    expect write_bytes("bob", "quit\n", 1s).is_closed()
+    for player in names { expect write_bytes(player, "quit\n", 1s).is_closed() }
     expect send("eve", "join {code}").ends_with(no_seat)
     expect send("ann", "join {code} {key}").ends_with(no_seat)
   })
@@ -473,6 +472,7 @@ fn Friends.leave(edit self, leaver: Player) {
   close(@connections[leaver])
   @judge.leave(leaver, receive(@connections[1 - leaver]))
   expect send("spy", "join {@code}").ends_with(no_seat)
+  close("spy")
 }
 
 fn Friends.quit(edit self, leaver: Player) {
@@ -1059,5 +1059,24 @@ test "however its players come and go, a room opens to their keys just while it'
     var model = Attendance { players: [:here(0), :here(0)] }
     for errand in errands + [:come_back(0), :come_back(1)] { model.follow(errand, code, keys) }
     expect send_first("eve", "join {code}") == no_seat
+  })
+}
+
+test "a key that's used as the last player quits opens the room, or finds it ended" with scenarios {
+  with_server(() => {
+    var friends = Friends(:easy)
+    friends.quit(1)
+    _ = receive("bob-again")
+    typed: List<(Text, Text)> = [("ann", "quit"), ("bob-again", friends.key_line(1))]
+    replies = simulate(only: [], () => tasks.map(typed, ((player, line)) => send(player, line)))
+    expect send_first("ann-again", friends.key_line(0))
+      .starts_with(if replies[1] == no_seat { no_seat } else { "You have joined" })
+  })
+}
+
+test "the help gives the hour of silence, and the two that a room is kept for" with scenarios {
+  with_server(() => {
+    text = send("ann", "help")
+    expect text.contains("an hour of silence") and text.contains("two hours")
   })
 }

@@ -53,6 +53,9 @@ const help: Text = """
     undos, or else 1. Agreeing to new mazes after a step, but before the escape,
     gives the game up and shows the way out.
 
+    You're disconnected after an hour of silence, and can come back with your key.
+    An empty room is kept for up to two hours, unless you both left by "quit".
+
       name NAME     go by a name of up to {max_name_chars} characters. If you give one during a
                     game, your friend sees it once that game is over
       new LEVEL     open a room. Without a level, it's normal
@@ -142,7 +145,10 @@ fn play(edit connection: listener.Connection, member: Member) {
       :unknown_level => connection.send("{level_names}\n")
       :invalid_name => connection.send("{name_rule}\n")
       :new(_) | :join(_, _) => connection.send("You're in a room already.\n")
-      :quit => return connection.send("Goodbye.\n")
+      :quit => {
+        member.quit()
+        return connection.send("Goodbye.\n")
+      }
       none => reject(edit connection, line)
     }
   }
