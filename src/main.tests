@@ -1080,3 +1080,48 @@ test "the help gives the hour of silence, and the two that a room is kept for" w
     expect text.contains("an hour of silence") and text.contains("two hours")
   })
 }
+
+fn key_notice(code: Str, key: Str) -> Text {
+  "Keep this to yourself. If you're cut off, type: join {code} {key}\n"
+}
+
+fn invitation(code: Str) -> Text { "Waiting for your friend, who should type: join {code}\n" }
+
+// Has ann open a room, and returns its code and her key.
+fn open_with_key(line: Str = "new") -> (Text, Text) {
+  reply = send_first("ann", line)
+  (code, key) = (reply.words().last() else panic("no reply"), key_in(reply))
+  expect reply == key_notice(code, key) + invitation(code)
+  (code, key)
+}
+
+test "a host who's cut off while waiting can come back, before or after the friend joins"
+    with scenarios {
+  with_server(() => {
+    (code, key) = open_with_key()
+    close("ann")
+    expect send_first("ann", "join {code} {key}") == invitation(code)
+    close("ann")
+
+    bob_sees = send_first("bob", "join {code}")
+    expect bob_sees.starts_with(paused(code)) and key_in(bob_sees) != key
+    expect not picture_lines(bob_sees).is_empty()
+    expect send("bob", "say hi") == paused(code)
+    expect send_first("eve", "join {code}") == no_seat
+
+    ann_sees = send_first("ann", "join {code} {key}")
+    expect ann_sees.ends_with("\n50 moves left. You have 6 messages. Your turn.\n")
+    _ = Referee([ann_sees, receive("bob")], :normal)
+  })
+}
+
+test "a waiting host's key replaces their old connection, and the friend can still join"
+    with scenarios {
+  with_server(() => {
+    (code, key) = open_with_key()
+    expect send_first("ann-again", "join {code} {key}") == invitation(code)
+    expect receive("ann") == replaced
+    expect send_first("bob", "join {code}").starts_with("You have joined your friend.\n")
+    expect receive("ann-again").starts_with("Your friend is here.\n{key_notice(code, key)}")
+  })
+}

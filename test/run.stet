@@ -62,10 +62,15 @@ fn send_longest_message(sender: net.Conn, friend: net.Conn) {
   _ = read_until(friend, "{longest_name} says: {longest_message}")
 }
 
-// The guest types, on a new connection, the line that their opening gave them for coming back.
+// Returns the line that a player was told to type to come back.
+fn key_line_in(text: Str) -> Text {
+  advice = text.cut_text("If you're cut off, type: ").1 else panic("no key")
+  "{advice.cut('\n').0}\n"
+}
+
+// The guest comes back on a new connection.
 fn come_back(host: net.Conn, guest: net.Conn, opening: Str, level: Level) {
-  advice = opening.cut_text("If you're cut off, type: ").1 else panic("no key")
-  guest.add("{advice.cut('\n').0}\n".bytes)
+  guest.add(key_line_in(opening).bytes)
   _ = read_scene(host)
   exchange = "  {longest_name}: {longest_message}\n  You: {longest_message}\n"
   if not read_scene(guest).contains("Messages so far:\n{exchange.repeat(level.messages)}\n+") {
@@ -117,6 +122,26 @@ fn give_up_hard_games(port: net.Port) {
   }
 }
 
+// Sends a line on a new connection and hangs up. Returns all that the server sent before it closed
+// its own end, by which time it has given up any seat.
+fn call_once(port: net.Port, line: Str) -> Text {
+  client = net.connect("127.0.0.1", port)
+  client.add(line.bytes)
+  _ = Net.shutdown(client)
+  var text = ""
+  while client.next() is some(piece) { text.add(piece.utf8_lossy()) }
+  text
+}
+
+fn leave_too_many_rooms_empty(port: net.Port) {
+  key_lines = List.filled_by(2001, _ => key_line_in(call_once(port, "new easy\n")))
+  for (room, reply) in [(0, "No room with that code"), (1, "Waiting"), (2000, "Waiting")] {
+    if not call_once(port, key_lines[room]).contains(reply) {
+      panic("the host of empty room {room} wasn't told {reply}")
+    }
+  }
+}
+
 fn main() {
   program = Env.get("PROGRAM") else panic("PROGRAM isn't set")
   port = settings.port("PORT") else panic("PORT isn't set")
@@ -151,6 +176,7 @@ fn main() {
   })
 
   give_up_hard_games(port)
+  leave_too_many_rooms_empty(port)
 
   // On Windows, :term is a kill.
   stopped = exec.stop(server, :term, 10s)
