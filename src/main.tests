@@ -1007,8 +1007,15 @@ type Errands = List<Errand> where it.size <= 16
 // Where a player is, and the minute at which they last typed or left.
 type Presence = here(Int) | cut_off(Int) | quit(Int)
 
-// A model of how long a room lasts.
-data Attendance { players: [Presence; 2], minute: Int = 0, connections: List<Text> = names }
+// A model of how long a room lasts. Until the guest first comes, they have no key, and count as
+// having quit.
+data Attendance {
+  code: Text,
+  keys: [Text; 2],
+  players: [Presence; 2] = [:here(0), :quit(0)],
+  minute: Int = 0,
+  connections: List<Text> = names,
+}
 
 fn Attendance.is_kept(self) -> Bool {
   match (@players[0], @players[1]) {
@@ -1019,7 +1026,7 @@ fn Attendance.is_kept(self) -> Bool {
 }
 
 // Has the errand run on the server, and checks whether a key lets its player in.
-fn Attendance.follow(edit self, errand: Errand, code: Str, keys: [Text; 2]) {
+fn Attendance.follow(edit self, errand: Errand) {
   match errand {
     :hang_up(player) => if @players[player] is :here(_) {
       close(@connections[player])
@@ -1031,14 +1038,17 @@ fn Attendance.follow(edit self, errand: Errand, code: Str, keys: [Text; 2]) {
     }
     :come_back(player) => {
       @connections[player].add("-again")
-      reply = send_first(@connections[player], "join {code} {keys[player]}")
+      reply = send_first(@connections[player], "join {@code} {@keys[player]}")
       if not @is_kept() {
         expect reply == no_seat
         return
       }
 
-      is_alone = @players[1 - player] is not :here(_)
-      expect reply.starts_with(if is_alone { paused(code) } else { "You have joined" })
+      if @keys[player].is_empty() { @keys[player] = key_in(reply) }
+      waiting = if @keys[1].is_empty() { invitation(@code) } else { paused(@code) }
+      expect reply.starts_with(
+        if @players[1 - player] is :here(_) { "You have joined" } else { waiting }
+      )
       @players[player] = :here(@minute)
     }
     :pause(spells) => {
@@ -1052,12 +1062,14 @@ fn Attendance.follow(edit self, errand: Errand, code: Str, keys: [Text; 2]) {
 }
 
 test "however its players come and go, a room opens to their keys just while it's to be kept" (
+  guest_comes_first: Bool,
   errands: Errands,
 ) with scenarios {
   with_server(() => {
-    Friends { code, keys, .. } = Friends(:easy)
-    var model = Attendance { players: [:here(0), :here(0)] }
-    for errand in errands + [:come_back(0), :come_back(1)] { model.follow(errand, code, keys) }
+    (code, key) = open_with_key("new easy")
+    var model = Attendance { code, keys: [key, ""] }
+    if guest_comes_first { model.follow(:come_back(1)) }
+    for errand in errands + [:come_back(0), :come_back(1)] { model.follow(errand) }
     expect send_first("eve", "join {code}") == no_seat
   })
 }

@@ -128,11 +128,17 @@ spec fn Room.is_agreement(self, actor: Seat, action: Action) -> Bool {
   @level_asked(actor, action) is some(asked) and asked == @request_of(actor.other())
 }
 
+// The player has been sent that text, unless it would have overflowed their outbox.
+spec fn Room.has_sent(self, reader: Seat, text: Str) -> Bool {
+  @outbox_of(reader) is some(sent) and (sent.is_last or sent.text.contains(text))
+}
+
 // Opens a room, with its first player in the left seat.
 pub fn Room.new(code: Str, keys: Both<Text>, first_deal: Frozen<Deal>, host: Name? = none) -> Room {
   proved require keys.left != keys.right
   claim result.code == code and result.keys == keys and identical(result.first_deal, first_deal)
   claim result.names.left == host and result.names.right is none and result.known_as == result.names
+  claim result.has_sent(:left, result.key_notice(:left))
   claim every level: Level {
     result.record.at(level) == Tally { escaped: 0, given_up: 0, stars: 0 }
   }
@@ -191,9 +197,13 @@ pub fn Room.enter(edit self, key: Text?, name: Name? = none) -> Seat? {
     @is_taken(place) == (result == place or (old self).is_taken(place))
   }
 
-  // Once there's a maze to hide, a seat always opens to its key, and to nothing else.
-  claim if old @game is not none {
-    every wanted: Seat { (result == wanted) == (key == @keys.at(wanted)) }
+  // From when a seat is first taken, it always opens to its key, and to nothing else.
+  claim (result == :left) == (key == @keys.left)
+  claim if old @game is not none { (result == :right) == (key == @keys.right) }
+
+  // Whoever is seated either brought their key or is sent it.
+  claim if result is some(given) {
+    key == @keys.at(given) or @has_sent(given, @key_notice(given))
   }
 
   // A player's own key never gets them their friend's seat.
@@ -217,9 +227,7 @@ pub fn Room.enter(edit self, key: Text?, name: Name? = none) -> Seat? {
 
   // They're sent the whole list of the game's messages, unless that would overflow their outbox.
   claim if result is some(given) and old @game is some(resumed) {
-    @players.at(given)?.outbox is some(sent)
-      and (sent.is_last
-        or sent.text.contains(story.recap(resumed.messages, given, @friend_of(given))))
+    @has_sent(given, story.recap(resumed.messages, given, @friend_of(given)))
   }
 
   own = try @seat_for(key)
