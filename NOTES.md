@@ -61,8 +61,10 @@ None.
   while the room is kept. A refused `join` doesn't start an empty room's two hours again.
 - `score` works while the friend is away, but not before they first arrive.
 - While a seat is empty the game is paused. The code alone only seats the friend who first arrives.
-  After that it takes a seat's own key, which stays the same for as long as the room lasts. A player
+  Otherwise it takes a seat's own key, which stays the same for as long as the room lasts. A player
   who loses their key as well as their connection can't come back, and the two have to open a new room.
+- The host is told their key on `new`, and again if they're there when the friend first arrives. The
+  first game begins at that arrival, even if the host is away.
 - A key works even while its seat's old connection seems alive. That connection is told and closed, and
   the player counts as having left and come back.
 - A name that's given during a game, even a paused one, or brought back to one, is held back, and its

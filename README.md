@@ -27,8 +27,8 @@ Each player connects with a line-by-line client, as in `nc 127.0.0.1 9000`.
 | Type | To |
 |-|-|
 | `name NAME` | go by a name of 1 to 20 characters. It works outside a room or in one, and stays with your seat |
-| `new LEVEL` | open a room, and get a code to give your friend. A bare `new` means normal |
-| `join CODE` | join your friend. You're each given a key then, to keep to yourselves |
+| `new LEVEL` | open a room, and get a code to give your friend and a key to keep to yourself. A bare `new` means normal |
+| `join CODE` | join your friend, and get a key of your own. If they're away, the game is paused until they're back |
 | `join CODE KEY` | come back to your own seat after losing your connection, and see the messages that you've both paid for in this game |
 | `n` `s` `e` `w` | step north (up), south, east (right) or west |
 | `say TEXT` | send up to 120 characters. You each have your level's messages, and talk is free once you're out |
@@ -61,8 +61,11 @@ Whoever comes back first waits for the other. A room ends at once only if each o
 by `quit`. At most 2,000 empty rooms are kept, and one more ends the one that's been empty longest.
 Nothing is saved, so every room ends when the server stops.
 
-The host is trusted not to join their own room first. One who does can see both mazes and keep both
-keys, and the friend's only sign is being invited with a key as well as a code.
+A guest who's cut off before they've read their key can't come back, and the two have to open a new room.
+
+The host is trusted not to join their own room by its code alone. One who does takes the friend's seat,
+so can see both mazes and keep both keys, and the friend's only sign is being invited with a key as well
+as a code.
 
 ## What's proved, and what's only tested
 
@@ -93,9 +96,10 @@ The rules:
   play.** It's proved that a room tells you only this about their side: what they do and say, the plate
   that they're on, whether you've escaped, whether and why escape is impossible, your record, and the
   shortest escape once the game is over. Nothing checks what the timing of replies might give away.
-- **Once your friend has joined, a seat opens to its own key, and to nothing else.** Proved, and so is
-  that the two keys differ and never change. That they're random, and that using one disconnects whoever
-  had the seat, is only tested. Someone who has both keys can see both mazes.
+- **From when a seat is first taken, it opens to its own key, and to nothing else.** Proved for as long
+  as the room is kept. So is that you're sent your key as you first sit down, if that reply fits in
+  64 KB, and that the two keys differ and never change. That they're random, and that using one
+  disconnects whoever had the seat, is only tested. Someone who has both keys can see both mazes.
 - **It takes both of you to give up a game.** It's proved that you get new mazes only when you've both
   asked for the same level, and that they're at that level. It's also proved that, until then, your
   request stands unless you step or leave, and can be changed only after the escape. That your friend is

@@ -1137,3 +1137,17 @@ test "a waiting host's key replaces their old connection, and the friend can sti
     expect receive("ann-again").starts_with("Your friend is here.\n{key_notice(code, key)}")
   })
 }
+
+test "a host who comes back as the friend joins ends up in the game with them" with scenarios {
+  with_server(() => {
+    (code, key) = open_with_key("new easy")
+    close("ann")
+    for player in names { _ = receive(player) }
+    lines: List<Text> = ["join {code} {key}", "join {code}"]
+    replies = simulate(only: [], () => tasks.map_index(2, at => send(names[at], lines[at])))
+    expect key_in(replies[1]) != key
+    for player in names { _ = receive(player) }
+    expect send("ann", "n").starts_with("You step north")
+    expect receive("bob").starts_with("Your friend pulls you north")
+  })
+}

@@ -146,7 +146,7 @@ pub fn Room.new(code: Str, keys: Both<Text>, first_deal: Frozen<Deal>, host: Nam
   var room = Room { code, keys, first_deal, players: Both { left: Player {}, right: none } }
   room.names.left = host
   room.known_as.left = host
-  room.tell(:left, room.waiting_notice())
+  room.tell(:left, "{room.key_notice(:left)}\n{room.waiting_notice()}")
   room
 }
 
@@ -177,11 +177,9 @@ fn Room.player(self, taken: Seat) -> edit Player {
 
 // Returns the seat that a caller with the room's code and this key is entitled to.
 fn Room.seat_for(self, key: Text?) -> Seat? {
-  if @game is none {
-    return if key is none and @players.right is none { :right } else { none }
-  }
-
-  if key == @keys.left { :left } else if key == @keys.right { :right } else { none }
+  if key == @keys.left { return :left }
+  is_guest = if @game is none { key is none and @players.right is none } else { key == @keys.right }
+  if is_guest { :right } else { none }
 }
 
 // Seats the invited friend, who has no key yet, or a player who comes back with theirs. Returns
@@ -209,8 +207,13 @@ pub fn Room.enter(edit self, key: Text?, name: Name? = none) -> Seat? {
   // A player's own key never gets them their friend's seat.
   claim if result is some(given) { key != @keys.at(given.other()) }
   claim if result is none { identical(self, old self) }
-  claim if old @game is not none { identical(@game, old @game) }
-  claim if old @game is none and result is not none { @game?.level() == @first_deal.level }
+
+  // The friend's first arrival begins the game, whether or not the host is there.
+  claim if old @game is none and result == :right {
+    @game?.level() == @first_deal.level
+  } else {
+    identical(@game, old @game)
+  }
 
   // A name is brought only to the seat that's given. Without one, the seat keeps the name it had.
   claim every owner: Seat {
@@ -234,16 +237,16 @@ pub fn Room.enter(edit self, key: Text?, name: Name? = none) -> Seat? {
   @players.at(own) = Player {}
   if name is not none { @names.at(own) = name }
   if not @is_in_play() { @known_as.at(own) = @names.at(own) }
+  if key is none { @game = Game(@first_deal) }
   @tell(own, if @is_full() { story.greeting(@friend_of(own)) } else { @waiting_notice() })
   if @has_held_name(own) { @tell(own, held_name_notice) }
   @tell(own.other(), story.arrival(@known_as.at(own)))
   if @request_of(own.other()) is some(wanted) { @tell(own, story.request(wanted, @friend_of(own))) }
-  if @game is none {
-    @game = Game(@first_deal)
+  if key is none {
     for reader in Seat.all { @tell(reader, @key_notice(reader)) }
   }
 
-  @introduce_game(newcomer: own)
+  if @game is not none { @introduce_game(newcomer: own) }
   own
 }
 
@@ -251,7 +254,9 @@ fn Room.key_notice(self, reader: Seat) -> Text {
   "Keep this to yourself. If you're cut off, type: join {@code} {@keys.at(reader)}"
 }
 
-fn Room.current_game(self) -> edit Game { @game else panic("a room that has been full has a game") }
+fn Room.current_game(self) -> edit Game {
+  @game else panic("the friend has joined, so there's a game")
+}
 
 // The server can't know which messages reached a player's last connection, so one who has just been
 // seated is shown them all.

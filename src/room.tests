@@ -226,7 +226,7 @@ test "the game waits while a seat is empty" {
   waiting = "Waiting for your friend, who should type: join CODE\n"
   var unplayed = Room("CODE", sample_keys, deal_of(sample_pair(), :normal))
   expect unplayed.hear(:left, each("n", "undo", "look", "score", "say hi", "again")).left
-    == waiting.repeat(2)
+    == "Keep this to yourself. If you're cut off, type: join CODE LEFT\n{waiting.repeat(2)}"
 
   var room = room_with(sample_pair())
   room.leave(:right)
@@ -410,4 +410,18 @@ test "no name gets a friend's message listed as the reader's own" {
   _ = room.hear(:right, "say ok")
   _ = room.enter(sample_keys.right)
   expect room.collect(:right).contains("\nMessages so far:\n  {listed}: hi\n  You: ok\n")
+}
+
+test "names that are given before the game are shown, though the two were never there together" {
+  var room = Room("CODE", sample_keys, deal_of(sample_pair(), :normal), "Anne")
+  room.leave(:left)
+  expect room.enter(sample_keys.right) is none and room.enter(sample_keys.left, "Ann") == :left
+  expect room.collect(:left) == "Waiting for your friend, who should type: join CODE\n"
+  room.leave(:left)
+  expect room.enter(none, "Bob") == :right
+  expect room.collect(:right).ends_with(" Ann's turn.\n")
+  room.leave(:right)
+  expect room.enter(none) is none and room.enter(sample_keys.left) == :left
+  _ = room.enter(sample_keys.right)
+  expect room.collect(:left).contains("\nBob is here.\n")
 }

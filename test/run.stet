@@ -133,8 +133,14 @@ fn call_once(port: net.Port, line: Str) -> Text {
   text
 }
 
+// Returns the line with which the host can come back.
+fn open_and_hang_up(port: net.Port) -> Text { key_line_in(call_once(port, "new easy\n")) }
+
 fn leave_too_many_rooms_empty(port: net.Port) {
-  key_lines = List.filled_by(2001, _ => key_line_in(call_once(port, "new easy\n")))
+  // Only the order of the first two and the last matters, and the rest are quicker side by side.
+  var key_lines = List.filled_by(2, _ => open_and_hang_up(port))
+  key_lines.append(tasks.map_index(1998, max_tasks: 32, _ => open_and_hang_up(port)))
+  key_lines.push(open_and_hang_up(port))
   for (room, reply) in [(0, "No room with that code"), (1, "Waiting"), (2000, "Waiting")] {
     if not call_once(port, key_lines[room]).contains(reply) {
       panic("the host of empty room {room} wasn't told {reply}")
