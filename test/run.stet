@@ -97,23 +97,37 @@ fn blunder_out(host: net.Conn, guest: net.Conn, level: Level) {
   panic("the moves ran out with no warning")
 }
 
-// Only the built server shows how long dealing takes.
-fn give_up_hard_games(port: net.Port) {
+// Returns the host and the guest of a new game.
+fn seat_two(port: net.Port, level: Level) -> (net.Conn, net.Conn) {
   (host, guest) = (net.connect("127.0.0.1", port), net.connect("127.0.0.1", port))
-  host.add("new hard\n".bytes)
+  host.add("new {level.name}\n".bytes)
   invitation = read_until(host, "should type")
   guest.add("join {invitation.words().last() else panic("no code")}\n".bytes)
   _ = [read_scene(host), read_scene(guest)]
+  (host, guest)
+}
+
+fn ask_again(host: net.Conn, guest: net.Conn, level: Level) {
+  host.add("again\n".bytes)
+  _ = [read_until(host, "Waiting"), read_until(guest, "wants new mazes ({level.name})")]
+}
+
+// Only the built server shows how long dealing takes.
+fn agree_within_a_second(host: net.Conn, guest: net.Conn) {
+  began = Clock.monotonic()
+  guest.add("again\n".bytes)
+  _ = [read_scene(host), read_scene(guest)]
+  taken = Clock.monotonic() - began
+  if taken >= 1s { panic("an agreed deal took {taken}") }
+}
+
+fn give_up_hard_games(port: net.Port) {
+  (host, guest) = seat_two(port, :hard)
   for _ in 0..40 {
     host.add("n\n".bytes)
     _ = [read_scene(host), read_scene(guest)]
-    host.add("again\n".bytes)
-    _ = [read_until(host, "Waiting"), read_until(guest, "wants new mazes (hard)")]
-
-    began = Clock.monotonic()
-    guest.add("again\n".bytes)
-    _ = [read_scene(host), read_scene(guest)]
-    if Clock.monotonic() - began >= 1s { panic("a hard deal took a second") }
+    ask_again(host, guest, :hard)
+    agree_within_a_second(host, guest)
   }
 
   host.add("score\n".bytes)
@@ -146,6 +160,18 @@ fn leave_too_many_rooms_empty(port: net.Port) {
       panic("the host of empty room {room} wasn't told {reply}")
     }
   }
+}
+
+fn agree_amid_strangers(port: net.Port) {
+  (host, guest) = seat_two(port, :easy)
+  ask_again(host, guest, :easy)
+  for _ in 0..900 {
+    stranger = net.connect("127.0.0.1", port)
+    _ = read_until(stranger, "name NAME")
+    stranger.add("new hard\n".bytes)
+  }
+
+  agree_within_a_second(host, guest)
 }
 
 fn main() {
@@ -183,6 +209,7 @@ fn main() {
 
   give_up_hard_games(port)
   leave_too_many_rooms_empty(port)
+  agree_amid_strangers(port)
 
   // On Windows, :term is a kill.
   stopped = exec.stop(server, :term, 10s)
