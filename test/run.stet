@@ -162,26 +162,46 @@ fn leave_too_many_rooms_empty(port: net.Port) {
   }
 }
 
-fn agree_amid_strangers(port: net.Port) {
-  (host, guest) = seat_two(port, :easy)
-  ask_again(host, guest, :easy)
-  for _ in 0..900 {
+// 900 strangers open rooms, taking turns at the levels in `theirs`. Two friends then agree on new
+// mazes a few times.
+fn agree_amid_strangers(port: net.Port, ours: Level, theirs: [Level], hang_up: Bool) {
+  server = start_server(port)
+  (host, guest) = seat_two(port, ours)
+  ask_again(host, guest, ours)
+  var staying = List<net.Conn>()
+  for at in 0..900 {
     stranger = net.connect("127.0.0.1", port)
     _ = read_until(stranger, "name NAME")
-    stranger.add("new hard\n".bytes)
+    stranger.add("new {theirs[at % theirs.size].name}\n".bytes)
+    if not hang_up { staying.push(stranger) }
   }
 
-  agree_within_a_second(host, guest)
+  for _ in 0..3 {
+    agree_within_a_second(host, guest)
+    ask_again(host, guest, ours)
+  }
+
+  _ = exec.stop(server, :kill, 10s)
 }
 
-fn main() {
+fn start_server(port: net.Port) -> exec.Child {
   program = Env.get("PROGRAM") else panic("PROGRAM isn't set")
-  port = settings.port("PORT") else panic("PORT isn't set")
   command = exec.any_program(program, ["--listen", "127.0.0.1:{port}"])
   :started(server) = exec.start(command, exec.Start { output: :pipe, error: :inherit })
     else panic("the server didn't start")
   if Exec.stream(server, :output)?.next() is none { panic("the server didn't start") }
+  server
+}
 
+fn main() {
+  port = settings.port("PORT") else panic("PORT isn't set")
+  for hang_up in [true, false] {
+    agree_amid_strangers(port, :easy, [:hard], hang_up)
+    agree_amid_strangers(port, :normal, [:easy], hang_up)
+    agree_amid_strangers(port, :easy, Level.all, hang_up)
+  }
+
+  server = start_server(port)
   var hosts = List<net.Conn>(), guests = List<net.Conn>()
   for _ in 0..room_count {
     hosts.push(net.connect("127.0.0.1", port))
@@ -209,7 +229,6 @@ fn main() {
 
   give_up_hard_games(port)
   leave_too_many_rooms_empty(port)
-  agree_amid_strangers(port)
 
   // On Windows, :term is a kill.
   stopped = exec.stop(server, :term, 10s)
