@@ -42,8 +42,9 @@ None.
 - A player isn't told whether their friend bumped. They do see their own doors open and shut.
 - Doors cut each maze's start off from its exit.
 - A hard deal's trap can be reached with no earlier warning. Other levels may have one too.
-- Dealing takes under a second, and other rooms play on meanwhile. An `again` that agrees counts from
-  when its mazes are ready, so if the friend's request has lapsed by then, it's only a request itself.
+- Dealing takes under a second, apart from the waits that README.md lists, and other rooms play on
+  meanwhile. An `again` that agrees counts from when its mazes are ready, so if the friend's request has
+  lapsed by then, it's only a request itself.
 - A message that's too long, or has a control character, is neither sent nor counted.
 - Only the player who comes back is shown "Messages so far:", between the legend and the picture, and
   only if there are any. The list leaves out refused messages and the free talk after an escape. An undo

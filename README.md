@@ -121,9 +121,17 @@ The rules:
   give during a game until you've escaped or have new mazes. They then know you by your latest name.
 
 Opening rooms, keeping empty ones and ending them are only tested, as is that an ended room opens to no
-code or key. So are the wait after many wrong codes, dropping silent or slow players, and that dealing
-takes under a second, while other rooms play on. The tests include random play on a simulated network,
-judged by a referee that knows only the pictures, and 200 games at once on the built server.
+code or key. So are the wait after many wrong codes, dropping silent or slow players, and that an
+agreed deal takes under a second, while other rooms play on or open. The tests include random play on a
+simulated network, judged by a referee that knows only the pictures, and 200 games at once on the built
+server.
 
-A hard deal takes about 20 ms of one core, on average. Rooms that are dealt at the same moment share the
-cores, so on four, 200 hard deals at once take a little over a second.
+## What may wait
+
+New mazes that you've agreed on arrive within a second, however many rooms others are opening. A hard
+deal takes 20 to 35 ms of one core, on average, so two things can take longer:
+
+- **`new` waits in line** behind other new rooms of the same level, with addresses taking turns. On four
+  cores it waits up to 9 s behind 900 hard ones from your own address, or from 900 different ones.
+- **Agreed deals share the cores with each other.** 200 rooms that agree on hard mazes at the same moment
+  take a second or two, and hold up other deals meanwhile.

@@ -2,6 +2,7 @@
 import cores
 import shared_state { KeyQueue, SharedState, Table, Tx, Visitor }
 import tasks
+import server/slots
 import ./command { Action }
 import ./deal { Deal }
 import ./level { Level }
@@ -85,8 +86,17 @@ fn random_deal(level: Level) -> Frozen<Deal> {
     else panic("only a cancel or a deadline stops the work")
 }
 
+// Anyone can ask for any number of rooms. So they wait in a line for each level, and an agreed
+// deal, which doesn't, has only a few to share the cores with.
+fn first_deal(level: Level) -> Frozen<Deal> {
+  tasks.uncanceled(
+    forever,
+    () => slots.run_when_free(level.name, () => cores.count(), forever, () => random_deal(level)),
+  ) else panic("only a cancel or a deadline ends the wait")
+}
+
 pub fn open_room(level: Level, name: Name? = none) -> Member {
-  dealt = random_deal(level)
+  dealt = first_deal(level)
   pass = shared_state.change(Shared, (lobby, _) => {
     var unused = random_code()
     while lobby.rooms.has(unused) { unused = random_code() }
