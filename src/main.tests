@@ -1151,3 +1151,33 @@ test "a host who comes back as the friend joins ends up in the game with them" w
     expect receive("bob").starts_with("Your friend pulls you north")
   })
 }
+
+test "a friend whose name reads as \"You\" isn't listed under it" with scenarios {
+  (name, listed) = each(
+    ("You\u{200b}", "Your friend"),
+    ("you", "Your friend"),
+    ("\u{a0}You", "Your friend"),
+    ("Y\u{200b}ou", "Your friend"),
+    ("Young", "Young"),
+  )
+  with_server(() => {
+    (code, key) = open_with_key()
+    give_name("bob", name)
+    _ = send("bob", "join {code}\nsay go north")
+    expect below_legend(send("ann-again", "join {code} {key}"))
+      == "Messages so far:\n  {listed}: go north\n"
+  })
+}
+
+test "a name that shows nothing is refused, and one in another script isn't" with scenarios {
+  is_in_room = each(false, true)
+  with_server(() => {
+    _ = if is_in_room { open_room("ann") } else { receive("ann") }
+    for name in ["\u{a0}", "\u{200b}", "\u{a0}\u{200b}"] {
+      expect send("ann", "name {name}")
+        == "A name has 1 to 20 characters, and no control characters.\n"
+    }
+
+    for name in ["李明", "👨\u{200d}👩\u{200d}👧"] { give_name("ann", name) }
+  })
+}
