@@ -72,8 +72,7 @@ None.
   owner is told so. The friend goes on seeing the earlier name, or none. They're told the latest one, if
   it differs, just ahead of the move that escapes or of the new mazes.
 - "Messages so far:" uses the name that the friend is known by now, even for earlier messages.
-- A player may be called "You". "Messages so far:" alone then calls them "Your friend", as it does if
-  their name begins with "You:".
+- A player may be called "You". Only "Messages so far:" calls them "Your friend" instead.
 - Both players may have the same name. A name that's typed outside a room outlasts a refused `join`.
 - The host is trusted not to join their own room before their friend does.
 - A public address that tries many wrong codes or keys has to wait before it can try more.

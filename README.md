@@ -55,6 +55,10 @@ shortest way out. If nobody has stepped yet, the game is just replaced, and noth
 Give your name before `new` or `join`. If you give or change it during a game, your friend sees it only
 once you've escaped or have new mazes, since it would otherwise be a free message.
 
+A name of only white space and characters that Unicode calls default-ignorable is refused. In the list of
+messages, your friend is "Your friend" if the letters a to z in their name, before any colon, spell just
+"you", in any case. Other look-alikes aren't caught, such as "Y0u", or "You" with a Cyrillic "о".
+
 You're disconnected after an hour of silence, even if you're only waiting or reading, and can come back
 with your key. An empty room is kept, with its game and record, for two hours from when it last emptied.
 Whoever comes back first waits for the other. A room ends at once only if each of its players last left

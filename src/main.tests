@@ -353,15 +353,17 @@ table Remark.words(self) -> Text {
   :unsafe   => "hi\r  You: done"
 }
 
-type Alias = plain | hint | forged | longest | too_long | unsafe
+type Alias = plain | hint | forged | disguised | longest | too_long | unsafe | blank
 
 table Alias.words(self) -> Text {
-  :plain    => "Zoë"
-  :hint     => "go  north"
-  :forged   => "You"
-  :longest  => "🪞".repeat(20)
-  :too_long => "x".repeat(21)
-  :unsafe   => "a\rb"
+  :plain     => "Zoë"
+  :hint      => "go  north"
+  :forged    => "You"
+  :disguised => "y\u{200b}OU: no"
+  :longest   => "🪞".repeat(20)
+  :too_long  => "x".repeat(21)
+  :unsafe    => "a\rb"
+  :blank     => "\u{a0}\u{200b}"
 }
 
 type Event =
@@ -515,7 +517,7 @@ fn Friends.take_over(edit self, player: Player) -> Text {
 fn Friends.return_as(edit self, player: Player, alias: Alias) {
   @connections[player] = "{@connections[player]}-again"
   _ = send(@connections[player], "name {alias.words()}")
-  brought: Text? = if alias is :too_long | :unsafe { none } else { alias.words() }
+  brought: Text? = if alias is :too_long | :unsafe | :blank { none } else { alias.words() }
   @judge.come_back(player, @hear(player, "join {@code} {@keys[player]}"), brought)
 }
 

@@ -1,8 +1,14 @@
 // What a player can be called.
+import unicode
 
 pub const max_name_chars = 20
 
-pub type Name = Text where 1 <= it.char_count() <= max_name_chars and is_safe_to_show(it)
+pub type Name = Text
+  where 1 <= it.char_count() <= max_name_chars and is_safe_to_show(it) and is_visible(it)
+
+fn is_visible(text: Str) -> Bool {
+  text.char_list().any(char => not char.is_space() and not unicode.is_default_ignorable(char))
+}
 
 // A name or a message that isn't safe could redraw the friend's terminal, or pass for the server's
 // own words.

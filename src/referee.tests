@@ -104,7 +104,8 @@ fn Round.fewest_moves(self) -> Int {
 fn Round.recap(self, reader: Int, names: Names) -> Text {
   var recap: Text = if @paid_for.is_empty() { "" } else { "Messages so far:\n" }
   friend = called(names, 1 - reader)
-  label = if "{friend}:".starts_with("You:") { "Your friend" } else { friend }
+  letters = "{friend}:".lower_ascii().bytes.filter(byte => byte is 'a'..='z' | ':')
+  label = if letters.starts_with("you:") { "Your friend" } else { friend }
   for (sender, text) in @paid_for {
     recap.add(if sender == reader { "  You: {text}\n" } else { "  {label}: {text}\n" })
   }
@@ -317,7 +318,8 @@ fn Referee.take_name(edit self, owner: Int, name: Text) {
 }
 
 pub fn Referee.rename(edit self, owner: Int, name: Text, heard: Heard) {
-  if name.char_count() is not 1..=20 or name.bytes.any(byte => byte < ' ') {
+  is_blank = name.replace("\u{a0}", "").replace("\u{200b}", "").is_blank()
+  if is_blank or name.char_count() > 20 or name.bytes.any(byte => byte < ' ') {
     return check_words(heard, owner, "A name has 1 to 20 characters, and no control characters.")
   }
 

@@ -65,7 +65,11 @@ pub fn recap(messages: [Message], reader: Seat, friend: Name?) -> Text {
 
 // In the list of messages, the friend's mustn't pass for the reader's own.
 fn label(friend: Name?) -> Text {
-  subject(if friend is some(name) and name.cut(':').0 == "You" { none } else { friend })
+  subject(if friend is some(name) and reads_as_you(name) { none } else { friend })
+}
+
+fn reads_as_you(name: Str) -> Bool {
+  name.cut(':').0.bytes.filter(byte => byte.is_letter()).equals_no_case_ascii("you")
 }
 
 // The reader's maze, and what they can do next.
