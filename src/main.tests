@@ -1183,3 +1183,16 @@ test "a name that shows nothing is refused, and one in another script isn't" wit
     for name in ["李明", "👨\u{200d}👩\u{200d}👧"] { give_name("ann", name) }
   })
 }
+
+test "a code and a key work without their hyphens, or with spaces for them" with scenarios {
+  with_server(() => {
+    code = open_room("ann")
+    opening = send_first("bob", "join {code.replace("-", "").lower_ascii()}")
+    expect opening.starts_with("You have joined your friend.\n")
+
+    both = "{code} {key_in(opening)}"
+    for at, typed in [both.replace("-", " "), both.replace("-", "").lower_ascii()] {
+      expect picture_lines(send_first("bob-{at}", "join {typed}")) == picture_lines(opening)
+    }
+  })
+}
