@@ -77,6 +77,8 @@ None.
 - The host is trusted not to join their own room before their friend does.
 - A public address that tries many wrong codes or keys has to wait before it can try more.
 - Anything but a level after `new` or `again` gets the list of levels, in a room or outside one.
+- After `join`, hyphens and white space of any kind are ignored. The first eight characters that are left
+  are the code, and any others are the key.
 - Commands, levels, codes and keys ignore case. A line that isn't a command, or is over 1,024 bytes, is
   refused, and the connection stays open. Until an overlong line ends, its sender is sent nothing.
 - A player is disconnected after an hour of silence, or once 64 KB of output is queued for them, or a

@@ -1,4 +1,5 @@
 // What a player can type.
+import ./code { code_size, with_hyphen }
 import ./level { Level }
 import ./maze { Direction }
 import ./name { Name }
@@ -29,13 +30,16 @@ pub fn parse(line: [u8]) -> Command? {
   match verb {
     "new" => :new(parse_level(argument) else return :unknown_level)
     "again" => :act(:again(parse_level(argument) else return :unknown_level))
-    "join" => {
-      (code, key) = argument.trim().cut(' ')
-      :join(code.upper_ascii(), key.map(typed => typed.trim().upper_ascii()))
-    }
+    "join" => parse_join(argument)
     "say" => :act(:say(argument.trim()))
     else => none
   }
+}
+
+fn parse_join(typed: Str) -> Command {
+  chars = typed.upper_ascii().char_list().filter(char => char != '-' and not char.is_space())
+  key: Text? = if chars.size > code_size { with_hyphen(chars[code_size..]) } else { none }
+  :join(with_hyphen(chars.first_items(code_size)), key)
 }
 
 fn parse_name(typed: [u8]?) -> Name? { Name.of(try (try typed).trim().utf8()) }

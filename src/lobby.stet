@@ -3,6 +3,7 @@ import cores
 import shared_state { KeyQueue, SharedState, Table, Tx, Visitor }
 import tasks
 import server/slots
+import ./code { code_size, with_hyphen }
 import ./command { Action }
 import ./deal { Deal }
 import ./level { Level }
@@ -12,7 +13,6 @@ import ./seat { Both, Seat }
 
 // A code or a key is read out or retyped, so it's short, and has no 0, O, 1 or I to mix up.
 const code_letters = "ABCDEFGHJKLMNPQRSTUVWXYZ23456789"
-const code_size = 8
 const room_changed = tasks.Notify.new()
 
 const empty_room_lifetime = 2h
@@ -62,13 +62,7 @@ fn Lobby.honors(self, pass: Pass) -> Bool {
 }
 
 fn random_code() -> Text {
-  var code = ""
-  for at in 0..code_size {
-    if at == code_size / 2 { code.push('-') }
-    code.push(code_letters[Random.below(code_letters.size)])
-  }
-
-  code
+  with_hyphen(List.filled_by(code_size, _ => Char(code_letters[Random.below(code_letters.size)])))
 }
 
 fn random_keys() -> Both<Text> {
