@@ -1196,3 +1196,16 @@ test "a code and a key work without their hyphens, or with spaces for them" with
     }
   })
 }
+
+test "an accent that comes as a separate mark doesn't count as a character" with scenarios {
+  with_server(() => {
+    _ = start_game("ann", "bob")
+    expect send("bob", "say {"e\u{301}".repeat(121)}")
+      == "Not sent: a message can have at most 120 characters.\n"
+    expect send("bob", "say {"e\u{301}".repeat(120)}") == "Sent. You have 5 messages.\n"
+    expect receive("ann") == "Your friend says: {"e\u{301}".repeat(120)}\n"
+
+    name = "Nguye\u{302}\u{303}n Thi\u{323} Hu\u{31b}o\u{31b}ng"
+    expect send("bob", "name {name}").starts_with("You are now called {name}.\n")
+  })
+}
