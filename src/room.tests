@@ -425,3 +425,36 @@ test "names that are given before the game are shown, though the two were never 
   _ = room.enter(sample_keys.right)
   expect room.collect(:left).contains("\nBob is here.\n")
 }
+
+// Ways to type a character, and how many it is once composed. The last two don't compose to one.
+table Spelling       | typed: Str                 | counts_as: Int {
+  ascii              | "x"                        | 1
+  composed           | "\u{1ec5}"                 | 1
+  half_composed      | "\u{ea}\u{303}"            | 1
+  marks_out_of_order | "e\u{302}\u{323}"          | 1
+  jamo               | "\u{1112}\u{1161}\u{11ab}" | 1
+  ligature           | "\u{fb03}"                 | 1
+  lone_mark          | "x\u{301}"                 | 2
+  never_composed     | "\u{958}"                  | 2
+}
+
+type Spellings = List<Spelling> where it.size <= 10
+
+// Fills the text up to that many composed characters.
+fn text_of(spellings: [Spelling], size: Int) -> Text {
+  spellings.map(spelling => spelling.typed).join("")
+    + "z".repeat(size - spellings.sum(spelling => spelling.counts_as))
+}
+
+test "names and messages are limited by their composed length, and passed on as typed" (
+  spellings: Spellings,
+) {
+  expect command.parse("name {text_of(spellings, 21)}") == :invalid_name
+  (name, message) = (text_of(spellings, 20), text_of(spellings, 120))
+  var room = room_with(sample_pair())
+  _ = room.play("e w s s")
+  expect room.hear(:left, "name {name}").right == "Your friend is now called {name}.\n"
+  expect room.hear(:left, "say {message}").right == "{name} says: {message}\n"
+  expect room.hear(:left, "say {message}z")
+    == Both { left: "Not sent: a message can have at most 120 characters.\n", right: "" }
+}
