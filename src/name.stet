@@ -4,7 +4,10 @@ import unicode
 pub const max_name_chars = 20
 
 pub type Name = Text
-  where 1 <= it.char_count() <= max_name_chars and is_safe_to_show(it) and is_visible(it)
+  where 1 <= length_of(it) <= max_name_chars and is_safe_to_show(it) and is_visible(it)
+
+// An accent counts the same whether or not it comes as a separate mark.
+pub fn length_of(text: Str) -> Int { unicode.nfc(text).char_count() }
 
 fn is_visible(text: Str) -> Bool {
   text.char_list().any(char => not char.is_space() and not unicode.is_default_ignorable(char))

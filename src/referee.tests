@@ -1,5 +1,6 @@
 // A slow model of a room, which judges what its two players are sent. Like model.tests, it calls
 // none of the program's code. Player 0 opened the room, and player 1 joined it.
+import unicode
 import ./model { Model, Spots, as_seen_by }
 
 // What each player was sent in answer to one thing that happened.
@@ -256,7 +257,7 @@ pub fn Referee.score(self, actor: Int, heard: Heard) {
 
 pub fn Referee.say(edit self, sender: Int, message: Str, heard: Heard) {
   if @away is not none { return check_paused(heard, sender) }
-  if message.char_count() > 120 {
+  if unicode.nfc(message).char_count() > 120 {
     return check_words(heard, sender, "Not sent: a message can have at most 120 characters.")
   }
 
@@ -319,7 +320,7 @@ fn Referee.take_name(edit self, owner: Int, name: Text) {
 
 pub fn Referee.rename(edit self, owner: Int, name: Text, heard: Heard) {
   is_blank = name.replace("\u{a0}", "").replace("\u{200b}", "").is_blank()
-  if is_blank or name.char_count() > 20 or name.bytes.any(byte => byte < ' ') {
+  if is_blank or unicode.nfc(name).char_count() > 20 or name.bytes.any(byte => byte < ' ') {
     return check_words(heard, owner, "A name has 1 to 20 characters, and no control characters.")
   }
 

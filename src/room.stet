@@ -6,7 +6,7 @@ import ./deal { Deal }
 import ./game { Game, Message }
 import ./level { Level }
 import ./maze { Direction }
-import ./name { Name, is_safe_to_show }
+import ./name { Name, is_safe_to_show, length_of }
 import ./record { Record, Tally }
 import ./seat { Both, Seat }
 import ./story
@@ -460,7 +460,7 @@ fn Room.say(edit self, sender: Seat, message: Str) {
     reader == sender or Game.spend_message(sender: sender) returned _
   }
 
-  if message.char_count() > max_message_chars {
+  if length_of(message) > max_message_chars {
     return @tell(sender, "Not sent: a message can have at most {max_message_chars} characters.")
   }
 

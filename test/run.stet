@@ -8,8 +8,12 @@ import tasks
 import unix
 
 const room_count = 200
-const longest_message: Text = "🪞".repeat(120)
-const longest_name: Text = "🪞".repeat(20)
+
+// Each of these is one character once it's composed. The message fills the longest line.
+const nine_bytes = "\u{1112}\u{1161}\u{11ab}"
+const eight_bytes = "\u{3b1}\u{313}\u{300}\u{345}"
+const longest_message: Text = nine_bytes.repeat(60) + eight_bytes.repeat(60)
+const longest_name: Text = nine_bytes.repeat(20)
 
 // The rooms take turns at the levels.
 table Level | moves: Int | messages: Int {
