@@ -1209,3 +1209,20 @@ test "an accent that comes as a separate mark doesn't count as a character" with
     expect send("bob", "name {name}").starts_with("You are now called {name}.\n")
   })
 }
+
+// Like `send`, for a line that needn't be UTF-8.
+fn send_bytes(player: Str, start: Str, rest: [u8]) -> Text {
+  write_bytes(player, concat([start, rest, "\n"]), 1s).bytes().utf8_lossy()
+}
+
+test "an empty message, or text in Latin-1, is refused for that reason and at no cost"
+    with scenarios {
+  with_server(() => {
+    _ = start_game("ann", "bob")
+    expect send("bob", "say") == "Not sent: a message can't be empty.\n"
+    expect send_bytes("bob", "say caf", [0xe9]) == "Not sent: a message must be in UTF-8.\n"
+    expect send_bytes("bob", "name Zo", [0xeb]) == "A name must be in UTF-8.\n"
+    expect receive("ann") == ""
+    expect send("bob", "say hi") == "Sent. You have 5 messages.\n"
+  })
+}
