@@ -1226,3 +1226,51 @@ test "an empty message, or text in Latin-1, is refused for that reason and at no
     expect send("bob", "say hi") == "Sent. You have 5 messages.\n"
   })
 }
+
+type Situation = outside | waiting | playing | paused | out_of_messages | escaped
+
+// Puts ann there, and bob too if she has a game.
+fn arrange(situation: Situation) {
+  if situation is :outside | :waiting {
+    _ = if situation is :waiting { open_room("ann") } else { receive("ann") }
+    return
+  }
+
+  drawn = start_game("ann", "bob")
+  match situation {
+    :paused => close("bob")
+    :out_of_messages => _ = send("ann", "say hi\n".repeat(6))
+    :escaped => _ = escape(drawn)
+    else => {}
+  }
+
+  for player in names { _ = receive(player) }
+}
+
+type Scribble = List<u8> where it.size <= 40
+
+test "whatever follows `say` or `name`, the answer is about that, wherever the player is" (
+  situation: Situation,
+  scribbles: [Scribble; 3],
+) with scenarios {
+  with_server(() => {
+    arrange(situation)
+    is_in_play = situation is :playing | :out_of_messages | :escaped
+    usual = if is_in_play { none } else { send("ann", "say hi") }
+    before = send("ann", "look")
+    drawn = scribbles.map(scribble => scribble.filter(byte => byte != '\n'))
+    for typed in drawn + [[], [' ', '\t', '\r'], [0xe9]] {
+      is_utf8 = typed.utf8() is not none
+      expect (send_bytes("ann", "name ", typed) == "A name must be in UTF-8.\n") == not is_utf8
+      if situation is :escaped { _ = receive("bob") }
+
+      // A message that gets past these two checks is the referee's to judge.
+      if is_utf8 and not typed.trim().is_empty() { continue }
+      reason = if is_utf8 { "can't be empty" } else { "must be in UTF-8" }
+      expect send_bytes("ann", "SAY ", typed) == (usual else "Not sent: a message {reason}.\n")
+      if is_in_play { expect receive("bob") == "" }
+    }
+
+    expect send("ann", "look") == before
+  })
+}
