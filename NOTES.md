@@ -45,7 +45,9 @@ None.
 - Dealing takes under a second, apart from the waits that README.md lists, and other rooms play on
   meanwhile. An `again` that agrees counts from when its mazes are ready, so if the friend's request has
   lapsed by then, it's only a request itself.
-- A message that's too long, or has a control character, is neither sent nor counted.
+- A message that's empty, too long or not UTF-8, or has a control character, is neither sent nor counted.
+  Outside a room, or while a seat is empty, it gets the same answer as any other message.
+- A name that isn't UTF-8 is refused as such. Apart from `say` and `name`, such a line isn't a command.
 - Only the player who comes back is shown "Messages so far:", between the legend and the picture, and
   only if there are any. The list leaves out refused messages and the free talk after an escape. An undo
   removes nothing from it, and new mazes empty it.

@@ -38,8 +38,8 @@ Each player connects with a line-by-line client, as in `nc 127.0.0.1 9000`.
 | `score` | see the room's record: its escapes, games given up and stars at each level |
 | `look`, `help`, `quit` | see your maze, read the rules, or leave |
 
-Case, hyphens and spaces don't matter in a code or a key. A name's or a message's characters are counted
-in composed form (NFC), and it's kept as you typed it.
+Case, hyphens and spaces don't matter in a code or a key. A name or a message must be in UTF-8. Its
+characters are counted in composed form (NFC), and it's kept as you typed it.
 
 | Level | Shortest escape | Moves | Messages each |
 |-|-|-|-|

@@ -12,17 +12,18 @@ pub type Command =
   | act(Action)
   | unknown_level
   | invalid_name
+  | non_utf8_name
 
-// The commands that a room carries out. Only `name` works outside one too.
-pub type Action = step(Direction) | undo | look | score | say(Text) | again(Level?) | name(Name)
+// The commands that a room carries out. Only `name` works outside one too. A message is none if it
+// isn't UTF-8, and is the room's to refuse, since the answer depends on whether any can be sent.
+pub type Action = step(Direction) | undo | look | score | say(Text?) | again(Level?) | name(Name)
 
 // Returns none if the line isn't a command. Case and the spaces around words don't matter.
 pub fn parse(line: [u8]) -> Command? {
-  // A name that isn't UTF-8 gets the same answer as any other that's invalid.
+  // These two are commands whatever follows them.
   (first, others) = line.trim().cut(' ')
-  if first.equals_no_case_ascii("name") {
-    return :act(:name(parse_name(others) else return :invalid_name))
-  }
+  if first.equals_no_case_ascii("name") { return parse_name(parse_text(others)) }
+  if first.equals_no_case_ascii("say") { return :act(:say(parse_text(others))) }
 
   (word, rest) = (try line.utf8()).trim().cut(' ')
   verb = word.lower_ascii()
@@ -31,7 +32,6 @@ pub fn parse(line: [u8]) -> Command? {
     "new" => :new(parse_level(argument) else return :unknown_level)
     "again" => :act(:again(parse_level(argument) else return :unknown_level))
     "join" => parse_join(argument)
-    "say" => :act(:say(argument.trim()))
     else => none
   }
 }
@@ -42,7 +42,13 @@ fn parse_join(typed: Str) -> Command {
   :join(with_hyphen(chars.first_items(code_size)), key)
 }
 
-fn parse_name(typed: [u8]?) -> Name? { Name.of(try (try typed).trim().utf8()) }
+// Returns none if it isn't UTF-8.
+fn parse_text(typed: [u8]?) -> Text? { (typed else return "").trim().utf8() }
+
+fn parse_name(typed: Text?) -> Command {
+  text = typed else return :non_utf8_name
+  :act(:name(Name.of(text) else return :invalid_name))
+}
 
 fn parse_level(word: Str) -> Level? { Level.from_name(word.trim().lower_ascii()) }
 
@@ -67,7 +73,8 @@ expect parse("join  abcd-2345") == :join("ABCD-2345", none)
 expect parse("join abcd-2345  wxyz-6789") == :join("ABCD-2345", "WXYZ-6789")
 expect parse("West") == :act(:step(:west))
 expect parse("SAY  Go  North ") == :act(:say("Go  North"))
-expect parse("say  ") is none
+expect parse("say  ") == :act(:say(""))
+expect parse(concat(["say caf", [0xe9]])) == :act(:say(none))
 expect parse("join") is none
 expect parse("new game") == :unknown_level
 expect parse("new easy hard") == :unknown_level
@@ -79,7 +86,7 @@ expect parse(" NAME  Mary  Ann \r") == :act(:name("Mary  Ann"))
 expect parse("name x") == :act(:name("x"))
 expect parse("name  ") == :invalid_name
 expect parse("name Mary\tAnn") == :invalid_name
-expect parse(concat(["name Zo", [0xeb]])) == :invalid_name
+expect parse(concat(["name Zo", [0xeb]])) == :non_utf8_name
 expect parse("names") is none
 
 test "a direction can be typed by its name or its letter" {

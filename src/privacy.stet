@@ -236,7 +236,7 @@ fn Twins.score(edit self, actor: Seat) {
   @another.act(actor, :score)
 }
 
-fn Twins.say(edit self, actor: Seat, message: Str) {
+fn Twins.say(edit self, actor: Seat, message: Text?) {
   @one.act(actor, :say(message))
   @another.act(actor, :say(message))
 }

@@ -387,7 +387,7 @@ pub fn Room.act(edit self, actor: Seat, action: Action) {
   claim if old @game is some(before) {
     @game is some(after)
       and after.messages == match action {
-        :say(text) if after.messages_left(actor) < before.messages_left(actor) =>
+        :say(some(text)) if after.messages_left(actor) < before.messages_left(actor) =>
           before.messages + [Message { sender: actor, text }]
         else => before.messages
       }
@@ -454,12 +454,14 @@ fn Room.undo(edit self, actor: Seat) {
   }
 }
 
-fn Room.say(edit self, sender: Seat, message: Str) {
+fn Room.say(edit self, sender: Seat, typed: Text?) {
   // The friend hears only a message that its sender has paid for.
   claim before Room.tell(_, reader, _) {
     reader == sender or Game.spend_message(sender: sender) returned _
   }
 
+  message = typed else return @tell(sender, "Not sent: a message must be in UTF-8.")
+  if message.is_empty() { return @tell(sender, "Not sent: a message can't be empty.") }
   if length_of(message) > max_message_chars {
     return @tell(sender, "Not sent: a message can have at most {max_message_chars} characters.")
   }

@@ -25,6 +25,7 @@ const welcome = """
 const level_names = "The levels are easy, normal and hard."
 
 const name_rule: Text = "A name has 1 to {max_name_chars} characters, and no control characters."
+const name_encoding = "A name must be in UTF-8."
 
 const no_seat = """
     No room with that code has a free seat for you.
@@ -108,6 +109,7 @@ fn find_room(edit connection: listener.Connection) -> Member? {
       :help => connection.send("{help}\n")
       :unknown_level => connection.send("{level_names}\n")
       :invalid_name => connection.send("{name_rule}\n")
+      :non_utf8_name => connection.send("{name_encoding}\n")
       :act(:name(chosen)) => {
         name = chosen
         connection.send("{story.naming(chosen)}\n")
@@ -144,6 +146,7 @@ fn play(edit connection: listener.Connection, member: Member) {
       :help => connection.send("{help}\n")
       :unknown_level => connection.send("{level_names}\n")
       :invalid_name => connection.send("{name_rule}\n")
+      :non_utf8_name => connection.send("{name_encoding}\n")
       :new(_) | :join(_, _) => connection.send("You're in a room already.\n")
       :quit => {
         member.quit()
