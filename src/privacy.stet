@@ -125,6 +125,11 @@ pub fn Twins.enter(edit self, key: Text?, other_key: Text?, name: Name?, other_n
       story.words_hide_friend(@reader, here, there, here.view(@reader), @one.friend_of(@reader))
     }
   }
+
+  prove hides_friend(old self, self) by {
+    unfold Room.enter
+    unfold Room.introduce_game
+  }
 }
 
 pub fn Twins.leave(edit self, leaver: Seat) {

@@ -190,7 +190,10 @@ pub fn Room.enter(edit self, key: Text?, name: Name? = none) -> Seat? {
   claim if result is some(given) { (old @players).at(given) is none or key == @keys.at(given) }
 
   // The invited friend needs only the code, and whoever is let in is seated.
-  claim if old @game is none and (old @players).right is none and key is none { result == :right }
+  claim if old @game is none {
+    (result == :right) == (key is none and (old @players).right is none)
+  }
+
   claim every place: Seat {
     @is_taken(place) == (result == place or (old self).is_taken(place))
   }
