@@ -66,7 +66,7 @@ You're disconnected after an hour of silence, even if you're only waiting or rea
 with your key. An empty room is kept, with its game and record, for two hours from when it last emptied.
 Whoever comes back first waits for the other. A room ends at once only if each of its players last left
 by `quit`. At most 2,000 empty rooms are kept, and one more ends the one that's been empty longest.
-Nothing is saved, so every room ends when the server stops.
+They take up to about 70 MB. Nothing is saved, so every room ends when the server stops.
 
 A guest who's cut off before they've read their key can't come back, and the two have to open a new room.
 
@@ -81,8 +81,8 @@ For every rule below, these parts are only tested:
 
 - Reading what you type, passing it to the right room and seat, and sending each reply to the right
   player.
-- What's printed: that the pictures, warnings, routes, numbers, names and lists of messages match the
-  game.
+- What's printed: that the pictures, warnings, routes, numbers, names, keys and lists of messages match
+  the game.
 - That each level has the moves and messages in the table above.
 
 The rules:
@@ -107,6 +107,9 @@ The rules:
   as the room is kept. So is that you're sent your key as you first sit down, if that reply fits in
   64 KB, and that the two keys differ and never change. That they're random, and that using one
   disconnects whoever had the seat, is only tested. Someone who has both keys can see both mazes.
+- **While your room is kept, you come back to it as it was.** It's proved that leaving and coming back,
+  by one of you or both, changes nothing in a game that has begun, its messages or the record, and no
+  name unless you bring a new one. That the room is kept meanwhile is only tested.
 - **It takes both of you to give up a game.** It's proved that you get new mazes only when you've both
   asked for the same level, and that they're at that level. It's also proved that, until then, your
   request stands unless you step or leave, and can be changed only after the escape. That your friend is
@@ -141,4 +144,4 @@ deal takes 20 to 35 ms of one core, on average, so two things can take longer:
 - **`new` waits in line** behind other new rooms of the same level, with addresses taking turns. On four
   cores it waits up to 9 s behind 900 hard ones from your own address, or from 900 different ones.
 - **Agreed deals share the cores with each other.** 200 rooms that agree on hard mazes at the same moment
-  take a second or two, and hold up other deals meanwhile.
+  take about two seconds, and hold up other deals meanwhile.
