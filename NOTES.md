@@ -3,7 +3,8 @@
 ## Open questions about the spec
 - Should a room that nobody has joined count toward the 2,000 empty ones just as a paused game does? The
   ticket's case 4 says so, and that's what's built. But a stranger who sends `new` and hangs up 2,000
-  times, which takes seconds, then ends every kept game. Ending unjoined rooms first would make that harder.
+  times, which takes seconds, then ends every kept game. Ending unjoined rooms first would make that
+  harder.
 - Should the limit of 1,024 bytes on a line rise? It stays, so 114 to 120 Korean syllables that are each
   sent as three separate letters get "That line is too long.", though they're within a message's limit.
 

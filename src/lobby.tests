@@ -141,7 +141,7 @@ fn lobby_keeping(max_empty_rooms: Int) -> SharedState<Lobby> {
 
 // Returns the code and the guest's key of a room whose players are then cut off.
 fn deserted_room() -> (Text, Text) {
-  host = open_room(:easy)
+  host = open_room(:normal)
   guest = join(host.pass.code, none) else panic("no seat")
   (host.pass.code, guest.read_key())
 }
