@@ -1,13 +1,5 @@
 # Notes
 
-## Open questions about the spec
-- Should a room that nobody has joined count toward the 2,000 empty ones just as a paused game does? The
-  ticket's case 4 says so, and that's what's built. But a stranger who sends `new` and hangs up 2,000
-  times, which takes seconds, then ends every kept game. Ending unjoined rooms first would make that
-  harder.
-- Should the limit of 1,024 bytes on a line rise? It stays, so 114 to 120 Korean syllables that are each
-  sent as three separate letters get "That line is too long.", though they're within a message's limit.
-
 ## Rules that must always hold
 1. Every pair of mazes that we're dealt can be escaped within its level's moves.
 2. We take turns. My step pulls my friend the mirrored way, and neither of us ever goes through a wall,

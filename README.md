@@ -38,8 +38,7 @@ Each player connects with a line-by-line client, as in `nc 127.0.0.1 9000`.
 | `score` | see the room's record: its escapes, games given up and stars at each level |
 | `look`, `help`, `quit` | see your maze, read the rules, or leave |
 
-Case, hyphens and spaces don't matter in a code or a key. A name or a message must be in UTF-8. Its
-characters are counted in composed form (NFC), and it's kept as you typed it.
+Case, hyphens and spaces don't matter in a code or a key.
 
 | Level | Shortest escape | Moves | Messages each |
 |-|-|-|-|
@@ -57,22 +56,6 @@ shortest way out. If nobody has stepped yet, the game is just replaced, and noth
 
 Give your name before `new` or `join`. If you give or change it during a game, your friend sees it only
 once you've escaped or have new mazes, since it would otherwise be a free message.
-
-A name of only white space and characters that Unicode calls default-ignorable is refused. In the list of
-messages, your friend is "Your friend" if the letters a to z in their name, before any colon, spell just
-"you", in any case. Other look-alikes aren't caught, such as "Y0u", or "You" with a Cyrillic "о".
-
-You're disconnected after an hour of silence, even if you're only waiting or reading, and can come back
-with your key. An empty room is kept, with its game and record, for two hours from when it last emptied.
-Whoever comes back first waits for the other. A room ends at once only if each of its players last left
-by `quit`. At most 2,000 empty rooms are kept, and one more ends the one that's been empty longest.
-They take up to about 70 MB. Nothing is saved, so every room ends when the server stops.
-
-A guest who's cut off before they've read their key can't come back, and the two have to open a new room.
-
-The host is trusted not to join their own room by its code alone. One who does takes the friend's seat,
-so can see both mazes and keep both keys, and the friend's only sign is being invited with a key as well
-as a code.
 
 ## What's proved, and what's only tested
 
@@ -136,12 +119,58 @@ agreed deal takes under a second, while other rooms play on or open. The tests i
 simulated network, judged by a referee that knows only the pictures, and 200 games at once on the built
 server.
 
-## What may wait
+## Limits
+
+### What you can type
+
+- A name has 1 to 20 characters, and a message has 1 to 120. Each must be in UTF-8, with no control
+  characters. Its characters are counted in composed form (NFC), and it's kept as you typed it.
+- A name of only white space and characters that Unicode calls default-ignorable is refused.
+- A line has at most 1,024 bytes, so a message of 120 characters or fewer can still be too long a line.
+  For example, 114 Korean syllables that are each sent as three letters get "That line is too long."
+
+### How long things last
+
+- You're disconnected after an hour of silence, even if you're only waiting or reading. You're also
+  disconnected once 64 KB of output is queued for you, or a write to you has been blocked for a minute.
+  In each case, you can come back with your key.
+- An empty room is kept, with its game and record, for two hours from when it last emptied. It ends at
+  once only if each of its players last left by `quit`.
+- At most 2,000 empty rooms are kept, and one more ends the one that's been empty longest. They take up
+  to about 70 MB.
+- Rooms that nobody joined count toward the 2,000. So a stranger who opens and abandons 2,000 rooms ends
+  every other empty room, and can do that in under a second.
+- Nothing is saved, so every room ends when the server stops.
+
+### Coming back
+
+- You can't come back without your key. If you lose it, or are cut off before you've read it, the two of
+  you have to open a new room.
+- A right key can be kept out. A full server turns you away, even if it's your own old connection that
+  you'd replace. And after 30 wrong codes or keys, everyone at that public address has to wait before
+  they can try again.
+- While you're cut off, you can miss the free talk after an escape, and the answer to a game that was
+  given up. Neither is shown again when you come back.
+
+### Ways to cheat
+
+- The host is trusted not to join their own room by its code alone. One who does takes the friend's seat,
+  so can see both mazes and keep both keys, and the friend's only sign is being invited with a key as
+  well as a code.
+- A name can read like the server's words. A friend called "Your turn. Not Bob" makes your prompt end in
+  "Your turn. Not Bob's turn."
+- In the list of messages, your friend is "Your friend" if the letters a to z in their name, before any
+  colon, spell just "you", in any case. Other look-alikes aren't caught, such as "Y0u", or "You" with a
+  Cyrillic "о".
+- Requests can be free signals. A player who comes back may ask for any level again, and their friend is
+  told each time, at no cost in messages.
+
+### What may wait
 
 New mazes that you've agreed on arrive within a second, however many rooms others are opening. A hard
 deal takes 20 to 35 ms of one core, on average, so two things can take longer:
 
-- **`new` waits in line** behind other new rooms of the same level, with addresses taking turns. On four
+- `new` waits in line behind other new rooms of the same level, with addresses taking turns. On four
   cores it waits up to 9 s behind 900 hard ones from your own address, or from 900 different ones.
-- **Agreed deals share the cores with each other.** 200 rooms that agree on hard mazes at the same moment
+- Agreed deals share the cores with each other. 200 rooms that agree on hard mazes at the same moment
   take about two seconds, and hold up other deals meanwhile.
