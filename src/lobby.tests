@@ -1,3 +1,5 @@
+import ./texts { key_in }
+
 // A room draws its deal's seed, and then its code.
 test "a new room never replaces one that has the same code" with Shared = new() {
   for _ in 0..1 + code_size { Random.below.answer_next(0) }
@@ -15,11 +17,7 @@ test "the two keys are drawn separately, and again if they're the same" {
   expect random_keys() == Both { left: "BBBB-BBBB", right: "CCCC-CCCC" }
 }
 
-fn Member.read_key(self) -> Text {
-  opening = @take_outbox().text
-  notice = opening.lines().first_where(line => line.starts_with("Keep this")) else panic("no key")
-  notice.words().last() else panic("no key")
-}
+fn Member.read_key(self) -> Text { key_in(@take_outbox().text) }
 
 test "a member who has lost their seat can't act, read or leave for its new holder"
     with Shared = new() {

@@ -5,16 +5,9 @@ import tasks
 import server/scenarios { checkpoint, close, send_sigterm, wait, write_bytes }
 import ./model { Model, picture_lines }
 import ./referee { Heard, Names, Referee, Tier, below_legend }
+import ./texts { key_in, key_line }
 
 const names: List<Text> = ["ann", "bob"]
-
-const no_seat = """
-    No room with that code has a free seat for you.
-    To come back to a game, type "join CODE KEY", with the key that you were given.
-
-    """
-
-const replaced = "Your key was used on another connection. Goodbye.\n"
 
 fn with_server(scenario: fn()) {
   scenarios.run(main, settings: ["--listen", "127.0.0.1:8090"], scenario)
@@ -30,20 +23,14 @@ fn open_room(player: Str, line: Str = "new") -> Text {
   send(player, line).words().last() else panic("no reply")
 }
 
-// Finds the key that a player is given as their first game begins.
-fn key_in(opening: Str) -> Text {
-  notice = opening.lines().first_where(line => line.starts_with("Keep this")) else panic("no key")
-  notice.words().last() else panic("no key")
-}
-
 test "a friend joins by the room's code, and a third player can't" with scenarios {
   with_server(() => {
     expect receive("ann").starts_with("THE MIRROR ESCAPE\n")
     code = open_room("ann")
-    expect send("bob", "join AAAA-AAA0").ends_with(no_seat)
+    expect send("bob", "join AAAA-AAA0").ends_with(texts.no_seat)
     expect send("bob", "JOIN {code.lower_ascii()}\r").starts_with("You have joined your friend.\n")
     expect receive("ann").starts_with("Your friend is here.\n")
-    expect send("eve", "join {code}").ends_with(no_seat)
+    expect send("eve", "join {code}").ends_with(texts.no_seat)
     expect send("ann", "new") == "You're in a room already.\n"
   })
 }
@@ -54,7 +41,7 @@ test "of several players who join at once, one gets the seat" with scenarios {
     for i in 0..3 { _ = receive("guest-{i}") }
     replies = simulate(only: [], () => tasks.map_index(3, i => send("guest-{i}", "join {code}")))
     expect replies.count(reply => reply.starts_with("You have joined")) == 1
-    expect replies.count(reply => reply == no_seat) == 2
+    expect replies.count(reply => reply == texts.no_seat) == 2
   })
 }
 
@@ -64,14 +51,12 @@ test "a seat is freed when its player goes, and a room when both have quit" with
     _ = send("bob", "join {code}")
     key = key_in(receive("ann"))
     close("ann")
-    expect receive("bob")
-      == "Your friend has left.\n"
-        + "Waiting for your friend, who should type \"join {code}\" and their own key.\n"
-    expect send("ann", "join {code} {key}").contains("You have joined")
+    expect receive("bob") == "Your friend has left.\n{texts.paused(code)}"
+    expect send("ann", key_line(code, key)).contains("You have joined")
 
     for player in names { expect write_bytes(player, "quit\n", 1s).is_closed() }
-    expect send("eve", "join {code}").ends_with(no_seat)
-    expect send("ann", "join {code} {key}").ends_with(no_seat)
+    expect send("eve", "join {code}").ends_with(texts.no_seat)
+    expect send("ann", key_line(code, key)).ends_with(texts.no_seat)
   })
 }
 
@@ -86,10 +71,13 @@ test "a player can't take their friend's empty seat with anything they know" wit
     expect not (openings[spy] + receive(names[spy])).contains(friends_key)
 
     _ = receive("second")
-    for guess in ["", code] { expect send("second", "join {code} {guess}") == no_seat }
+    for guess in ["", code] {
+      expect send("second", "join {code} {guess}") == texts.no_seat
+    }
+
     expect receive(names[spy]) == ""
-    expect picture_lines(send("second", "join {code} {own_key}")) == picture_lines(openings[spy])
-    expect picture_lines(send(names[friend], "join {code} {friends_key}"))
+    expect picture_lines(send("second", key_line(code, own_key))) == picture_lines(openings[spy])
+    expect picture_lines(send(names[friend], key_line(code, friends_key)))
       == picture_lines(openings[friend])
   })
 }
@@ -103,12 +91,12 @@ test "of several who try for an empty seat at once, one with its key keeps it" w
     close("bob")
     for i in 0..3 { _ = receive("guest-{i}") }
     replies =
-      simulate(only: [], () => tasks.map_index(3, i => send("guest-{i}", "join {code} {keys[i]}")))
+      simulate(only: [], () => tasks.map_index(3, i => send("guest-{i}", key_line(code, keys[i]))))
     heard = List.filled_by(3, i => replies[i] + receive("guest-{i}"))
     expect Set.of(picture_lines(heard[0])) == Set.of(picture_lines(anns_opening))
-    expect heard.count(text => text.contains(replaced)) == 1
+    expect heard.count(text => text.contains(texts.replaced)) == 1
 
-    keeper = if heard[1].contains(replaced) { 2 } else { 1 }
+    keeper = if heard[1].contains(texts.replaced) { 2 } else { 1 }
     expect heard[keeper].starts_with("You have joined")
     _ = send("guest-0", "say hi")
     expect receive("guest-{keeper}") == "Your friend says: hi\n"
@@ -127,7 +115,7 @@ test "no two codes or keys are alike, and a key is no use in another room" with 
     keys = openings.map(opening => key_in(opening))
     expect Set.of(keys + [code, other_code]).size == 6
     close("bob")
-    expect send("eve", "join {code} {keys[2]}").ends_with(no_seat)
+    expect send("eve", key_line(code, keys[2])).ends_with(texts.no_seat)
   })
 }
 
@@ -150,7 +138,7 @@ test "after 30 wrong codes a public address has to wait, even with the right one
     (anns_code, cats_code) = (open_room("ann"), open_room("cat"))
     guesser = connect_from(fake_net.nth_address(1))  // The odd ones are public.
     expect ask(guesser, "join AAAA-AAA0\n".repeat(30) + "join {anns_code}")
-      .ends_with(no_seat.repeat(30) + must_wait)
+      .ends_with(texts.no_seat.repeat(30) + must_wait)
 
     // A new connection doesn't start the count again, and another address has its own.
     same_guesser = connect_from(fake_net.nth_address(1))
@@ -172,8 +160,8 @@ test "a slip doesn't end the connection, in a room or outside one" with scenario
     expect send("ann", "help").contains("send one of your messages, of up to 120 characters")
     expect send("ann", "  ") == ""
     expect send("ann", "help".pad_end(1024)).contains("send one of your")
-    expect send("ann", "help".pad_end(1025)) == "That line is too long.\n"
-    expect send("ann", "x".repeat(5000)) == "That line is too long.\n"
+    expect send("ann", "help".pad_end(1025)) == texts.line_too_long
+    expect send("ann", "x".repeat(5000)) == texts.line_too_long
     expect send("ann", "quit") == "Goodbye.\n"
   })
 }
@@ -193,7 +181,7 @@ test "a player may be silent for up to an hour" with scenarios {
     wait(59m)
     expect receive("ann") == ""
     wait(1m)
-    expect receive("ann") == "You've been silent for too long. Goodbye.\n"
+    expect receive("ann") == texts.silent_too_long
   })
 }
 
@@ -279,7 +267,7 @@ test "a player who loses their connection comes back to the same game" with scen
     close("bob")
     expect receive("ann").contains(code)
     expect send("bob", "look").ends_with("First type \"new\", or \"join CODE\".\n")
-    seen_again = send("bob", "join {code} {key}")
+    seen_again = send("bob", key_line(code, key))
     expect picture_lines(seen_again) == picture_lines(last_seen)
     expect seen_again.lines().last() == last_seen.lines().last()
   })
@@ -292,7 +280,7 @@ test "a player comes back though the server never saw their connection die" with
 
     // Bob's network drops, so no close arrives on his old connection.
     _ = receive("bob-again")
-    seen_again = send("bob-again", "join {code} {key_in(opening)}")
+    seen_again = send("bob-again", key_line(code, key_in(opening)))
     expect seen_again.starts_with("You have joined your friend.\n")
     expect picture_lines(seen_again) == picture_lines(opening)
   })
@@ -306,7 +294,7 @@ test "a player who comes back is shown the messages that went to their dead conn
     _ = send("ann", "say stand on plate c")
     expect send("ann", "say then go north twice") == "Sent. You have 4 messages.\n"
 
-    bob_sees = send("bob-again", "join {code} {key}")
+    bob_sees = send("bob-again", key_line(code, key))
     expect bob_sees.contains("""
         open door
         Messages so far:
@@ -473,7 +461,7 @@ fn Friends.follow(edit self, route: Str) {
 fn Friends.leave(edit self, leaver: Player) {
   close(@connections[leaver])
   @judge.leave(leaver, receive(@connections[1 - leaver]))
-  expect send("spy", "join {@code}").ends_with(no_seat)
+  expect send("spy", "join {@code}").ends_with(texts.no_seat)
   close("spy")
 }
 
@@ -499,7 +487,7 @@ fn Friends.come_back(edit self) {
 
 // This and `take_over` return the list of messages that the player is shown.
 fn Friends.rejoin(edit self, player: Player) -> Text {
-  heard = @hear(player, "join {@code} {@keys[player]}")
+  heard = @hear(player, @key_line(player))
   @judge.come_back(player, heard)
   below_legend(heard[player])
 }
@@ -510,7 +498,7 @@ fn Friends.take_over(edit self, player: Player) -> Text {
   @connections[player] = "{stale}-again"
   shown = @rejoin(player)
   farewell = write_bytes(stale, "", 1s)
-  expect farewell.bytes().utf8_lossy() == replaced and farewell.is_closed()
+  expect farewell.bytes().utf8_lossy() == texts.replaced and farewell.is_closed()
   shown
 }
 
@@ -518,7 +506,7 @@ fn Friends.return_as(edit self, player: Player, alias: Alias) {
   @connections[player] = "{@connections[player]}-again"
   _ = send(@connections[player], "name {alias.words()}")
   brought: Text? = if alias is :too_long | :unsafe | :blank { none } else { alias.words() }
-  @judge.come_back(player, @hear(player, "join {@code} {@keys[player]}"), brought)
+  @judge.come_back(player, @hear(player, @key_line(player)), brought)
 }
 
 // Both players come back at the end, so that the referee sees what's kept of all that was said and
@@ -650,7 +638,7 @@ test "a player who comes back as their friend is talking sees each message once"
     _ = receive("bob-again")
     typed: List<(Text, Text)> = [
       ("ann", "say #1\nsay #2\nsay #3"),
-      ("bob-again", "join {friends.code} {friends.keys[1]}"),
+      ("bob-again", friends.key_line(1)),
     ]
     replies = simulate(only: [], () => tasks.map(typed, ((player, line)) => send(player, line)))
     heard = replies[1] + receive("bob-again")
@@ -668,7 +656,7 @@ test "a bare `new` opens a normal room, and the welcome mentions the others" wit
 test "a hard room has 55 moves, 4 messages and a trap" with scenarios {
   with_server(() => {
     _ = receive("ann")
-    expect send("ann", "new extreme") == "The levels are easy, normal and hard.\n"
+    expect send("ann", "new extreme") == texts.unknown_level
     expect send("ann", "look").starts_with(`First type "new"`)
 
     code = open_room("ann", "NEW Hard")
@@ -682,7 +670,7 @@ test "a hard room has 55 moves, 4 messages and a trap" with scenarios {
     keys = [key_in(openings[0]), key_in(openings[1])]
     var friends = Friends { code, keys, judge: Referee(openings, :hard) }
     for _ in 0..4 { friends.say(0, "hi") }
-    expect send("ann", "say hi") == "You have no messages left.\n"
+    expect send("ann", "say hi") == texts.out_of_messages
 
     trap = friends.judge.round.drawn.trap(55) else panic("the deal has no trap")
     friends.follow(trap)
@@ -697,12 +685,12 @@ test "an easy room has 40 moves and 8 messages, all shown on coming back" with s
     var friends = Friends(:easy)
     for player in 0..2 {
       for _ in 0..8 { friends.say(player, "hi") }
-      expect send(names[player], "say hi") == "You have no messages left.\n"
+      expect send(names[player], "say hi") == texts.out_of_messages
     }
 
     friends.quit(1)
     expect send("ann", "score").count(": 0 escaped, 0 given up, 0 stars\n") == 3
-    opening = send("bob", "join {friends.code} {friends.keys[1]}")
+    opening = send("bob", friends.key_line(1))
     expect opening.contains("\nLevel: easy.\n") and opening.count(": hi\n") == 16
     expect opening.contains("\n40 moves left. You have 0 messages.")
   })
@@ -713,7 +701,7 @@ test "an unknown level changes nothing in a room" with scenarios {
     var friends = Friends()
     friends.play(:ask(0, :easy))
     for line in ["again extreme", "again easy please", "new extreme"] {
-      expect friends.hear(1, line) == ["", "The levels are easy, normal and hard.\n"]
+      expect friends.hear(1, line) == ["", texts.unknown_level]
     }
 
     friends.play(:again(1))
@@ -734,7 +722,7 @@ test "a player who comes back after an escape sees the stars and the latest requ
     var friends = Friends(:easy)
     for event in [Event.finish, :ask(0, :normal), :ask(0, :hard)] { friends.play(event) }
     friends.quit(1)
-    heard = friends.hear(1, "join {friends.code} {friends.keys[1]}")
+    heard = friends.hear(1, friends.key_line(1))
     friends.judge.come_back(1, heard)
     expect heard[1].contains(`Your friend wants new mazes (hard). Type "again" to agree.`)
     expect heard[1].contains("\nStars: 3 of 3.\n")
@@ -802,7 +790,7 @@ test "a name that's missing, too long or unsafe changes nothing" with scenarios 
     give_name("ann", "é".repeat(20))
     give_name("ann", "Ann")
     for line in ["name", "name {"x".repeat(21)}", "name A{Char(27)}[2J"] {
-      expect send("ann", line) == "A name has 1 to 20 characters, and no control characters.\n"
+      expect send("ann", line) == texts.invalid_name
     }
 
     expect send("bob", "join {open_room("ann")}").contains("\nYou have joined Ann.\n")
@@ -822,10 +810,8 @@ test "a name stays with its seat while its player is away" with scenarios {
     var friends = Friends(called: ["Ann", "Bob"])
     friends.say(0, "wait")
     friends.say(1, "ok")
-    expect friends.hear(1, "quit")[0]
-      == "Bob has left.\n"
-        + "Waiting for your friend, who should type \"join {friends.code}\" and their own key.\n"
-    heard = friends.hear(1, "join {friends.code} {friends.keys[1]}")
+    expect friends.hear(1, "quit")[0] == "Bob has left.\n{texts.paused(friends.code)}"
+    heard = friends.hear(1, friends.key_line(1))
     expect heard[0].starts_with("Bob is here.\n")
     expect below_legend(heard[1]) == "Messages so far:\n  Ann: wait\n  You: ok\n"
   })
@@ -837,13 +823,12 @@ test "a name comes in only with the seat's key" with scenarios {
     friends.play(:finish)
     friends.quit(1)
     give_name("eve", "Eve")
-    expect send("eve", "join {friends.code} AAAA-AAA0") == no_seat
+    expect send("eve", "join {friends.code} AAAA-AAA0") == texts.no_seat
     expect receive("ann") == ""
 
     give_name("bob", "Robert")
-    expect send("bob", "join {friends.code}") == no_seat
-    expect send("bob", "join {friends.code} {friends.keys[1]}")
-      .starts_with("You have joined Ann.\n")
+    expect send("bob", "join {friends.code}") == texts.no_seat
+    expect send("bob", friends.key_line(1)).starts_with("You have joined Ann.\n")
     expect receive("ann").starts_with("Robert is here.\n")
   })
 }
@@ -917,11 +902,7 @@ fn send_first(player: Str, line: Str) -> Text {
   send(player, line)
 }
 
-fn Friends.key_line(self, player: Player) -> Text { "join {@code} {@keys[player]}" }
-
-fn paused(code: Str) -> Text {
-  "Waiting for your friend, who should type \"join {code}\" and their own key.\n"
-}
+fn Friends.key_line(self, player: Player) -> Text { key_line(@code, @keys[player]) }
 
 test "a game, its messages and the record outlast both connections" with scenarios {
   with_server(() => {
@@ -934,11 +915,11 @@ test "a game, its messages and the record outlast both connections" with scenari
 
     wait(119m)
     bob_sees = send_first("bob", friends.key_line(1))
-    expect bob_sees.starts_with(paused(friends.code))
+    expect bob_sees.starts_with(texts.paused(friends.code))
     expect below_legend(bob_sees) == "Messages so far:\n  Ann: wait\n"
     expect bob_sees.ends_with(last_seen)
     expect bob_sees.ends_with("\n39 moves left. You have 8 messages. Your turn.\n")
-    expect send("bob", "n") == paused(friends.code)
+    expect send("bob", "n") == texts.paused(friends.code)
 
     expect send_first("ann", friends.key_line(0)).starts_with("You have joined Bob.\n")
     expect receive("bob").starts_with("Ann is here.\n")
@@ -953,8 +934,8 @@ test "a room is kept if one player is cut off and the other quits" with scenario
     var friends = Friends(:easy)
     friends.leave(1)
     expect send("ann", "quit") == "Goodbye.\n"
-    expect send_first("eve", "join {friends.code}") == no_seat
-    expect send_first("first", friends.key_line(first)).starts_with(paused(friends.code))
+    expect send_first("eve", "join {friends.code}") == texts.no_seat
+    expect send_first("first", friends.key_line(first)).starts_with(texts.paused(friends.code))
     expect send_first("second", friends.key_line(1 - first)).starts_with("You have joined")
   })
 }
@@ -965,12 +946,12 @@ test "a room ends at once if all of its players quit" with scenarios {
     friends.quit(1)
     expect send("ann", "quit") == "Goodbye.\n"
     for player in 0..2 {
-      expect send("eve", friends.key_line(player)).ends_with(no_seat)
+      expect send("eve", friends.key_line(player)).ends_with(texts.no_seat)
     }
 
     code = open_room("cat")
     expect send("cat", "quit") == "Goodbye.\n"
-    expect send("eve", "join {code}") == no_seat
+    expect send("eve", "join {code}") == texts.no_seat
   })
 }
 
@@ -978,19 +959,18 @@ test "a room is kept for two hours from when it last emptied" with scenarios {
   with_server(() => {
     friends = Friends(:easy)
     wait(60m)
-    for player in names {
-      expect receive(player).ends_with("You've been silent for too long. Goodbye.\n")
-    }
+    for player in names { expect receive(player).ends_with(texts.silent_too_long) }
 
     for player in 0..2 {
       wait(90m)
-      expect send_first("returner", friends.key_line(player)).starts_with(paused(friends.code))
+      expect send_first("returner", friends.key_line(player))
+        .starts_with(texts.paused(friends.code))
       close("returner")
     }
 
     wait(121m)
     for player in 0..2 {
-      expect send("eve", friends.key_line(player)).ends_with(no_seat)
+      expect send("eve", friends.key_line(player)).ends_with(texts.no_seat)
     }
   })
 }
@@ -1040,14 +1020,14 @@ fn Attendance.follow(edit self, errand: Errand) {
     }
     :come_back(player) => {
       @connections[player].add("-again")
-      reply = send_first(@connections[player], "join {@code} {@keys[player]}")
+      reply = send_first(@connections[player], key_line(@code, @keys[player]))
       if not @is_kept() {
-        expect reply == no_seat
+        expect reply == texts.no_seat
         return
       }
 
       if @keys[player].is_empty() { @keys[player] = key_in(reply) }
-      waiting = if @keys[1].is_empty() { invitation(@code) } else { paused(@code) }
+      waiting = if @keys[1].is_empty() { texts.invitation(@code) } else { texts.paused(@code) }
       expect reply.starts_with(
         if @players[1 - player] is :here(_) { "You have joined" } else { waiting }
       )
@@ -1072,7 +1052,7 @@ test "however its players come and go, a room opens to their keys just while it'
     var model = Attendance { code, keys: [key, ""] }
     if guest_comes_first { model.follow(:come_back(1)) }
     for errand in errands + [:come_back(0), :come_back(1)] { model.follow(errand) }
-    expect send_first("eve", "join {code}") == no_seat
+    expect send_first("eve", "join {code}") == texts.no_seat
   })
 }
 
@@ -1084,7 +1064,7 @@ test "a key that's used as the last player quits opens the room, or finds it end
     typed: List<(Text, Text)> = [("ann", "quit"), ("bob-again", friends.key_line(1))]
     replies = simulate(only: [], () => tasks.map(typed, ((player, line)) => send(player, line)))
     expect send_first("ann-again", friends.key_line(0))
-      .starts_with(if replies[1] == no_seat { no_seat } else { "You have joined" })
+      .starts_with(if replies[1] == texts.no_seat { texts.no_seat } else { "You have joined" })
   })
 }
 
@@ -1095,17 +1075,11 @@ test "the help gives the hour of silence, and the two that a room is kept for" w
   })
 }
 
-fn key_notice(code: Str, key: Str) -> Text {
-  "Keep this to yourself. If you're cut off, type: join {code} {key}\n"
-}
-
-fn invitation(code: Str) -> Text { "Waiting for your friend, who should type: join {code}\n" }
-
 // Has ann open a room, and returns its code and her key.
 fn open_with_key(line: Str = "new") -> (Text, Text) {
   reply = send_first("ann", line)
   (code, key) = (reply.words().last() else panic("no reply"), key_in(reply))
-  expect reply == key_notice(code, key) + invitation(code)
+  expect reply == texts.key_notice(code, key) + texts.invitation(code)
   (code, key)
 }
 
@@ -1114,16 +1088,16 @@ test "a host who's cut off while waiting can come back, before or after the frie
   with_server(() => {
     (code, key) = open_with_key()
     close("ann")
-    expect send_first("ann", "join {code} {key}") == invitation(code)
+    expect send_first("ann", key_line(code, key)) == texts.invitation(code)
     close("ann")
 
     bob_sees = send_first("bob", "join {code}")
-    expect bob_sees.starts_with(paused(code)) and key_in(bob_sees) != key
+    expect bob_sees.starts_with(texts.paused(code)) and key_in(bob_sees) != key
     expect not picture_lines(bob_sees).is_empty()
-    expect send("bob", "say hi") == paused(code)
-    expect send_first("eve", "join {code}") == no_seat
+    expect send("bob", "say hi") == texts.paused(code)
+    expect send_first("eve", "join {code}") == texts.no_seat
 
-    ann_sees = send_first("ann", "join {code} {key}")
+    ann_sees = send_first("ann", key_line(code, key))
     expect ann_sees.ends_with("\n50 moves left. You have 6 messages. Your turn.\n")
     _ = Referee([ann_sees, receive("bob")], :normal)
   })
@@ -1133,10 +1107,10 @@ test "a waiting host's key replaces their old connection, and the friend can sti
     with scenarios {
   with_server(() => {
     (code, key) = open_with_key()
-    expect send_first("ann-again", "join {code} {key}") == invitation(code)
-    expect receive("ann") == replaced
+    expect send_first("ann-again", key_line(code, key)) == texts.invitation(code)
+    expect receive("ann") == texts.replaced
     expect send_first("bob", "join {code}").starts_with("You have joined your friend.\n")
-    expect receive("ann-again").starts_with("Your friend is here.\n{key_notice(code, key)}")
+    expect receive("ann-again").starts_with("Your friend is here.\n{texts.key_notice(code, key)}")
   })
 }
 
@@ -1145,7 +1119,7 @@ test "a host who comes back as the friend joins ends up in the game with them" w
     (code, key) = open_with_key("new easy")
     close("ann")
     for player in names { _ = receive(player) }
-    lines: List<Text> = ["join {code} {key}", "join {code}"]
+    lines: List<Text> = [key_line(code, key), "join {code}"]
     replies = simulate(only: [], () => tasks.map_index(2, at => send(names[at], lines[at])))
     expect key_in(replies[1]) != key
     for player in names { _ = receive(player) }
@@ -1166,7 +1140,7 @@ test "a friend whose name reads as \"You\" isn't listed under it" with scenarios
     (code, key) = open_with_key()
     give_name("bob", name)
     _ = send("bob", "join {code}\nsay go north")
-    expect below_legend(send("ann-again", "join {code} {key}"))
+    expect below_legend(send("ann-again", key_line(code, key)))
       == "Messages so far:\n  {listed}: go north\n"
   })
 }
@@ -1176,8 +1150,7 @@ test "a name that shows nothing is refused, and one in another script isn't" wit
   with_server(() => {
     _ = if is_in_room { open_room("ann") } else { receive("ann") }
     for name in ["\u{a0}", "\u{200b}", "\u{a0}\u{200b}"] {
-      expect send("ann", "name {name}")
-        == "A name has 1 to 20 characters, and no control characters.\n"
+      expect send("ann", "name {name}") == texts.invalid_name
     }
 
     for name in ["李明", "👨\u{200d}👩\u{200d}👧"] { give_name("ann", name) }
@@ -1200,8 +1173,7 @@ test "a code and a key work without their hyphens, or with spaces for them" with
 test "an accent that comes as a separate mark doesn't count as a character" with scenarios {
   with_server(() => {
     _ = start_game("ann", "bob")
-    expect send("bob", "say {"e\u{301}".repeat(121)}")
-      == "Not sent: a message can have at most 120 characters.\n"
+    expect send("bob", "say {"e\u{301}".repeat(121)}") == texts.message_too_long
     expect send("bob", "say {"e\u{301}".repeat(120)}") == "Sent. You have 5 messages.\n"
     expect receive("ann") == "Your friend says: {"e\u{301}".repeat(120)}\n"
 

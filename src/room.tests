@@ -1,6 +1,7 @@
 import ./maze { Cell }
 import ./mirror { Pair }
 import ./samples { left_picture, pair_with_trap, right_picture, sample_pair }
+import ./texts
 
 const sample_keys: Both<Text> = Both { left: "LEFT", right: "RIGHT" }
 
@@ -223,16 +224,14 @@ test "nothing that a player is sent shows their friend's walls or bumps" {
 }
 
 test "the game waits while a seat is empty" {
-  waiting = "Waiting for your friend, who should type: join CODE\n"
   var unplayed = Room("CODE", sample_keys, deal_of(sample_pair(), :normal))
   expect unplayed.hear(:left, each("n", "undo", "look", "score", "say hi", "again")).left
-    == "Keep this to yourself. If you're cut off, type: join CODE LEFT\n{waiting.repeat(2)}"
+    == texts.key_notice("CODE", "LEFT") + texts.invitation("CODE").repeat(2)
 
   var room = room_with(sample_pair())
   room.leave(:right)
   _ = room.take_outbox(:left)
-  expect room.hear(:left, "e").left
-    == "Waiting for your friend, who should type \"join CODE\" and their own key.\n"
+  expect room.hear(:left, "e").left == texts.paused("CODE")
   expect room.hear(:left, "look").left.contains(left_picture)
 }
 
@@ -261,7 +260,7 @@ test "each player has six messages, which neither an undo nor rejoining gives ba
   expect room.enter(sample_keys.at(sender)) == sender
   _ = room.play("undo")
   refused = room.hear(sender, "say hi")
-  expect refused.at(sender) == "You have no messages left.\n" and refused.at(sender.other()) == ""
+  expect refused.at(sender) == texts.out_of_messages and refused.at(sender.other()) == ""
   expect room.hear(sender.other(), "say hi").at(sender.other()) == "Sent. You have 5 messages.\n"
 
   _ = room.play("e w s s")
@@ -363,12 +362,10 @@ test "a fatal first step, its undo and a request are told by name" {
     .ends_with("\n40 moves left. You have 8 messages. Ann's turn.\n")
 }
 
-const held_notice = "Your friend will see your new name once this game is over.\n"
-
 test "a name that's given during a game reaches the friend only when it's escaped" {
   var room = room_with(pair_with_trap())
   expect room.hear(:right, "name go south")
-    == Both { left: "", right: "You are now called go south.\n{held_notice}" }
+    == Both { left: "", right: "You are now called go south.\n{texts.held_notice}" }
   for word in "s undo look e w s".words() { expect not room.play(word).left.contains("go south") }
   expect room.hear(:right, "say hi")
     == Both { left: "Your friend says: hi\n", right: "Sent. You have 5 messages.\n" }
@@ -384,7 +381,7 @@ test "leaving and coming back passes on no name until there are new mazes" {
   _ = room.enter(sample_keys.right, "go west")
   (stayer_sees, returner_sees) = (room.collect(:left), room.collect(:right))
   expect stayer_sees.starts_with("Your friend is here.\n") and not stayer_sees.contains("go west")
-  expect returner_sees.starts_with("You have joined your friend.\n{held_notice}")
+  expect returner_sees.starts_with("You have joined your friend.\n{texts.held_notice}")
   expect not returner_sees.contains("go east")
 
   expect room.hear(:left, "again").right == notice("normal")
@@ -416,7 +413,7 @@ test "names that are given before the game are shown, though the two were never 
   var room = Room("CODE", sample_keys, deal_of(sample_pair(), :normal), "Anne")
   room.leave(:left)
   expect room.enter(sample_keys.right) is none and room.enter(sample_keys.left, "Ann") == :left
-  expect room.collect(:left) == "Waiting for your friend, who should type: join CODE\n"
+  expect room.collect(:left) == texts.invitation("CODE")
   room.leave(:left)
   expect room.enter(none, "Bob") == :right
   expect room.collect(:right).ends_with(" Ann's turn.\n")
@@ -455,6 +452,5 @@ test "names and messages are limited by their composed length, and passed on as 
   _ = room.play("e w s s")
   expect room.hear(:left, "name {name}").right == "Your friend is now called {name}.\n"
   expect room.hear(:left, "say {message}").right == "{name} says: {message}\n"
-  expect room.hear(:left, "say {message}z")
-    == Both { left: "Not sent: a message can have at most 120 characters.\n", right: "" }
+  expect room.hear(:left, "say {message}z") == Both { left: texts.message_too_long, right: "" }
 }
