@@ -7,8 +7,6 @@ import ./model { Model, picture_lines }
 import ./referee { Heard, Names, Referee, Tier, below_legend }
 import ./texts { key_in, key_line }
 
-const names: List<Text> = ["ann", "bob"]
-
 fn with_server(scenario: fn()) {
   scenarios.run(main, settings: ["--listen", "127.0.0.1:8090"], scenario)
 }
@@ -18,15 +16,25 @@ fn send(player: Str, line: Str) -> Text { write_bytes(player, "{line}\n", 1s).by
 
 fn receive(player: Str) -> Text { write_bytes(player, "", 1s).bytes().utf8_lossy() }
 
-// Returns the new room's code.
-fn open_room(player: Str, line: Str = "new") -> Text {
-  send(player, line).words().last() else panic("no reply")
+// Returns what a new connection is sent in answer to the line, without the welcome.
+fn send_first(player: Str, line: Str) -> Text {
+  _ = receive(player)
+  send(player, line)
+}
+
+data NewRoom { code: Text, key: Text }
+
+fn open_room(host: Str, line: Str = "new") -> NewRoom {
+  reply = send_first(host, line)
+  (code, key) = (reply.words().last() else panic("no reply"), key_in(reply))
+  expect reply == texts.key_notice(code, key) + texts.invitation(code)
+  NewRoom { code, key }
 }
 
 test "a friend joins by the room's code, and a third player can't" with scenarios {
   with_server(() => {
     expect receive("ann").starts_with("THE MIRROR ESCAPE\n")
-    code = open_room("ann")
+    code = open_room("ann").code
     expect send("bob", "join AAAA-AAA0").ends_with(texts.no_seat)
     expect send("bob", "JOIN {code.lower_ascii()}\r").starts_with("You have joined your friend.\n")
     expect receive("ann").starts_with("Your friend is here.\n")
@@ -37,7 +45,7 @@ test "a friend joins by the room's code, and a third player can't" with scenario
 
 test "of several players who join at once, one gets the seat" with scenarios {
   with_server(() => {
-    code = open_room("ann")
+    code = open_room("ann").code
     for i in 0..3 { _ = receive("guest-{i}") }
     replies = simulate(only: [], () => tasks.map_index(3, i => send("guest-{i}", "join {code}")))
     expect replies.count(reply => reply.starts_with("You have joined")) == 1
@@ -47,53 +55,46 @@ test "of several players who join at once, one gets the seat" with scenarios {
 
 test "a seat is freed when its player goes, and a room when both have quit" with scenarios {
   with_server(() => {
-    code = open_room("ann")
-    _ = send("bob", "join {code}")
-    key = key_in(receive("ann"))
+    friends = Friends()
     close("ann")
-    expect receive("bob") == "Your friend has left.\n{texts.paused(code)}"
-    expect send("ann", key_line(code, key)).contains("You have joined")
+    expect receive("bob") == "Your friend has left.\n{texts.paused(friends.code)}"
+    expect send("ann", friends.key_line(0)).contains("You have joined")
 
-    for player in names { expect write_bytes(player, "quit\n", 1s).is_closed() }
-    expect send("eve", "join {code}").ends_with(texts.no_seat)
-    expect send("ann", key_line(code, key)).ends_with(texts.no_seat)
+    for player in friends.connections { expect write_bytes(player, "quit\n", 1s).is_closed() }
+    expect send("eve", "join {friends.code}").ends_with(texts.no_seat)
+    expect send("ann", friends.key_line(0)).ends_with(texts.no_seat)
   })
 }
 
 test "a player can't take their friend's empty seat with anything they know" with scenarios {
   (spy, friend) = each((0, 1), (1, 0))
   with_server(() => {
-    code = open_room("ann")
-    bobs_opening = send("bob", "join {code}")
-    openings = [receive("ann"), bobs_opening]
-    (own_key, friends_key) = (key_in(openings[spy]), key_in(openings[friend]))
-    close(names[friend])
-    expect not (openings[spy] + receive(names[spy])).contains(friends_key)
+    friends = Friends()
+    Friends { code, connections, openings, .. } = friends
+    close(connections[friend])
+    expect not (openings[spy] + receive(connections[spy])).contains(friends.key(friend))
 
     _ = receive("second")
     for guess in ["", code] {
-      expect send("second", "join {code} {guess}") == texts.no_seat
+      expect send("second", key_line(code, guess)) == texts.no_seat
     }
 
-    expect receive(names[spy]) == ""
-    expect picture_lines(send("second", key_line(code, own_key))) == picture_lines(openings[spy])
-    expect picture_lines(send(names[friend], key_line(code, friends_key)))
+    expect receive(connections[spy]) == ""
+    expect picture_lines(send("second", friends.key_line(spy))) == picture_lines(openings[spy])
+    expect picture_lines(send(connections[friend], friends.key_line(friend)))
       == picture_lines(openings[friend])
   })
 }
 
 test "of several who try for an empty seat at once, one with its key keeps it" with scenarios {
   with_server(() => {
-    code = open_room("ann")
-    bobs_key = key_in(send("bob", "join {code}"))
-    anns_opening = receive("ann")
-    keys = [key_in(anns_opening), bobs_key, bobs_key]
+    friends = Friends()
+    lines = [friends.key_line(0), friends.key_line(1), friends.key_line(1)]
     close("bob")
     for i in 0..3 { _ = receive("guest-{i}") }
-    replies =
-      simulate(only: [], () => tasks.map_index(3, i => send("guest-{i}", key_line(code, keys[i]))))
+    replies = simulate(only: [], () => tasks.map_index(3, i => send("guest-{i}", lines[i])))
     heard = List.filled_by(3, i => replies[i] + receive("guest-{i}"))
-    expect Set.of(picture_lines(heard[0])) == Set.of(picture_lines(anns_opening))
+    expect Set.of(picture_lines(heard[0])) == Set.of(picture_lines(friends.openings[0]))
     expect heard.count(text => text.contains(texts.replaced)) == 1
 
     keeper = if heard[1].contains(texts.replaced) { 2 } else { 1 }
@@ -105,17 +106,11 @@ test "of several who try for an empty seat at once, one with its key keeps it" w
 
 test "no two codes or keys are alike, and a key is no use in another room" with scenarios {
   with_server(() => {
-    (code, other_code) = (open_room("ann"), open_room("cat"))
-    openings = [
-      send("bob", "join {code}"),
-      receive("ann"),
-      send("dan", "join {other_code}"),
-      receive("cat"),
-    ]
-    keys = openings.map(opening => key_in(opening))
-    expect Set.of(keys + [code, other_code]).size == 6
+    (ours, theirs) = (Friends(), Friends(connections: ["cat", "dan"]))
+    secrets = [ours.code, ours.key(0), ours.key(1), theirs.code, theirs.key(0), theirs.key(1)]
+    expect Set.of(secrets).size == 6
     close("bob")
-    expect send("eve", key_line(code, keys[2])).ends_with(texts.no_seat)
+    expect send("eve", key_line(ours.code, theirs.key(1))).ends_with(texts.no_seat)
   })
 }
 
@@ -135,7 +130,7 @@ fn ask(client: net.Conn, line: Str) -> Text {
 test "after 30 wrong codes a public address has to wait, even with the right one" with scenarios {
   must_wait = "Too many wrong codes. Try again later.\n"
   with_server(() => {
-    (anns_code, cats_code) = (open_room("ann"), open_room("cat"))
+    (anns_code, cats_code) = (open_room("ann").code, open_room("cat").code)
     guesser = connect_from(fake_net.nth_address(1))  // The odd ones are public.
     expect ask(guesser, "join AAAA-AAA0\n".repeat(30) + "join {anns_code}")
       .ends_with(texts.no_seat.repeat(30) + must_wait)
@@ -155,7 +150,7 @@ test "after 30 wrong codes a public address has to wait, even with the right one
 test "a slip doesn't end the connection, in a room or outside one" with scenarios {
   is_in_room = each(false, true)
   with_server(() => {
-    _ = if is_in_room { open_room("ann") } else { receive("ann") }
+    if is_in_room { _ = open_room("ann") } else { _ = receive("ann") }
     expect send("ann", "dance").starts_with("That isn't a command.")
     expect send("ann", "help").contains("send one of your messages, of up to 120 characters")
     expect send("ann", "  ") == ""
@@ -187,7 +182,8 @@ test "a player may be silent for up to an hour" with scenarios {
 
 // Has ann and bob escape, so that talk is free, and has her send more than he has room for.
 fn flood_bob() {
-  _ = escape(start_game("ann", "bob"))
+  var friends = Friends()
+  friends.play(:finish)
   for _ in 0..6 {
     expect send("ann", "say {"🪞".repeat(120)}\n".repeat(80))
       == "Sent. You can talk freely now.\n".repeat(80)
@@ -224,50 +220,29 @@ test "a shutdown tells the players, and doesn't wait for them" with scenarios {
   })
 }
 
-// Seats two players in a new room, and returns what they were shown.
-fn start_game(host: Str, guest: Str) -> Model {
-  guests_view = send(guest, "join {open_room(host)}")
-  Model(receive(host), guests_view)
-}
-
-// Has ann and bob escape by a shortest route. Returns all that each was sent meanwhile.
-fn escape(drawn: Model) -> [Text; 2] {
-  route = drawn.shortest_route(drawn.players()) else panic("the deal has no escape")
-  players = ["ann", "bob"]
-  var heard: [Text; 2] = ["", ""]
-  for turn in 0..route.size {
-    (mover, friend) = (turn % 2, 1 - turn % 2)
-    heard[mover].add(send(players[mover], model.typed(route, turn)))
-    heard[friend].add(receive(players[friend]))
-  }
-
-  heard
-}
-
 test "two friends escape twice, and another room hears nothing of it" with scenarios {
   with_server(() => {
-    _ = start_game("cat", "dan")
-    for heard in escape(start_game("ann", "bob")) {
+    _ = Friends(connections: ["cat", "dan"])
+    var friends = Friends()
+    for heard in friends.escape() {
       expect heard.count("You both escaped") == 1 and heard.contains("You matched it!")
     }
 
-    _ = send("ann", "again")
-    bobs_view = send("bob", "again")
-    expect escape(Model(receive("ann"), bobs_view)).all(heard => heard.contains("You matched it!"))
+    for asker in 0..2 { friends.play(:again(asker)) }
+    for heard in friends.escape() { expect heard.contains("You matched it!") }
     expect receive("cat") == "" and receive("dan") == ""
   })
 }
 
 test "a player who loses their connection comes back to the same game" with scenarios {
   with_server(() => {
-    code = open_room("ann")
-    key = key_in(send("bob", "join {code}"))
+    friends = Friends()
     _ = send("ann", "e")
     last_seen = receive("bob")
     close("bob")
-    expect receive("ann").contains(code)
+    expect receive("ann").contains(friends.code)
     expect send("bob", "look").ends_with("First type \"new\", or \"join CODE\".\n")
-    seen_again = send("bob", key_line(code, key))
+    seen_again = send("bob", friends.key_line(1))
     expect picture_lines(seen_again) == picture_lines(last_seen)
     expect seen_again.lines().last() == last_seen.lines().last()
   })
@@ -275,26 +250,23 @@ test "a player who loses their connection comes back to the same game" with scen
 
 test "a player comes back though the server never saw their connection die" with scenarios {
   with_server(() => {
-    code = open_room("ann")
-    opening = send("bob", "join {code}")
+    friends = Friends()
 
     // Bob's network drops, so no close arrives on his old connection.
-    _ = receive("bob-again")
-    seen_again = send("bob-again", key_line(code, key_in(opening)))
+    seen_again = send_first("bob-again", friends.key_line(1))
     expect seen_again.starts_with("You have joined your friend.\n")
-    expect picture_lines(seen_again) == picture_lines(opening)
+    expect picture_lines(seen_again) == picture_lines(friends.openings[1])
   })
 }
 
 test "a player who comes back is shown the messages that went to their dead connection"
     with scenarios {
   with_server(() => {
-    code = open_room("ann")
-    key = key_in(send("bob", "join {code}"))
+    friends = Friends()
     _ = send("ann", "say stand on plate c")
     expect send("ann", "say then go north twice") == "Sent. You have 4 messages.\n"
 
-    bob_sees = send("bob-again", key_line(code, key))
+    bob_sees = send("bob-again", friends.key_line(1))
     expect bob_sees.contains("""
         open door
         Messages so far:
@@ -311,7 +283,7 @@ test "a player who comes back is shown the messages that went to their dead conn
 
 test "players who send everything at once still take turns, and get six messages" with scenarios {
   with_server(() => {
-    _ = start_game("ann", "bob")
+    _ = Friends()
     burst = "say hi\nn\nundo\n".repeat(8)
     replies = simulate(only: [], () => tasks.map(["ann", "bob"], player => send(player, burst)))
     for at, player in ["ann", "bob"] {
@@ -373,25 +345,37 @@ type Event =
 
 type Events = List<Event> where it.size <= 24
 
-// Ann and bob, in a room on the real server, with a referee who checks all that they're sent.
-data Friends { code: Text, keys: [Text; 2], judge: Referee, connections: List<Text> = names }
+// Two players in a room on the real server, with a referee who checks all that they're sent.
+data Friends {
+  code: Text,
+  connections: [Text; 2],
+  openings: Heard,  // what each was sent as their first game began
+  judge: Referee,
+}
 
 // Has a connection that's in no room give a name.
 fn give_name(player: Str, name: Str) {
   expect send(player, "name {name}").lines().last() == "You are now called {name}."
 }
 
-fn Friends.new(tier: Tier = :normal, called: Names = [none, none]) -> Friends {
-  for at, player in names {
-    if called[at] is some(name) { give_name(player, name) }
+fn Friends.new(
+  tier: Tier = :normal,
+  names: Names = [none, none],
+  connections: [Text; 2] = ["ann", "bob"],
+) -> Friends {
+  for player, connection in connections {
+    if names[player] is some(name) { give_name(connection, name) }
   }
 
-  code = open_room("ann", "new {tier.name}")
-  bobs_opening = send("bob", "join {code}")
-  openings = [receive("ann"), bobs_opening]
-  keys = [key_in(openings[0]), key_in(openings[1])]
-  Friends { code, keys, judge: Referee(openings, tier, called) }
+  code = open_room(connections[0], "new {tier.name}").code
+  guests_opening = send_first(connections[1], "join {code}")
+  openings = [receive(connections[0]), guests_opening]
+  Friends { code, connections, openings, judge: Referee(openings, tier, names) }
 }
+
+fn Friends.key(self, player: Player) -> Text { key_in(@openings[player]) }
+
+fn Friends.key_line(self, player: Player) -> Text { key_line(@code, @key(player)) }
 
 fn Friends.hear(self, actor: Player, line: Str) -> Heard {
   var heard: Heard = ["", ""]
@@ -413,7 +397,7 @@ fn Friends.play(edit self, event: Event) {
       @come_back()
       @play(event)
     }
-    :step(actor, way) => @step(actor, way.name)
+    :step(actor, way) => @judge.step(actor, way.name, @hear(actor, way.name))
     :undo(actor) => @judge.undo(actor, @hear(actor, "undo"))
     :look(actor) => @judge.look(actor, @hear(actor, "look"))
     :score(actor) => @judge.score(actor, @hear(actor, "score"))
@@ -430,31 +414,38 @@ fn Friends.play(edit self, event: Event) {
     :desert(returner) => @desert(returner)
     :take_over(actor) => _ = @take_over(actor)
     :return_as(actor, alias) => @return_as(actor, alias)
-    :blunder(way) => @follow(way.name.repeat(@judge.round.tier.moves))
-    :finish => {
-      if @judge.round.outlook is :too_slow | :shut_in {
-        @come_back()
-        @play(:undo(0))
-      }
-
-      @follow(@judge.round.drawn.shortest_route(@judge.round.spots()) else panic("no way out"))
-    }
+    :blunder(way) => _ = @follow(way.name.repeat(@judge.round.tier.moves))
+    :finish => _ = @escape()
   }
 }
-
-fn Friends.step(edit self, mover: Player, way: Str) { @judge.step(mover, way, @hear(mover, way)) }
 
 fn Friends.say(edit self, sender: Player, message: Str) {
   @judge.say(sender, message, @hear(sender, "say {message}"))
 }
 
-fn Friends.follow(edit self, route: Str) {
+// This and `escape` return all that each player was sent on the way.
+fn Friends.follow(edit self, route: Str) -> Heard {
   @come_back()
+  var all_heard: Heard = ["", ""]
   for at in 0..route.size {
-    if @judge.round.outlook is not :open { return }
+    if @judge.round.outlook is not :open { break }
     mover = @judge.round.turn()
-    @step(mover, model.as_seen_by(mover, route[at..at + 1]))
+    way = model.as_seen_by(mover, route[at..at + 1])
+    heard = @hear(mover, way)
+    @judge.step(mover, way, heard)
+    for reader, text in heard { all_heard[reader].add(text) }
   }
+
+  all_heard
+}
+
+fn Friends.escape(edit self) -> Heard {
+  if @judge.round.outlook is :too_slow | :shut_in {
+    @come_back()
+    @play(:undo(0))
+  }
+
+  @follow(@judge.round.drawn.shortest_route(@judge.round.spots()) else panic("no way out"))
 }
 
 // Whoever stays tries for the empty seat at once.
@@ -649,31 +640,33 @@ test "a player who comes back as their friend is talking sees each message once"
 test "a bare `new` opens a normal room, and the welcome mentions the others" with scenarios {
   with_server(() => {
     expect receive("ann").contains(`To pick a level, type "new easy", "new normal" or "new hard".`)
-    expect send("bob", "join {open_room("ann")}").contains("\nLevel: normal.\n")
+    expect send("bob", "join {open_room("ann").code}").contains("\nLevel: normal.\n")
   })
 }
 
-test "a hard room has 55 moves, 4 messages and a trap" with scenarios {
+test "an unknown level opens no room, and a known one does in any case" with scenarios {
   with_server(() => {
     _ = receive("ann")
     expect send("ann", "new extreme") == texts.unknown_level
     expect send("ann", "look").starts_with(`First type "new"`)
 
-    code = open_room("ann", "NEW Hard")
-    bobs_opening = send("bob", "join {code}")
-    openings = [receive("ann"), bobs_opening]
-    for opening in openings {
+    expect send("bob", "join {open_room("ann", "NEW Hard").code}").contains("\nLevel: hard.\n")
+  })
+}
+
+test "a hard room has 55 moves, 4 messages and a trap" with scenarios {
+  with_server(() => {
+    var friends = Friends(:hard)
+    for opening in friends.openings {
       expect opening.contains("\nLevel: hard.\nStand on both exits at once, within 55 moves.")
       expect opening.contains("\n55 moves left. You have 4 messages.")
     }
 
-    keys = [key_in(openings[0]), key_in(openings[1])]
-    var friends = Friends { code, keys, judge: Referee(openings, :hard) }
     for _ in 0..4 { friends.say(0, "hi") }
     expect send("ann", "say hi") == texts.out_of_messages
 
     trap = friends.judge.round.drawn.trap(55) else panic("the deal has no trap")
-    friends.follow(trap)
+    _ = friends.follow(trap)
     expect trap.size <= 12 and send("ann", "look").contains("no way out remains")
     friends.play(:undo(0))
     expect friends.judge.round.route == trap[..trap.size - 1]
@@ -685,7 +678,7 @@ test "an easy room has 40 moves and 8 messages, all shown on coming back" with s
     var friends = Friends(:easy)
     for player in 0..2 {
       for _ in 0..8 { friends.say(player, "hi") }
-      expect send(names[player], "say hi") == texts.out_of_messages
+      expect send(friends.connections[player], "say hi") == texts.out_of_messages
     }
 
     friends.quit(1)
@@ -732,7 +725,7 @@ test "a player who comes back after an escape sees the stars and the latest requ
     expect send("bob", "score").starts_with("easy: 1 escaped, 0 given up, 3 stars\n")
 
     // Another room has a record of its own.
-    _ = start_game("cat", "dan")
+    _ = Friends(connections: ["cat", "dan"])
     expect send("cat", "score").count(": 0 escaped, 0 given up, 0 stars\n") == 3
   })
 }
@@ -742,7 +735,7 @@ test "a request that was made before the escape gives nothing up after it" with 
     var friends = Friends()
     drawn = friends.judge.round.drawn
     route = drawn.shortest_route(drawn.players()) else panic("the deal has no escape")
-    friends.follow(route[..route.size - 1])
+    _ = friends.follow(route[..route.size - 1])
     last_mover = friends.judge.round.turn()
     for event in [Event.ask(1 - last_mover, :hard), :finish, :again(last_mover)] {
       friends.play(event)
@@ -774,7 +767,7 @@ test "players who name themselves before entering are spoken of by name" with sc
   with_server(() => {
     _ = receive("ann")
     expect send("ann", "NAME  Mary Ann ") == "You are now called Mary Ann.\n"
-    code = open_room("ann")
+    code = open_room("ann").code
     give_name("zoe", "Zoë")
     guest_sees = send("zoe", "join {code}")
     expect guest_sees.starts_with("You have joined Mary Ann.\n")
@@ -793,7 +786,7 @@ test "a name that's missing, too long or unsafe changes nothing" with scenarios 
       expect send("ann", line) == texts.invalid_name
     }
 
-    expect send("bob", "join {open_room("ann")}").contains("\nYou have joined Ann.\n")
+    expect send("bob", "join {open_room("ann").code}").contains("\nYou have joined Ann.\n")
   })
 }
 
@@ -807,7 +800,7 @@ test "moves, undos and requests are told by name, and names outlast new mazes" w
 
 test "a name stays with its seat while its player is away" with scenarios {
   with_server(() => {
-    var friends = Friends(called: ["Ann", "Bob"])
+    var friends = Friends(names: ["Ann", "Bob"])
     friends.say(0, "wait")
     friends.say(1, "ok")
     expect friends.hear(1, "quit")[0] == "Bob has left.\n{texts.paused(friends.code)}"
@@ -835,7 +828,7 @@ test "a name comes in only with the seat's key" with scenarios {
 
 test "a host can be named while waiting, and a guest needs no name" with scenarios {
   with_server(() => {
-    code = open_room("ann")
+    code = open_room("ann").code
     for name in ["Anne", "Ann"] {
       expect send("ann", "name {name}") == "You are now called {name}.\n"
     }
@@ -878,9 +871,10 @@ test "two who name themselves at once each get their own name" with scenarios {
   with_server(() => {
     var friends = Friends(:easy)
     friends.play(:finish)
-    replies = simulate(only: [], () => tasks.map(names, own => send(own, "name {own}\nsay hi")))
-    for at, own in names {
-      friend = names[1 - at]
+    players = friends.connections
+    replies = simulate(only: [], () => tasks.map(players, own => send(own, "name {own}\nsay hi")))
+    for at, own in players {
+      friend = players[1 - at]
       heard = replies[at] + receive(own)
       expect heard.lines().filter(line => line.contains(own)) == ["You are now called {own}."]
       expect heard.lines().filter(line => line.contains(friend))
@@ -896,22 +890,14 @@ test "the welcome and the help mention `name`" with scenarios {
   })
 }
 
-// Returns what a new connection is sent in answer to the line, without the welcome.
-fn send_first(player: Str, line: Str) -> Text {
-  _ = receive(player)
-  send(player, line)
-}
-
-fn Friends.key_line(self, player: Player) -> Text { key_line(@code, @keys[player]) }
-
 test "a game, its messages and the record outlast both connections" with scenarios {
   with_server(() => {
     var friends = Friends(:easy, ["Ann", "Bob"])
     for event in [Event.finish, :again(0), :again(1)] { friends.play(event) }
-    friends.step(0, "n")
+    friends.play(:step(0, :n))
     friends.say(0, "wait")
     last_seen = send("bob", "look")
-    for player in names { close(player) }
+    for player in friends.connections { close(player) }
 
     wait(119m)
     bob_sees = send_first("bob", friends.key_line(1))
@@ -923,7 +909,7 @@ test "a game, its messages and the record outlast both connections" with scenari
 
     expect send_first("ann", friends.key_line(0)).starts_with("You have joined Bob.\n")
     expect receive("bob").starts_with("Ann is here.\n")
-    friends.step(1, "n")
+    friends.play(:step(1, :n))
     expect send("bob", "score").starts_with("easy: 1 escaped, 0 given up, 3 stars\n")
   })
 }
@@ -949,7 +935,7 @@ test "a room ends at once if all of its players quit" with scenarios {
       expect send("eve", friends.key_line(player)).ends_with(texts.no_seat)
     }
 
-    code = open_room("cat")
+    code = open_room("cat").code
     expect send("cat", "quit") == "Goodbye.\n"
     expect send("eve", "join {code}") == texts.no_seat
   })
@@ -959,7 +945,7 @@ test "a room is kept for two hours from when it last emptied" with scenarios {
   with_server(() => {
     friends = Friends(:easy)
     wait(60m)
-    for player in names { expect receive(player).ends_with(texts.silent_too_long) }
+    for player in friends.connections { expect receive(player).ends_with(texts.silent_too_long) }
 
     for player in 0..2 {
       wait(90m)
@@ -996,7 +982,7 @@ data Attendance {
   keys: [Text; 2],
   players: [Presence; 2] = [:here(0), :quit(0)],
   minute: Int = 0,
-  connections: List<Text> = names,
+  connections: [Text; 2] = ["ann", "bob"],
 }
 
 fn Attendance.is_kept(self) -> Bool {
@@ -1048,7 +1034,7 @@ test "however its players come and go, a room opens to their keys just while it'
   errands: Errands,
 ) with scenarios {
   with_server(() => {
-    (code, key) = open_with_key("new easy")
+    NewRoom { code, key } = open_room("ann", "new easy")
     var model = Attendance { code, keys: [key, ""] }
     if guest_comes_first { model.follow(:come_back(1)) }
     for errand in errands + [:come_back(0), :come_back(1)] { model.follow(errand) }
@@ -1075,18 +1061,10 @@ test "the help gives the hour of silence, and the two that a room is kept for" w
   })
 }
 
-// Has ann open a room, and returns its code and her key.
-fn open_with_key(line: Str = "new") -> (Text, Text) {
-  reply = send_first("ann", line)
-  (code, key) = (reply.words().last() else panic("no reply"), key_in(reply))
-  expect reply == texts.key_notice(code, key) + texts.invitation(code)
-  (code, key)
-}
-
 test "a host who's cut off while waiting can come back, before or after the friend joins"
     with scenarios {
   with_server(() => {
-    (code, key) = open_with_key()
+    NewRoom { code, key } = open_room("ann")
     close("ann")
     expect send_first("ann", key_line(code, key)) == texts.invitation(code)
     close("ann")
@@ -1106,7 +1084,7 @@ test "a host who's cut off while waiting can come back, before or after the frie
 test "a waiting host's key replaces their old connection, and the friend can still join"
     with scenarios {
   with_server(() => {
-    (code, key) = open_with_key()
+    NewRoom { code, key } = open_room("ann")
     expect send_first("ann-again", key_line(code, key)) == texts.invitation(code)
     expect receive("ann") == texts.replaced
     expect send_first("bob", "join {code}").starts_with("You have joined your friend.\n")
@@ -1116,13 +1094,13 @@ test "a waiting host's key replaces their old connection, and the friend can sti
 
 test "a host who comes back as the friend joins ends up in the game with them" with scenarios {
   with_server(() => {
-    (code, key) = open_with_key("new easy")
+    NewRoom { code, key } = open_room("ann", "new easy")
     close("ann")
-    for player in names { _ = receive(player) }
-    lines: List<Text> = [key_line(code, key), "join {code}"]
-    replies = simulate(only: [], () => tasks.map_index(2, at => send(names[at], lines[at])))
+    for player in ["ann", "bob"] { _ = receive(player) }
+    typed: List<(Text, Text)> = [("ann", key_line(code, key)), ("bob", "join {code}")]
+    replies = simulate(only: [], () => tasks.map(typed, ((player, line)) => send(player, line)))
     expect key_in(replies[1]) != key
-    for player in names { _ = receive(player) }
+    for player in ["ann", "bob"] { _ = receive(player) }
     expect send("ann", "n").starts_with("You step north")
     expect receive("bob").starts_with("Your friend pulls you north")
   })
@@ -1137,7 +1115,7 @@ test "a friend whose name reads as \"You\" isn't listed under it" with scenarios
     ("Young", "Young"),
   )
   with_server(() => {
-    (code, key) = open_with_key()
+    NewRoom { code, key } = open_room("ann")
     give_name("bob", name)
     _ = send("bob", "join {code}\nsay go north")
     expect below_legend(send("ann-again", key_line(code, key)))
@@ -1148,7 +1126,7 @@ test "a friend whose name reads as \"You\" isn't listed under it" with scenarios
 test "a name that shows nothing is refused, and one in another script isn't" with scenarios {
   is_in_room = each(false, true)
   with_server(() => {
-    _ = if is_in_room { open_room("ann") } else { receive("ann") }
+    if is_in_room { _ = open_room("ann") } else { _ = receive("ann") }
     for name in ["\u{a0}", "\u{200b}", "\u{a0}\u{200b}"] {
       expect send("ann", "name {name}") == texts.invalid_name
     }
@@ -1159,7 +1137,7 @@ test "a name that shows nothing is refused, and one in another script isn't" wit
 
 test "a code and a key work without their hyphens, or with spaces for them" with scenarios {
   with_server(() => {
-    code = open_room("ann")
+    code = open_room("ann").code
     opening = send_first("bob", "join {code.replace("-", "").lower_ascii()}")
     expect opening.starts_with("You have joined your friend.\n")
 
@@ -1172,7 +1150,7 @@ test "a code and a key work without their hyphens, or with spaces for them" with
 
 test "an accent that comes as a separate mark doesn't count as a character" with scenarios {
   with_server(() => {
-    _ = start_game("ann", "bob")
+    _ = Friends()
     expect send("bob", "say {"e\u{301}".repeat(121)}") == texts.message_too_long
     expect send("bob", "say {"e\u{301}".repeat(120)}") == "Sent. You have 5 messages.\n"
     expect receive("ann") == "Your friend says: {"e\u{301}".repeat(120)}\n"
@@ -1190,7 +1168,7 @@ fn send_bytes(player: Str, start: Str, rest: [u8]) -> Text {
 test "an empty message, or text in Latin-1, is refused for that reason and at no cost"
     with scenarios {
   with_server(() => {
-    _ = start_game("ann", "bob")
+    _ = Friends()
     expect send("bob", "say") == "Not sent: a message can't be empty.\n"
     expect send_bytes("bob", "say caf", [0xe9]) == "Not sent: a message must be in UTF-8.\n"
     expect send_bytes("bob", "name Zo", [0xeb]) == "A name must be in UTF-8.\n"
@@ -1204,19 +1182,19 @@ type Situation = outside | waiting | playing | paused | out_of_messages | escape
 // Puts ann there, and bob too if she has a game.
 fn arrange(situation: Situation) {
   if situation is :outside | :waiting {
-    _ = if situation is :waiting { open_room("ann") } else { receive("ann") }
+    if situation is :waiting { _ = open_room("ann") } else { _ = receive("ann") }
     return
   }
 
-  drawn = start_game("ann", "bob")
+  var friends = Friends()
   match situation {
     :paused => close("bob")
     :out_of_messages => _ = send("ann", "say hi\n".repeat(6))
-    :escaped => _ = escape(drawn)
+    :escaped => friends.play(:finish)
     else => {}
   }
 
-  for player in names { _ = receive(player) }
+  for player in friends.connections { _ = receive(player) }
 }
 
 type Scribble = List<u8> where it.size <= 40
@@ -1227,8 +1205,8 @@ test "whatever follows `say` or `name`, the answer is about that, wherever the p
 ) with scenarios {
   with_server(() => {
     arrange(situation)
-    is_in_play = situation is :playing | :out_of_messages | :escaped
-    usual = if is_in_play { none } else { send("ann", "say hi") }
+    is_with_friend = situation is :playing | :out_of_messages | :escaped
+    usual = if is_with_friend { none } else { send("ann", "say hi") }
     before = send("ann", "look")
     drawn = scribbles.map(scribble => scribble.filter(byte => byte != '\n'))
     for typed in drawn + [[], [' ', '\t', '\r'], [0xe9]] {
@@ -1240,7 +1218,7 @@ test "whatever follows `say` or `name`, the answer is about that, wherever the p
       if is_utf8 and not typed.trim().is_empty() { continue }
       reason = if is_utf8 { "can't be empty" } else { "must be in UTF-8" }
       expect send_bytes("ann", "SAY ", typed) == (usual else "Not sent: a message {reason}.\n")
-      if is_in_play { expect receive("bob") == "" }
+      if is_with_friend { expect receive("bob") == "" }
     }
 
     expect send("ann", "look") == before

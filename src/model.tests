@@ -115,9 +115,6 @@ pub fn Model.trap(self, moves: Int) -> Text? {
   }
 }
 
-// What to type for a route's move number `turn`, from 0. The right player makes the odd ones.
-pub fn typed(route: Str, turn: Int) -> Text { as_seen_by(turn % 2, route[turn..turn + 1]) }
-
 // Turns the left player's moves into that player's, or back.
 pub fn as_seen_by(player: Int, route: Str) -> Text {
   if player == 0 { route } else { route.replace("e", "W").replace("w", "e").lower_ascii() }
