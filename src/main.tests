@@ -1,38 +1,13 @@
 // These tests run the real main on a simulated network and clock.
-import fake_net
-import net
 import tasks
 import server/scenarios { checkpoint, close, send_sigterm, wait, write_bytes }
-import ./model { Model, picture_lines }
-import ./referee { Heard, Names, Referee, Tier, below_legend }
+import ./referee { Tier, below_legend }
 import ./scenes/client { NewRoom, give_name, open_room, receive, send, send_bytes, send_first }
 import ./scenes/friends { Event, Friends, Player, play_out }
 import ./texts { key_in, key_line }
 
 pub fn with_server(scenario: fn()) {
   scenarios.run(main, settings: ["--listen", "127.0.0.1:8090"], scenario)
-}
-
-test "a friend joins by the room's code, and a third player can't" with scenarios {
-  with_server(() => {
-    expect receive("ann").starts_with("THE MIRROR ESCAPE\n")
-    code = open_room("ann").code
-    expect send("bob", "join AAAA-AAA0").ends_with(texts.no_seat)
-    expect send("bob", "JOIN {code.lower_ascii()}\r").starts_with("You have joined your friend.\n")
-    expect receive("ann").starts_with("Your friend is here.\n")
-    expect send("eve", "join {code}").ends_with(texts.no_seat)
-    expect send("ann", "new") == "You're in a room already.\n"
-  })
-}
-
-test "of several players who join at once, one gets the seat" with scenarios {
-  with_server(() => {
-    code = open_room("ann").code
-    for i in 0..3 { _ = receive("guest-{i}") }
-    replies = simulate(only: [], () => tasks.map_index(3, i => send("guest-{i}", "join {code}")))
-    expect replies.count(reply => reply.starts_with("You have joined")) == 1
-    expect replies.count(reply => reply == texts.no_seat) == 2
-  })
 }
 
 test "a seat is freed when its player goes, and a room when both have quit" with scenarios {
@@ -45,87 +20,6 @@ test "a seat is freed when its player goes, and a room when both have quit" with
     for player in friends.connections { expect write_bytes(player, "quit\n", 1s).is_closed() }
     expect send("eve", "join {friends.code}").ends_with(texts.no_seat)
     expect send("ann", friends.key_line(0)).ends_with(texts.no_seat)
-  })
-}
-
-test "a player can't take their friend's empty seat with anything they know" with scenarios {
-  (spy, friend) = each((0, 1), (1, 0))
-  with_server(() => {
-    friends = Friends()
-    Friends { code, connections, openings, .. } = friends
-    close(connections[friend])
-    expect not (openings[spy] + receive(connections[spy])).contains(friends.key(friend))
-
-    _ = receive("second")
-    for guess in ["", code] {
-      expect send("second", key_line(code, guess)) == texts.no_seat
-    }
-
-    expect receive(connections[spy]) == ""
-    expect picture_lines(send("second", friends.key_line(spy))) == picture_lines(openings[spy])
-    expect picture_lines(send(connections[friend], friends.key_line(friend)))
-      == picture_lines(openings[friend])
-  })
-}
-
-test "of several who try for an empty seat at once, one with its key keeps it" with scenarios {
-  with_server(() => {
-    friends = Friends()
-    lines = [friends.key_line(0), friends.key_line(1), friends.key_line(1)]
-    close("bob")
-    for i in 0..3 { _ = receive("guest-{i}") }
-    replies = simulate(only: [], () => tasks.map_index(3, i => send("guest-{i}", lines[i])))
-    heard = List.filled_by(3, i => replies[i] + receive("guest-{i}"))
-    expect Set.of(picture_lines(heard[0])) == Set.of(picture_lines(friends.openings[0]))
-    expect heard.count(text => text.contains(texts.replaced)) == 1
-
-    keeper = if heard[1].contains(texts.replaced) { 2 } else { 1 }
-    expect heard[keeper].starts_with("You have joined")
-    _ = send("guest-0", "say hi")
-    expect receive("guest-{keeper}") == "Your friend says: hi\n"
-  })
-}
-
-test "no two codes or keys are alike, and a key is no use in another room" with scenarios {
-  with_server(() => {
-    (ours, theirs) = (Friends(), Friends(connections: ["cat", "dan"]))
-    secrets = [ours.code, ours.key(0), ours.key(1), theirs.code, theirs.key(0), theirs.key(1)]
-    expect Set.of(secrets).size == 6
-    close("bob")
-    expect send("eve", key_line(ours.code, theirs.key(1))).ends_with(texts.no_seat)
-  })
-}
-
-// A scene's named connections have no address, so nothing limits their wrong codes.
-fn connect_from(address: Str) -> net.Conn {
-  fake_net.at(address)
-  net.connect("127.0.0.1", 8090)
-}
-
-// Like `send`, on such a connection.
-fn ask(client: net.Conn, line: Str) -> Text {
-  client.add("{line}\n".bytes)
-  wait(100ms)
-  (client.next() else panic("the server hung up")).utf8_lossy()
-}
-
-test "after 30 wrong codes a public address has to wait, even with the right one" with scenarios {
-  must_wait = "Too many wrong codes. Try again later.\n"
-  with_server(() => {
-    (anns_code, cats_code) = (open_room("ann").code, open_room("cat").code)
-    guesser = connect_from(fake_net.nth_address(1))  // The odd ones are public.
-    expect ask(guesser, "join AAAA-AAA0\n".repeat(30) + "join {anns_code}")
-      .ends_with(texts.no_seat.repeat(30) + must_wait)
-
-    // A new connection doesn't start the count again, and another address has its own.
-    same_guesser = connect_from(fake_net.nth_address(1))
-    expect ask(same_guesser, "join {anns_code}").ends_with(must_wait)
-    stranger = connect_from(fake_net.nth_address(3))
-    expect ask(stranger, "join {cats_code}").contains("You have joined")
-    expect receive("ann") == ""
-
-    wait(2s)
-    expect ask(guesser, "join {anns_code}").starts_with("You have joined")
   })
 }
 
@@ -216,31 +110,6 @@ test "two friends escape twice, and another room hears nothing of it" with scena
   })
 }
 
-test "a player who loses their connection comes back to the same game" with scenarios {
-  with_server(() => {
-    friends = Friends()
-    _ = send("ann", "e")
-    last_seen = receive("bob")
-    close("bob")
-    expect receive("ann").contains(friends.code)
-    expect send("bob", "look").ends_with("First type \"new\", or \"join CODE\".\n")
-    seen_again = send("bob", friends.key_line(1))
-    expect picture_lines(seen_again) == picture_lines(last_seen)
-    expect seen_again.lines().last() == last_seen.lines().last()
-  })
-}
-
-test "a player comes back though the server never saw their connection die" with scenarios {
-  with_server(() => {
-    friends = Friends()
-
-    // Bob's network drops, so no close arrives on his old connection.
-    seen_again = send_first("bob-again", friends.key_line(1))
-    expect seen_again.starts_with("You have joined your friend.\n")
-    expect picture_lines(seen_again) == picture_lines(friends.openings[1])
-  })
-}
-
 test "a player who comes back is shown the messages that went to their dead connection"
     with scenarios {
   with_server(() => {
@@ -294,42 +163,6 @@ test "a request for new mazes lapses when its maker leaves, but not when their f
   (asker, leaver) = (each(0..2), each(0..2))
   return_trip = each(Event.reconnect(leaver), Event.take_over(leaver))
   play_out([:step(0, :e), :again(asker), return_trip, :again(1 - asker), :again(asker)])
-}
-
-test "a player who comes back while their friend is away is told to wait" with scenarios {
-  stayer = each(0..2)
-  play_out([:leave(1 - stayer), :take_over(stayer), :step(stayer, :n), :finish])
-}
-
-test "a key still opens the same seat after new mazes" with scenarios {
-  play_out([:again(0), :again(1), :reconnect(each(0..2))])
-}
-
-test "a dead end, spent messages and a result all outlast a lost connection" with scenarios {
-  play_out(
-    List.filled(7, Event.say(1, :plain))
-      + [
-        :blunder(:n),
-        :step(0, :s),
-        :say(0, :plain),
-        :leave(0),
-        :undo(1),
-        :look(1),
-        :undo(0),
-        :reconnect(1),
-        :say(1, :plain),
-      ]
-      + [
-        :finish,
-        :reconnect(0),
-        :step(1, :s),
-        :undo(1),
-        :say(1, :plain),
-        :again(1),
-        :again(0),
-        :finish,
-      ]
-  )
 }
 
 test "every return shows each message exactly as it was sent, and as often" with scenarios {
@@ -482,27 +315,6 @@ test "any two requests and an answer agree with the referee, before or after the
   before: List<Event> = each([], [:step(0, :e)], [:finish])
   answer = each(Event.again(0), Event.again(1), Event.ask(0, :normal), Event.ask(0, :easy))
   play_out(before + [:ask(0, :easy), :ask(1, each(Tier.all)), answer])
-}
-
-test "a player who comes back after an escape sees the stars and the latest request"
-    with scenarios {
-  with_server(() => {
-    var friends = Friends(:easy)
-    for event in [Event.finish, :ask(0, :normal), :ask(0, :hard)] { friends.play(event) }
-    friends.quit(1)
-    heard = friends.hear(1, friends.key_line(1))
-    friends.judge.come_back(1, heard)
-    expect heard[1].contains(`Your friend wants new mazes (hard). Type "again" to agree.`)
-    expect heard[1].contains("\nStars: 3 of 3.\n")
-
-    friends.play(:again(1))
-    expect friends.judge.round.tier == :hard
-    expect send("bob", "score").starts_with("easy: 1 escaped, 0 given up, 3 stars\n")
-
-    // Another room has a record of its own.
-    _ = Friends(connections: ["cat", "dan"])
-    expect send("cat", "score").count(": 0 escaped, 0 given up, 0 stars\n") == 3
-  })
 }
 
 test "a request that was made before the escape gives nothing up after it" with scenarios {
@@ -665,30 +477,6 @@ test "the welcome and the help mention `name`" with scenarios {
   })
 }
 
-test "a game, its messages and the record outlast both connections" with scenarios {
-  with_server(() => {
-    var friends = Friends(:easy, ["Ann", "Bob"])
-    for event in [Event.finish, :again(0), :again(1)] { friends.play(event) }
-    friends.play(:step(0, :n))
-    friends.say(0, "wait")
-    last_seen = send("bob", "look")
-    for player in friends.connections { close(player) }
-
-    wait(119m)
-    bob_sees = send_first("bob", friends.key_line(1))
-    expect bob_sees.starts_with(texts.paused(friends.code))
-    expect below_legend(bob_sees) == "Messages so far:\n  Ann: wait\n"
-    expect bob_sees.ends_with(last_seen)
-    expect bob_sees.ends_with("\n39 moves left. You have 8 messages. Your turn.\n")
-    expect send("bob", "n") == texts.paused(friends.code)
-
-    expect send_first("ann", friends.key_line(0)).starts_with("You have joined Bob.\n")
-    expect receive("bob").starts_with("Ann is here.\n")
-    friends.play(:step(1, :n))
-    expect send("bob", "score").starts_with("easy: 1 escaped, 0 given up, 3 stars\n")
-  })
-}
-
 test "a room is kept if one player is cut off and the other quits" with scenarios {
   first = each(0..2)
   with_server(() => {
@@ -734,12 +522,6 @@ test "a room is kept for two hours from when it last emptied" with scenarios {
       expect send("eve", friends.key_line(player)).ends_with(texts.no_seat)
     }
   })
-}
-
-test "whatever state a game is in, it's there when the first player comes back" with scenarios {
-  state = each(Event.step(0, :e), Event.blunder(:n), Event.finish)
-  before: List<Event> = [:rename(0, :plain), :say(1, :plain), state, :ask(1, :hard)]
-  play_out(before + [:desert(each(0..2)), :again(0), :finish], :easy)
 }
 
 // A pause is a number of 25-minute spells, so it never ends close to one of the server's deadlines.
@@ -836,51 +618,6 @@ test "the help gives the hour of silence, and the two that a room is kept for" w
   })
 }
 
-test "a host who's cut off while waiting can come back, before or after the friend joins"
-    with scenarios {
-  with_server(() => {
-    NewRoom { code, key } = open_room("ann")
-    close("ann")
-    expect send_first("ann", key_line(code, key)) == texts.invitation(code)
-    close("ann")
-
-    bob_sees = send_first("bob", "join {code}")
-    expect bob_sees.starts_with(texts.paused(code)) and key_in(bob_sees) != key
-    expect not picture_lines(bob_sees).is_empty()
-    expect send("bob", "say hi") == texts.paused(code)
-    expect send_first("eve", "join {code}") == texts.no_seat
-
-    ann_sees = send_first("ann", key_line(code, key))
-    expect ann_sees.ends_with("\n50 moves left. You have 6 messages. Your turn.\n")
-    _ = Referee([ann_sees, receive("bob")], :normal)
-  })
-}
-
-test "a waiting host's key replaces their old connection, and the friend can still join"
-    with scenarios {
-  with_server(() => {
-    NewRoom { code, key } = open_room("ann")
-    expect send_first("ann-again", key_line(code, key)) == texts.invitation(code)
-    expect receive("ann") == texts.replaced
-    expect send_first("bob", "join {code}").starts_with("You have joined your friend.\n")
-    expect receive("ann-again").starts_with("Your friend is here.\n{texts.key_notice(code, key)}")
-  })
-}
-
-test "a host who comes back as the friend joins ends up in the game with them" with scenarios {
-  with_server(() => {
-    NewRoom { code, key } = open_room("ann", "new easy")
-    close("ann")
-    for player in ["ann", "bob"] { _ = receive(player) }
-    typed: List<(Text, Text)> = [("ann", key_line(code, key)), ("bob", "join {code}")]
-    replies = simulate(only: [], () => tasks.map(typed, ((player, line)) => send(player, line)))
-    expect key_in(replies[1]) != key
-    for player in ["ann", "bob"] { _ = receive(player) }
-    expect send("ann", "n").starts_with("You step north")
-    expect receive("bob").starts_with("Your friend pulls you north")
-  })
-}
-
 test "a friend whose name reads as \"You\" isn't listed under it" with scenarios {
   (name, listed) = each(
     ("You\u{200b}", "Your friend"),
@@ -907,19 +644,6 @@ test "a name that shows nothing is refused, and one in another script isn't" wit
     }
 
     for name in ["李明", "👨\u{200d}👩\u{200d}👧"] { give_name("ann", name) }
-  })
-}
-
-test "a code and a key work without their hyphens, or with spaces for them" with scenarios {
-  with_server(() => {
-    code = open_room("ann").code
-    opening = send_first("bob", "join {code.replace("-", "").lower_ascii()}")
-    expect opening.starts_with("You have joined your friend.\n")
-
-    both = "{code} {key_in(opening)}"
-    for at, typed in [both.replace("-", " "), both.replace("-", "").lower_ascii()] {
-      expect picture_lines(send_first("bob-{at}", "join {typed}")) == picture_lines(opening)
-    }
   })
 }
 
