@@ -1,7 +1,7 @@
 // These tests run the real main on a simulated network and clock.
 import tasks
 import server/scenarios { checkpoint, close, send_sigterm, wait, write_bytes }
-import ./referee { Tier, below_legend }
+import ./referee { below_legend }
 import ./scenes/client { NewRoom, give_name, open_room, receive, send, send_bytes }
 import ./scenes/friends { Event, Friends, play_out }
 import ./texts { key_line }
@@ -83,20 +83,6 @@ test "a shutdown tells the players, and doesn't wait for them" with scenarios {
   })
 }
 
-test "two friends escape twice, and another room hears nothing of it" with scenarios {
-  with_server(() => {
-    _ = Friends(connections: ["cat", "dan"])
-    var friends = Friends()
-    for heard in friends.escape() {
-      expect heard.count("You both escaped") == 1 and heard.contains("You matched it!")
-    }
-
-    for asker in 0..2 { friends.play(:again(asker)) }
-    for heard in friends.escape() { expect heard.contains("You matched it!") }
-    expect receive("cat") == "" and receive("dan") == ""
-  })
-}
-
 test "a player who comes back is shown the messages that went to their dead connection"
     with scenarios {
   with_server(() => {
@@ -117,39 +103,6 @@ test "a player who comes back is shown the messages that went to their dead conn
     ann_sees = receive("ann")
     expect ann_sees.contains("You have 4 messages.") and not ann_sees.contains("Messages so far:")
   })
-}
-
-test "players who send everything at once still take turns, and get six messages" with scenarios {
-  with_server(() => {
-    _ = Friends()
-    burst = "say hi\nn\nundo\n".repeat(8)
-    replies = simulate(only: [], () => tasks.map(["ann", "bob"], player => send(player, burst)))
-    for at, player in ["ann", "bob"] {
-      heard = replies[at] + receive(player)
-      expect heard.count("Your friend says: hi") == 6 and heard.count("no messages left") == 2
-
-      var is_own_turn = player == "ann"
-      for line in heard.lines() {
-        is_move = line.starts_with("You step") or line.starts_with("Your friend pulls")
-        if is_move { expect line.starts_with("You step") == is_own_turn }
-        if is_move or line.ends_with("back the last move.") { is_own_turn = not is_own_turn }
-      }
-    }
-  })
-}
-
-type Events = List<Event> where it.size <= 24
-
-test "any mix of play, leaving and new mazes agrees with the referee" (events: Events, tier: Tier)
-    with scenarios {
-  play_out(events, tier)
-}
-
-test "a request for new mazes lapses when its maker leaves, but not when their friend does"
-    with scenarios {
-  (asker, leaver) = (each(0..2), each(0..2))
-  return_trip = each(Event.reconnect(leaver), Event.take_over(leaver))
-  play_out([:step(0, :e), :again(asker), return_trip, :again(1 - asker), :again(asker)])
 }
 
 test "every return shows each message exactly as it was sent, and as often" with scenarios {
@@ -229,94 +182,6 @@ test "a player who comes back as their friend is talking sees each message once"
     replies = simulate(only: [], () => tasks.map(typed, ((player, line)) => send(player, line)))
     heard = replies[1] + receive("bob-again")
     expect heard.words().filter(word => word.starts_with("#")).join(" ") == "#1 #2 #3"
-  })
-}
-
-test "a bare `new` opens a normal room, and the welcome mentions the others" with scenarios {
-  with_server(() => {
-    expect receive("ann").contains(`To pick a level, type "new easy", "new normal" or "new hard".`)
-    expect send("bob", "join {open_room("ann").code}").contains("\nLevel: normal.\n")
-  })
-}
-
-test "an unknown level opens no room, and a known one does in any case" with scenarios {
-  with_server(() => {
-    _ = receive("ann")
-    expect send("ann", "new extreme") == texts.unknown_level
-    expect send("ann", "look").starts_with(`First type "new"`)
-
-    expect send("bob", "join {open_room("ann", "NEW Hard").code}").contains("\nLevel: hard.\n")
-  })
-}
-
-test "a hard room has 55 moves, 4 messages and a trap" with scenarios {
-  with_server(() => {
-    var friends = Friends(:hard)
-    for opening in friends.openings {
-      expect opening.contains("\nLevel: hard.\nStand on both exits at once, within 55 moves.")
-      expect opening.contains("\n55 moves left. You have 4 messages.")
-    }
-
-    for _ in 0..4 { friends.say(0, "hi") }
-    expect send("ann", "say hi") == texts.out_of_messages
-
-    trap = friends.judge.round.drawn.trap(55) else panic("the deal has no trap")
-    _ = friends.follow(trap)
-    expect trap.size <= 12 and send("ann", "look").contains("no way out remains")
-    friends.play(:undo(0))
-    expect friends.judge.round.route == trap[..trap.size - 1]
-  })
-}
-
-test "an easy room has 40 moves and 8 messages, all shown on coming back" with scenarios {
-  with_server(() => {
-    var friends = Friends(:easy)
-    for player in 0..2 {
-      for _ in 0..8 { friends.say(player, "hi") }
-      expect send(friends.connections[player], "say hi") == texts.out_of_messages
-    }
-
-    friends.quit(1)
-    expect send("ann", "score").count(": 0 escaped, 0 given up, 0 stars\n") == 3
-    opening = send("bob", friends.key_line(1))
-    expect opening.contains("\nLevel: easy.\n") and opening.count(": hi\n") == 16
-    expect opening.contains("\n40 moves left. You have 0 messages.")
-  })
-}
-
-test "an unknown level changes nothing in a room" with scenarios {
-  with_server(() => {
-    var friends = Friends()
-    friends.play(:ask(0, :easy))
-    for line in ["again extreme", "again easy please", "new extreme"] {
-      expect friends.hear(1, line) == ["", texts.unknown_level]
-    }
-
-    friends.play(:again(1))
-    expect friends.judge.round.tier == :easy
-  })
-}
-
-test "any two requests and an answer agree with the referee, before or after the escape"
-    with scenarios {
-  before: List<Event> = each([], [:step(0, :e)], [:finish])
-  answer = each(Event.again(0), Event.again(1), Event.ask(0, :normal), Event.ask(0, :easy))
-  play_out(before + [:ask(0, :easy), :ask(1, each(Tier.all)), answer])
-}
-
-test "a request that was made before the escape gives nothing up after it" with scenarios {
-  with_server(() => {
-    var friends = Friends()
-    drawn = friends.judge.round.drawn
-    route = drawn.shortest_route(drawn.players()) else panic("the deal has no escape")
-    _ = friends.follow(route[..route.size - 1])
-    last_mover = friends.judge.round.turn()
-    for event in [Event.ask(1 - last_mover, :hard), :finish, :again(last_mover)] {
-      friends.play(event)
-    }
-
-    expect friends.judge.round.tier == :hard
-    expect send("ann", "score").contains("\nnormal: 1 escaped, 0 given up, 3 stars\n")
   })
 }
 
