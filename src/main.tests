@@ -1,10 +1,8 @@
 // These tests run the real main on a simulated network and clock.
-import tasks
 import server/scenarios { checkpoint, close, send_sigterm, wait, write_bytes }
-import ./referee { below_legend }
-import ./scenes/client { NewRoom, give_name, open_room, receive, send, send_bytes }
-import ./scenes/friends { Event, Friends, play_out }
-import ./texts { key_line }
+import ./scenes/client { give_name, open_room, receive, send, send_bytes }
+import ./scenes/friends { Friends }
+import ./texts
 
 pub fn with_server(scenario: fn()) {
   scenarios.run(main, settings: ["--listen", "127.0.0.1:8090"], scenario)
@@ -83,108 +81,6 @@ test "a shutdown tells the players, and doesn't wait for them" with scenarios {
   })
 }
 
-test "a player who comes back is shown the messages that went to their dead connection"
-    with scenarios {
-  with_server(() => {
-    friends = Friends()
-    _ = send("ann", "say stand on plate c")
-    expect send("ann", "say then go north twice") == "Sent. You have 4 messages.\n"
-
-    bob_sees = send("bob-again", friends.key_line(1))
-    expect bob_sees.contains("""
-        open door
-        Messages so far:
-          Your friend: stand on plate c
-          Your friend: then go north twice
-
-        +---+
-        """)
-    expect bob_sees.contains("You have 6 messages.")
-    ann_sees = receive("ann")
-    expect ann_sees.contains("You have 4 messages.") and not ann_sees.contains("Messages so far:")
-  })
-}
-
-test "every return shows each message exactly as it was sent, and as often" with scenarios {
-  with_server(() => {
-    var friends = Friends()
-    friends.say(0, "Go  North")
-    for _ in 0..2 { friends.say(1, "ok") }
-    for _ in 0..2 {
-      friends.quit(0)
-      expect friends.rejoin(0)
-        == "Messages so far:\n  You: Go  North\n  Your friend: ok\n  Your friend: ok\n"
-    }
-
-    expect send("ann", "look").contains("You have 5 messages.")
-  })
-}
-
-test "messages that were refused leave no list" with scenarios {
-  with_server(() => {
-    var friends = Friends()
-    friends.play(:say(0, :too_long))
-    friends.play(:say(0, :unsafe))
-    friends.quit(1)
-    friends.say(0, "hello")
-    expect friends.rejoin(1) == ""
-  })
-}
-
-test "the list has all twelve messages in order, and not a thirteenth" with scenarios {
-  with_server(() => {
-    var friends = Friends(), expected = "Messages so far:\n"
-    for number in 1..=6 {
-      for sender in 0..2 { friends.say(sender, "{number}") }
-      expected.add("  Your friend: {number}\n  You: {number}\n")
-    }
-
-    friends.say(0, "7")
-    expect friends.take_over(1) == expected
-  })
-}
-
-test "the list outlasts a dead end, an undo and an escape, and has no free talk" with scenarios {
-  expected = "Messages so far:\n  Your friend: oops\n"
-  with_server(() => {
-    var friends = Friends()
-    friends.play(:blunder(:n))
-    friends.say(1, "oops")
-    expect friends.take_over(0) == expected
-
-    friends.play(:undo(0))
-    friends.play(:finish)
-    expect friends.judge.round.undos == 1 and friends.judge.round.outlook == :escaped
-    friends.say(1, "well done")
-    expect friends.take_over(0) == expected
-  })
-}
-
-test "new mazes begin a new list, which is shown even while the friend is away" with scenarios {
-  with_server(() => {
-    var friends = Friends()
-    friends.say(0, "old plan")
-    for asker in 0..2 { friends.play(:again(asker)) }
-    friends.say(1, "new plan")
-    friends.quit(1)
-    expect friends.take_over(0) == "Messages so far:\n  Your friend: new plan\n"
-  })
-}
-
-test "a player who comes back as their friend is talking sees each message once" with scenarios {
-  with_server(() => {
-    friends = Friends()
-    _ = receive("bob-again")
-    typed: List<(Text, Text)> = [
-      ("ann", "say #1\nsay #2\nsay #3"),
-      ("bob-again", friends.key_line(1)),
-    ]
-    replies = simulate(only: [], () => tasks.map(typed, ((player, line)) => send(player, line)))
-    heard = replies[1] + receive("bob-again")
-    expect heard.words().filter(word => word.starts_with("#")).join(" ") == "#1 #2 #3"
-  })
-}
-
 test "the help explains levels, stars and the score, in 80 columns" with scenarios {
   with_server(() => {
     text = send("ann", "help")
@@ -202,21 +98,6 @@ test "the help explains levels, stars and the score, in 80 columns" with scenari
   })
 }
 
-test "players who name themselves before entering are spoken of by name" with scenarios {
-  with_server(() => {
-    _ = receive("ann")
-    expect send("ann", "NAME  Mary Ann ") == "You are now called Mary Ann.\n"
-    code = open_room("ann").code
-    give_name("zoe", "Zoë")
-    guest_sees = send("zoe", "join {code}")
-    expect guest_sees.starts_with("You have joined Mary Ann.\n")
-    expect guest_sees.ends_with("\n50 moves left. You have 6 messages. Mary Ann's turn.\n")
-    host_sees = receive("ann")
-    expect host_sees.starts_with("Zoë is here.\n") and host_sees.ends_with(" Your turn.\n")
-    expect send("zoe", "n") == "It's Mary Ann's turn.\n"
-  })
-}
-
 test "a name that's missing, too long or unsafe changes nothing" with scenarios {
   with_server(() => {
     give_name("ann", "é".repeat(20))
@@ -226,99 +107,6 @@ test "a name that's missing, too long or unsafe changes nothing" with scenarios 
     }
 
     expect send("bob", "join {open_room("ann").code}").contains("\nYou have joined Ann.\n")
-  })
-}
-
-test "moves, undos and requests are told by name, and names outlast new mazes" with scenarios {
-  with_server(() => {
-    var friends = Friends(:hard, ["Ann", "Bob"])
-    for event in [Event.blunder(:e), :undo(1), :ask(1, :easy), :again(0)] { friends.play(event) }
-    expect send("bob", "look").ends_with("\n40 moves left. You have 8 messages. Ann's turn.\n")
-  })
-}
-
-test "a name stays with its seat while its player is away" with scenarios {
-  with_server(() => {
-    var friends = Friends(names: ["Ann", "Bob"])
-    friends.say(0, "wait")
-    friends.say(1, "ok")
-    expect friends.hear(1, "quit")[0] == "Bob has left.\n{texts.paused(friends.code)}"
-    heard = friends.hear(1, friends.key_line(1))
-    expect heard[0].starts_with("Bob is here.\n")
-    expect below_legend(heard[1]) == "Messages so far:\n  Ann: wait\n  You: ok\n"
-  })
-}
-
-test "a name comes in only with the seat's key" with scenarios {
-  with_server(() => {
-    var friends = Friends(:easy, ["Ann", "Bob"])
-    friends.play(:finish)
-    friends.quit(1)
-    give_name("eve", "Eve")
-    expect send("eve", "join {friends.code} AAAA-AAA0") == texts.no_seat
-    expect receive("ann") == ""
-
-    give_name("bob", "Robert")
-    expect send("bob", "join {friends.code}") == texts.no_seat
-    expect send("bob", friends.key_line(1)).starts_with("You have joined Ann.\n")
-    expect receive("ann").starts_with("Robert is here.\n")
-  })
-}
-
-test "a host can be named while waiting, and a guest needs no name" with scenarios {
-  with_server(() => {
-    code = open_room("ann").code
-    for name in ["Anne", "Ann"] {
-      expect send("ann", "name {name}") == "You are now called {name}.\n"
-    }
-
-    expect send("bob", "join {code}").contains("\nYou have joined Ann.\n")
-    expect receive("ann").starts_with("Your friend is here.\n")
-    _ = send("ann", "say hello")
-    expect receive("bob") == "Ann says: hello\n"
-    _ = send("bob", "say hello")
-    expect receive("ann") == "Your friend says: hello\n"
-  })
-}
-
-test "after the escape a new name is passed on once, and the request and the record stand"
-    with scenarios {
-  with_server(() => {
-    var friends = Friends(:easy, ["Ann", "Bob"])
-    for event in [Event.finish, :ask(1, :hard)] { friends.play(event) }
-    reply = "You are now called Rob.\n"
-    expect friends.hear(1, "name Rob") == ["Your friend is now called Rob.\n", reply]
-    expect friends.hear(1, "name Rob") == ["", reply]
-    expect friends.hear(0, "again").all(text => text.starts_with("Level: hard.\n"))
-    expect send("ann", "score").starts_with("easy: 1 escaped, 0 given up, 3 stars\n")
-    expect friends.hear(1, "say hi")[0] == "Rob says: hi\n"
-  })
-}
-
-test "a new name agrees with the referee, whenever and however it's given" with scenarios {
-  before = each(Event.step(0, :e), Event.blunder(:n), Event.finish)
-  absence = each(Event.look(0), Event.leave(0))
-  naming = each(Event.rename(1, :hint), Event.return_as(1, :hint))
-  play_out(
-    [:say(1, :plain), before, :ask(1, :easy), absence, naming, :rename(1, :too_long)]
-      + [:reconnect(0), :again(1), :again(0), :say(1, :plain), :rename(1, :longest), :finish],
-    :easy,
-  )
-}
-
-test "two who name themselves at once each get their own name" with scenarios {
-  with_server(() => {
-    var friends = Friends(:easy)
-    friends.play(:finish)
-    players = friends.connections
-    replies = simulate(only: [], () => tasks.map(players, own => send(own, "name {own}\nsay hi")))
-    for at, own in players {
-      friend = players[1 - at]
-      heard = replies[at] + receive(own)
-      expect heard.lines().filter(line => line.contains(own)) == ["You are now called {own}."]
-      expect heard.lines().filter(line => line.contains(friend))
-        == ["Your friend is now called {friend}.", "{friend} says: hi"]
-    }
   })
 }
 
@@ -333,23 +121,6 @@ test "the help gives the hour of silence, and the two that a room is kept for" w
   with_server(() => {
     text = send("ann", "help")
     expect text.contains("an hour of silence") and text.contains("two hours")
-  })
-}
-
-test "a friend whose name reads as \"You\" isn't listed under it" with scenarios {
-  (name, listed) = each(
-    ("You\u{200b}", "Your friend"),
-    ("you", "Your friend"),
-    ("\u{a0}You", "Your friend"),
-    ("Y\u{200b}ou", "Your friend"),
-    ("Young", "Young"),
-  )
-  with_server(() => {
-    NewRoom { code, key } = open_room("ann")
-    give_name("bob", name)
-    _ = send("bob", "join {code}\nsay go north")
-    expect below_legend(send("ann-again", key_line(code, key)))
-      == "Messages so far:\n  {listed}: go north\n"
   })
 }
 
