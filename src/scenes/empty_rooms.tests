@@ -2,6 +2,7 @@
 import tasks
 import server/scenarios { close, wait, write_bytes }
 import ../main { with_server }
+import ../model { picture_lines }
 import ../texts { key_in, key_line }
 import ./client { NewRoom, open_room, receive, send, send_first }
 import ./friends { Friends, Player }
@@ -105,6 +106,24 @@ test "a room is kept if one player is cut off and the other quits" with scenario
     expect send_first("eve", "join {friends.code}") == texts.no_seat
     expect send_first("first", friends.key_line(first)).starts_with(texts.paused(friends.code))
     expect send_first("second", friends.key_line(1 - first)).starts_with("You have joined")
+  })
+}
+
+test "a game is kept for a host who was cut off before it began, until they quit too"
+    with scenarios {
+  with_server(() => {
+    NewRoom { code, key } = open_room("ann")
+    close("ann")
+    bobs_key = key_in(send("bob", "join {code}"))
+    expect send("bob", "quit") == "Goodbye.\n"
+    expect send_first("eve", "join {code}") == texts.no_seat
+
+    ann_sees = send_first("ann", key_line(code, key))
+    expect ann_sees.starts_with(texts.paused(code)) and picture_lines(ann_sees).size == 11
+    expect ann_sees.ends_with("\n50 moves left. You have 6 messages. Your turn.\n")
+
+    expect send("ann", "quit") == "Goodbye.\n"
+    for tried in [key, bobs_key] { expect send("eve", key_line(code, tried)) == texts.no_seat }
   })
 }
 

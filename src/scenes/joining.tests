@@ -6,7 +6,7 @@ import server/scenarios { close, wait }
 import ../main { with_server }
 import ../model { picture_lines }
 import ../texts { key_in, key_line }
-import ./client { open_room, receive, send, send_first }
+import ./client { NewRoom, open_room, receive, send, send_first }
 import ./friends { Friends, play_out }
 
 // A scene's named connections have no address, so nothing limits their wrong codes.
@@ -41,6 +41,16 @@ test "of several players who join at once, one gets the seat" with scenarios {
     replies = simulate(only: [], () => tasks.map_index(3, i => send("guest-{i}", "join {code}")))
     expect replies.count(reply => reply.starts_with("You have joined")) == 1
     expect replies.count(reply => reply == texts.no_seat) == 2
+  })
+}
+
+test "a waiting host can't ask for new mazes, or join on the same connection" with scenarios {
+  with_server(() => {
+    NewRoom { code, key } = open_room("ann")
+    expect send("ann", "again hard") == texts.invitation(code)
+    expect send("ann", key_line(code, key)) == "You're in a room already.\n"
+    opening = send("bob", "join {code}")
+    expect opening.contains("\nLevel: normal.\n") and not opening.contains("wants new mazes")
   })
 }
 

@@ -1,10 +1,10 @@
 // Giving a name, and when the friend sees it.
 import tasks
-import server/scenarios
+import server/scenarios { close }
 import ../main { with_server }
 import ../referee { below_legend }
 import ../texts
-import ./client { give_name, open_room, receive, send }
+import ./client { give_name, open_room, receive, send, send_first }
 import ./friends { Event, Friends, play_out }
 
 test "players who name themselves before entering are spoken of by name" with scenarios {
@@ -71,6 +71,22 @@ test "a name comes in only with the seat's key" with scenarios {
     expect send("bob", "join {friends.code}") == texts.no_seat
     expect send("bob", friends.key_line(1)).starts_with("You have joined Ann.\n")
     expect receive("ann").starts_with("Robert is here.\n")
+  })
+}
+
+test "a name stays held back while the room is empty, and is shown with new mazes" with scenarios {
+  with_server(() => {
+    var friends = Friends()
+    expect friends.hear(1, "name Bob") == ["", "You are now called Bob.\n{texts.held_notice}"]
+    for player in friends.connections { close(player) }
+    expect not send("ann", friends.key_line(0)).contains("Bob")
+    expect send_first("bob", friends.key_line(1))
+      .starts_with("You have joined your friend.\n{texts.held_notice}")
+    expect receive("ann").starts_with("Your friend is here.\n")
+
+    friends.play(:again(0))
+    expect friends.hear(1, "again")[0]
+      .starts_with("Your friend is now called Bob.\nLevel: normal.\n")
   })
 }
 

@@ -2,7 +2,7 @@
 import server/scenarios { close }
 import ../main { with_server }
 import ../texts
-import ./client { give_name, open_room, receive, send, send_bytes }
+import ./client { give_name, open_room, receive, send, send_bytes, send_first }
 import ./friends { Friends }
 
 type Situation = outside | waiting | playing | paused | out_of_messages | escaped
@@ -41,6 +41,16 @@ test "a slip doesn't end the connection, in a room or outside one" with scenario
   })
 }
 
+test "a known word isn't a command with too little, too much or Latin-1 after it" with scenarios {
+  refusal = "That isn't a command. Try \"help\".\n"
+  with_server(() => {
+    expect send_first("ann", "join") == refusal
+    expect send("ann", "look around") == refusal
+    expect send_bytes("ann", "new ", [0xe9]) == refusal
+    expect send("ann", "join -") == texts.no_seat
+  })
+}
+
 test "a name that's missing, too long or unsafe changes nothing" with scenarios {
   with_server(() => {
     give_name("ann", "é".repeat(20))
@@ -74,6 +84,31 @@ test "an accent that comes as a separate mark doesn't count as a character" with
 
     name = "Nguye\u{302}\u{303}n Thi\u{323} Hu\u{31b}o\u{31b}ng"
     expect send("bob", "name {name}").starts_with("You are now called {name}.\n")
+  })
+}
+
+test "a message that has few enough characters can still be too long a line" with scenarios {
+  syllable = "\u{1112}\u{1161}\u{11ab}"  // one character in nine bytes
+  with_server(() => {
+    friends = Friends()
+    expect friends.hear(0, "say {syllable.repeat(114)}") == [texts.line_too_long, ""]
+    expect friends.hear(0, "say {syllable.repeat(113)}")
+      == ["Sent. You have 5 messages.\n", "Your friend says: {syllable.repeat(113)}\n"]
+  })
+}
+
+test "a message's length is judged first, then its characters, and then the allowance"
+    with scenarios {
+  with_server(() => {
+    var friends = Friends()
+    for _ in 0..6 { friends.say(0, "hi") }
+    for end in ["", "\u{7}"] {
+      expect friends.hear(0, "say {"x".repeat(121)}{end}") == [texts.message_too_long, ""]
+    }
+
+    expect friends.hear(0, "say x\u{7}")
+      == ["Not sent: a message can't have control characters.\n", ""]
+    expect friends.hear(0, "say hi") == [texts.out_of_messages, ""]
   })
 }
 
