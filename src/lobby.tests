@@ -1,5 +1,45 @@
 import ./texts { key_in }
 
+fn Member.read_key(self) -> Text { key_in(@take_outbox().text) }
+
+// Returns the host and the guest of a new game.
+fn seat_two() -> (Member, Member) {
+  host = open_room(:normal)
+  guest = join(host.pass.code, none) else panic("no seat")
+  _ = [host.take_outbox(), guest.take_outbox()]
+  (host, guest)
+}
+
+// Returns the code and the guest's key of a room whose players are then cut off.
+fn deserted_room() -> (Text, Text) {
+  host = open_room(:normal)
+  guest = join(host.pass.code, none) else panic("no seat")
+  (host.pass.code, guest.read_key())
+}
+
+fn lobby_keeping(max_empty_rooms: Int) -> SharedState<Lobby> {
+  shared_state.new(Lobby { max_empty_rooms }, Lobby.visit_tables)
+}
+
+// Each deal begins by drawing its seed.
+fn deals_begun() -> Int {
+  Random.below.calls.count(call => call.args.n == Int.max_value())
+}
+
+// Agrees to the friend's request, and runs `meanwhile` once the deal has begun and before its mazes
+// arrive. `tasks.all` starts its last function first, and that runs until it waits for the deal.
+fn Member.agree(self, meanwhile: fn()) {
+  _ = @take_outbox()
+  earlier = deals_begun()
+  tasks.all(
+    () => {
+      expect deals_begun() == earlier + 1 and not @has_output()
+      meanwhile()
+    },
+    () => @act(:again(none)),
+  )
+}
+
 // A room draws its deal's seed, and then its code.
 test "a new room never replaces one that has the same code" with Shared = new() {
   for _ in 0..1 + code_size { Random.below.answer_next(0) }
@@ -16,8 +56,6 @@ test "the two keys are drawn separately, and again if they're the same" {
 
   expect random_keys() == Both { left: "BBBB-BBBB", right: "CCCC-CCCC" }
 }
-
-fn Member.read_key(self) -> Text { key_in(@take_outbox().text) }
 
 test "a member who has lost their seat can't act, read or leave for its new holder"
     with Shared = new() {
@@ -53,26 +91,15 @@ test "a cleanup that runs twice tells the friend once" with Shared = new() {
   expect host.take_outbox().text.count("Your friend has left.") == 1
 }
 
-// Returns the host and the guest of a new game.
-fn seat_two() -> (Member, Member) {
-  host = open_room(:normal)
-  guest = join(host.pass.code, none) else panic("no seat")
-  _ = [host.take_outbox(), guest.take_outbox()]
-  (host, guest)
-}
-
 test "other rooms play on while mazes are dealt" with Shared = new() {
   (host, guest) = seat_two()
   (bystander, _friend) = seat_two()
   host.act(:again(:hard))
   _ = host.take_outbox()
-  tasks.all(
-    () => guest.act(:again(none)),
-    () => {
-      bystander.act(:look)
-      expect bystander.has_output() and not host.has_output()
-    },
-  )
+  guest.agree(meanwhile: () => {
+    bystander.act(:look)
+    expect bystander.has_output() and not host.has_output()
+  })
 
   expect host.take_outbox().text.starts_with("Level: hard.")
 }
@@ -81,7 +108,7 @@ test "if a request lapses while its mazes are dealt, the agreement is only a req
     with Shared = new() {
   (host, guest) = seat_two()
   host.act(:again(:hard))
-  tasks.all(() => guest.act(:again(none)), () => host.act(:step(:north)))
+  guest.agree(meanwhile: () => host.act(:step(:north)))
   heard = host.take_outbox().text
   expect heard.ends_with("Your friend wants new mazes (normal). Type \"again\" to agree.\n")
   expect not heard.contains("Level:")
@@ -90,16 +117,20 @@ test "if a request lapses while its mazes are dealt, the agreement is only a req
 test "if a request changes while its mazes are dealt, they're dealt again" with Shared = new() {
   (host, guest) = seat_two()
   host.act(:again(:hard))
-  tasks.all(
-    () => guest.act(:again(none)),
-    () => {
-      host.act(:step(:north))
-      host.act(:again(:easy))
-    },
-  )
+  earlier = deals_begun()
+  guest.agree(meanwhile: () => {
+    host.act(:step(:north))
+    host.act(:again(:easy))
+  })
 
-  heard = guest.take_outbox().text
-  expect heard.count("Level:") == 1 and heard.contains("Level: easy.")
+  expect deals_begun() == earlier + 2
+  for heard in [host.take_outbox().text, guest.take_outbox().text] {
+    expect heard.count("You gave up.") == 1
+    expect heard.count("Level:") == 1 and heard.contains("Level: easy.")
+  }
+
+  host.act(:score)
+  expect host.take_outbox().text.contains("\nnormal: 0 escaped, 1 given up, 0 stars\n")
 }
 
 test "two who agree at once to each other's requests get one new game" with Shared = new() {
@@ -119,8 +150,8 @@ test "two who agree at once to each other's requests get one new game" with Shar
 test "a name that's given while mazes are dealt is shown with them" with Shared = new() {
   (host, guest) = seat_two()
   host.act(:again(:easy))
-  tasks.all(() => guest.act(:again(none)), () => host.act(:name("Ann")))
-  expect guest.take_outbox().text.contains("\nYour friend is now called Ann.\nLevel: easy.\n")
+  guest.agree(meanwhile: () => host.act(:name("Ann")))
+  expect guest.take_outbox().text.starts_with("Your friend is now called Ann.\nLevel: easy.\n")
 }
 
 test "a `quit` from a connection that has lost its seat doesn't end the room" with Shared = new() {
@@ -131,17 +162,6 @@ test "a `quit` from a connection that has lost its seat doesn't end the room" wi
   stale.quit()
   host.quit()
   expect join(host.pass.code, key) is not none
-}
-
-fn lobby_keeping(max_empty_rooms: Int) -> SharedState<Lobby> {
-  shared_state.new(Lobby { max_empty_rooms }, Lobby.visit_tables)
-}
-
-// Returns the code and the guest's key of a room whose players are then cut off.
-fn deserted_room() -> (Text, Text) {
-  host = open_room(:normal)
-  guest = join(host.pass.code, none) else panic("no seat")
-  (host.pass.code, guest.read_key())
 }
 
 // A visit to a room that's still kept ends with being cut off again. A wrong key isn't a visit.
