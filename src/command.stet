@@ -1,5 +1,5 @@
 // What a player can type.
-import ./code { code_size, with_hyphen }
+import ./code { read_code_and_key }
 import ./level { Level }
 import ./maze { Direction }
 import ./name { Name }
@@ -37,9 +37,8 @@ pub fn parse(line: [u8]) -> Command? {
 }
 
 fn parse_join(typed: Str) -> Command {
-  chars = typed.upper_ascii().char_list().filter(char => char != '-' and not char.is_space())
-  key: Text? = if chars.size > code_size { with_hyphen(chars[code_size..]) } else { none }
-  :join(with_hyphen(chars.first_items(code_size)), key)
+  (code, key) = read_code_and_key(typed)
+  :join(code, key)
 }
 
 // Returns none if it isn't UTF-8.

@@ -3,7 +3,7 @@ import cores
 import shared_state { KeyQueue, SharedState, Table, Tx, Visitor }
 import tasks
 import server/slots
-import ./code { code_size, with_hyphen }
+import ./code { random_code }
 import ./command { Action }
 import ./deal { Deal }
 import ./level { Level }
@@ -11,8 +11,6 @@ import ./name { Name }
 import ./room { Outbox, Room }
 import ./seat { Both, Seat }
 
-// A code or a key is read out or retyped, so it's short, and has no 0, O, 1 or I to mix up.
-const code_letters = "ABCDEFGHJKLMNPQRSTUVWXYZ23456789"
 const room_changed = tasks.Notify.new()
 
 const empty_room_lifetime = 2h
@@ -59,10 +57,6 @@ fn Lobby.issue_pass(edit self, code: Str, given: Seat) -> Pass {
 
 fn Lobby.honors(self, pass: Pass) -> Bool {
   @rooms.get(pass.code) is some(booking) and booking.holders.at(pass.seat) == :pass(pass.number)
-}
-
-fn random_code() -> Text {
-  with_hyphen(List.filled_by(code_size, _ => Char(code_letters[Random.below(code_letters.size)])))
 }
 
 fn random_keys() -> Both<Text> {

@@ -1,3 +1,4 @@
+import ./code { code_size }
 import ./texts { key_in }
 
 fn Member.read_key(self) -> Text { key_in(@take_outbox().text) }
