@@ -75,7 +75,8 @@ fn random_deal(level: Level) -> Frozen<Deal> {
 }
 
 // Anyone can ask for any number of rooms. So they wait in a line for each level, and an agreed
-// deal, which doesn't, has only a few to share the cores with.
+// deal, which doesn't, has only a few to share the cores with. Each line deals a room on every core
+// at once, unlike the listener's own queue, which `talk.options` turns off for that reason.
 fn first_deal(level: Level) -> Frozen<Deal> {
   tasks.uncanceled(
     forever,

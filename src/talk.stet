@@ -76,7 +76,8 @@ pub const options: listener.Options = listener.Options {
   shutdown_timeout: 4s,
   files_per_connection: 0,
   memory_per_connection: 160 << 10,  // a full outbox, one that's being sent, and a game
-  // Queued, new rooms would be dealt one at a time, however many cores there are.
+  // The listener's queue would deal new rooms one at a time, however many cores there are. So it's
+  // off, and they wait in `lobby.first_deal` instead, whose lines use every core.
   limits: tasks.Limits { cpu: :per_slice(10s), memory: 2 << 20, queues_new_callers: false },
 }
 
