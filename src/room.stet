@@ -6,13 +6,12 @@ import ./deal { Deal }
 import ./game { Game, Message }
 import ./level { Level }
 import ./maze { Direction }
-import ./name { Name, is_safe_to_show, length_of }
+import ./message { flaw_in }
+import ./name { Name }
 import ./record { Record, Tally }
 import ./seat { Both, Seat }
 import ./story
 
-// A limit on the number of messages means little without one on their length.
-pub const max_message_chars = 120
 const max_outbox_size = 64 << 10  // A player who falls further behind than this is disconnected.
 
 const held_name_notice = "Your friend will see your new name once this game is over."
@@ -463,15 +462,8 @@ fn Room.say(edit self, sender: Seat, typed: Text?) {
     reader == sender or Game.spend_message(sender: sender) returned _
   }
 
-  message = typed else return @tell(sender, "Not sent: a message must be in UTF-8.")
-  if message.is_empty() { return @tell(sender, "Not sent: a message can't be empty.") }
-  if length_of(message) > max_message_chars {
-    return @tell(sender, "Not sent: a message can have at most {max_message_chars} characters.")
-  }
-
-  if not is_safe_to_show(message) {
-    return @tell(sender, "Not sent: a message can't have control characters.")
-  }
+  message = typed else return @tell(sender, story.not_sent(:not_utf8))
+  if flaw_in(message) is some(flaw) { return @tell(sender, story.not_sent(flaw)) }
 
   @current_game().spend_message(sender, message)
   @tell(sender.other(), "{story.subject(@known_as.at(sender))} says: {message}")

@@ -2,6 +2,7 @@
 import ./game { Game, Message, Refusal }
 import ./level { Level }
 import ./maze { Direction }
+import ./message { Flaw, max_message_chars }
 import ./mirror { seen_from }
 import ./name { Name }
 import ./record { Record, Tally }
@@ -189,5 +190,14 @@ pub fn refusal(reason: Refusal, friend: Name?) -> Text {
     :game_over => "You have already escaped."
     :nothing_to_undo => "Only a move that made escape impossible can be undone."
     :out_of_messages => "You have no messages left."
+  }
+}
+
+pub fn not_sent(flaw: Flaw) -> Text {
+  match flaw {
+    :not_utf8 => "Not sent: a message must be in UTF-8."
+    :empty => "Not sent: a message can't be empty."
+    :too_long => "Not sent: a message can have at most {max_message_chars} characters."
+    :unsafe => "Not sent: a message can't have control characters."
   }
 }

@@ -1,4 +1,4 @@
-import ./name { is_safe_to_show }
+import ./characters { is_safe_to_show }
 
 // Anything may stand between the letters that a reader goes by, or be missing there.
 type Filler = Char where it.lower_ascii() is not 'a'..='z' | ':'

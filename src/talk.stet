@@ -7,8 +7,8 @@ import ./command
 import ./game { max_extra_moves, max_undos }
 import ./level { Level }
 import ./lobby { Member }
+import ./message { max_message_chars }
 import ./name { Name, max_name_chars }
-import ./room { max_message_chars }
 import ./story
 import ./view { legend }
 
