@@ -4,35 +4,39 @@ import ./level { Level }
 import ./maze { Direction }
 import ./name { Name }
 
-pub type Command =
-  | new(Level)
-  | join(code: Text, key: Text?)
-  | help
-  | quit
-  | act(Action)
-  | unknown_level
-  | invalid_name
-  | non_utf8_name
+// Only a command's answer depends on whether the player is in a room.
+pub type Line = command(Command) | blank | help | mistake(Mistake)
+
+pub type Mistake = not_a_command | unknown_level | invalid_name | non_utf8_name
+
+pub type Command = new(Level) | join(code: Text, key: Text?) | quit | act(Action)
 
 // The commands that a room carries out. Only `name` works outside one too. A message is none if it
 // isn't UTF-8, and is the room's to refuse, since the answer depends on whether any can be sent.
 pub type Action = step(Direction) | undo | look | score | say(Text?) | again(Level?) | name(Name)
 
-// Returns none if the line isn't a command. Case and the spaces around words don't matter.
-pub fn parse(line: [u8]) -> Command? {
-  // These two are commands whatever follows them.
+// Case and the spaces around words don't matter.
+pub fn classify(line: [u8]) -> Line {
+  typed = line.trim()
+  if typed.is_empty() { return :blank }
+  if typed.equals_no_case_ascii("help") { return :help }
+  :command(parse(typed) catch mistake { return :mistake(mistake) })
+}
+
+pub fn parse(line: [u8]) -> Command {
+  // These two are recognized whatever follows them.
   (first, others) = line.trim().cut(' ')
-  if first.equals_no_case_ascii("name") { return parse_name(parse_text(others)) }
+  if first.equals_no_case_ascii("name") { return :act(:name(parse_name(others))) }
   if first.equals_no_case_ascii("say") { return :act(:say(parse_text(others))) }
 
-  (word, rest) = (try line.utf8()).trim().cut(' ')
+  (word, rest) = (line.utf8() else fail Mistake.not_a_command).trim().cut(' ')
   verb = word.lower_ascii()
-  argument = rest else return parse_word(verb)
+  argument = rest else return (parse_word(verb) else fail Mistake.not_a_command)
   match verb {
-    "new" => :new(parse_level(argument) else return :unknown_level)
-    "again" => :act(:again(parse_level(argument) else return :unknown_level))
+    "new" => :new(parse_level(argument))
+    "again" => :act(:again(parse_level(argument)))
     "join" => parse_join(argument)
-    else => none
+    else => fail Mistake.not_a_command
   }
 }
 
@@ -44,16 +48,17 @@ fn parse_join(typed: Str) -> Command {
 // Returns none if it isn't UTF-8.
 fn parse_text(typed: [u8]?) -> Text? { (typed else return "").trim().utf8() }
 
-fn parse_name(typed: Text?) -> Command {
-  text = typed else return :non_utf8_name
-  :act(:name(Name.of(text) else return :invalid_name))
+fn parse_name(typed: [u8]?) -> Name {
+  text = parse_text(typed) else fail Mistake.non_utf8_name
+  Name.of(text) else fail Mistake.invalid_name
 }
 
-fn parse_level(word: Str) -> Level? { Level.from_name(word.trim().lower_ascii()) }
+fn parse_level(word: Str) -> Level {
+  Level.from_name(word.trim().lower_ascii()) else fail Mistake.unknown_level
+}
 
 table parse_word(word: Str) -> Command? {
   "new"          => :new(:normal)
-  "help"         => :help
   "quit"         => :quit
   "n" or "north" => :act(:step(:north))
   "s" or "south" => :act(:step(:south))
@@ -66,6 +71,11 @@ table parse_word(word: Str) -> Command? {
   else           => none
 }
 
+expect classify(" \t\r") == :blank
+expect classify(" Help\r") == :help
+expect classify("help me") == :mistake(:not_a_command)
+expect classify("quit") == :command(:quit)
+
 expect parse(" NEW ") == :new(:normal)
 expect parse("new  Hard ") == :new(:hard)
 expect parse("join  abcd-2345") == :join("ABCD-2345", none)
@@ -74,19 +84,19 @@ expect parse("West") == :act(:step(:west))
 expect parse("SAY  Go  North ") == :act(:say("Go  North"))
 expect parse("say  ") == :act(:say(""))
 expect parse(concat(["say caf", [0xe9]])) == :act(:say(none))
-expect parse("join") is none
-expect parse("new game") == :unknown_level
-expect parse("new easy hard") == :unknown_level
+expect parse("join") fails :not_a_command
+expect parse("new game") fails :unknown_level
+expect parse("new easy hard") fails :unknown_level
 expect parse("Again ") == :act(:again(none))
 expect parse("again EASY") == :act(:again(:easy))
-expect parse("again please") == :unknown_level
-expect parse([0xff]) is none
+expect parse("again please") fails :unknown_level
+expect parse([0xff]) fails :not_a_command
 expect parse(" NAME  Mary  Ann \r") == :act(:name("Mary  Ann"))
 expect parse("name x") == :act(:name("x"))
-expect parse("name  ") == :invalid_name
-expect parse("name Mary\tAnn") == :invalid_name
-expect parse(concat(["name Zo", [0xeb]])) == :non_utf8_name
-expect parse("names") is none
+expect parse("name  ") fails :invalid_name
+expect parse("name Mary\tAnn") fails :invalid_name
+expect parse(concat(["name Zo", [0xeb]])) fails :non_utf8_name
+expect parse("names") fails :not_a_command
 
 test "a direction can be typed by its name or its letter" {
   way = each(Direction.all)

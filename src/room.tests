@@ -446,7 +446,7 @@ fn text_of(spellings: [Spelling], size: Int) -> Text {
 test "names and messages are limited by their composed length, and passed on as typed" (
   spellings: Spellings,
 ) {
-  expect command.parse("name {text_of(spellings, 21)}") == :invalid_name
+  expect command.parse("name {text_of(spellings, 21)}") fails :invalid_name
   (name, message) = (text_of(spellings, 20), text_of(spellings, 120))
   var room = room_with(sample_pair())
   _ = room.play("e w s s")

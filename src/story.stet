@@ -1,10 +1,11 @@
 // Puts a game into words for one of its players. `friend` is the name that they know the other by.
+import ./command { Mistake }
 import ./game { Game, Message, Refusal }
 import ./level { Level }
 import ./maze { Direction }
 import ./message { Flaw, max_message_chars }
 import ./mirror { seen_from }
-import ./name { Name }
+import ./name { Name, max_name_chars }
 import ./record { Record, Tally }
 import ./seat { Seat }
 import ./view { View, legend }
@@ -199,5 +200,14 @@ pub fn not_sent(flaw: Flaw) -> Text {
     :empty => "Not sent: a message can't be empty."
     :too_long => "Not sent: a message can have at most {max_message_chars} characters."
     :unsafe => "Not sent: a message can't have control characters."
+  }
+}
+
+pub fn correction(mistake: Mistake) -> Text {
+  match mistake {
+    :not_a_command => "That isn't a command. Try \"help\"."
+    :unknown_level => "The levels are easy, normal and hard."
+    :invalid_name => "A name has 1 to {max_name_chars} characters, and no control characters."
+    :non_utf8_name => "A name must be in UTF-8."
   }
 }

@@ -3,7 +3,7 @@ import net
 import tasks
 import server/auth_throttle
 import server/listener
-import ./command
+import ./command { Command }
 import ./game { max_extra_moves, max_undos }
 import ./level { Level }
 import ./lobby { Member }
@@ -21,11 +21,6 @@ const welcome = """
     To pick a level, type "new easy", "new normal" or "new hard".
     To go by your name, first type "name NAME".
     """
-
-const level_names = "The levels are easy, normal and hard."
-
-const name_rule: Text = "A name has 1 to {max_name_chars} characters, and no control characters."
-const name_encoding = "A name must be in UTF-8."
 
 const no_seat = """
     No room with that code has a free seat for you.
@@ -97,7 +92,8 @@ fn find_room(edit connection: listener.Connection) -> Member? {
       continue
     }
 
-    match command.parse(line) {
+    given = interpret(edit connection, line) else continue
+    match given {
       :new(level) => return lobby.open_room(level, name)
       :join(code, key) => match take auth_throttle.attempt(
         auth_throttle.from_conn(connection.socket),
@@ -107,10 +103,6 @@ fn find_room(edit connection: listener.Connection) -> Member? {
         :invalid => connection.send("{no_seat}\n")
         :try_later => connection.send("Too many wrong codes. Try again later.\n")
       }
-      :help => connection.send("{help}\n")
-      :unknown_level => connection.send("{level_names}\n")
-      :invalid_name => connection.send("{name_rule}\n")
-      :non_utf8_name => connection.send("{name_encoding}\n")
       :act(:name(chosen)) => {
         name = chosen
         connection.send("{story.naming(chosen)}\n")
@@ -120,7 +112,6 @@ fn find_room(edit connection: listener.Connection) -> Member? {
         connection.send("Goodbye.\n")
         return none
       }
-      none => reject(edit connection, line)
     }
   }
 }
@@ -142,25 +133,29 @@ fn play(edit connection: listener.Connection, member: Member) {
     }
 
     line = input else continue
-    match command.parse(line) {
+    given = interpret(edit connection, line) else continue
+    match given {
       :act(action) => member.act(action)
-      :help => connection.send("{help}\n")
-      :unknown_level => connection.send("{level_names}\n")
-      :invalid_name => connection.send("{name_rule}\n")
-      :non_utf8_name => connection.send("{name_encoding}\n")
       :new(_) | :join(_, _) => connection.send("You're in a room already.\n")
       :quit => {
         member.quit()
         return connection.send("Goodbye.\n")
       }
-      none => reject(edit connection, line)
     }
   }
 }
 
-// People type these lines, so a slip doesn't end the connection.
-fn reject(edit connection: listener.Connection, line: [u8]) {
-  if not line.trim().is_empty() { connection.send("That isn't a command. Try \"help\".\n") }
+// Returns the line's command, or else answers the line here. People type these lines, so a mistake
+// doesn't end the connection.
+fn interpret(edit connection: listener.Connection, line: [u8]) -> Command? {
+  match take command.classify(line) {
+    :command(given) => return given
+    :blank => {}
+    :help => connection.send("{help}\n")
+    :mistake(mistake) => connection.send("{story.correction(mistake)}\n")
+  }
+
+  none
 }
 
 fn skip_long_line(edit connection: listener.Connection) {
