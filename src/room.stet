@@ -14,8 +14,6 @@ import ./story
 
 const max_outbox_size = 64 << 10  // A player who falls further behind than this is disconnected.
 
-const held_name_notice = "Your friend will see your new name once this game is over."
-
 // If `is_last` is set, the player's connection ends after the text is sent.
 pub data Outbox { text: Text = "", is_last: Bool = false }
 
@@ -150,12 +148,10 @@ pub fn Room.new(code: Str, keys: Both<Text>, first_deal: Frozen<Deal>, host: Nam
 }
 
 fn Room.waiting_notice(self) -> Text {
-  if @game is none {
-    return "Waiting for your friend, who should type: join {@code}"
-  }
-
-  "Waiting for your friend, who should type \"join {@code}\" and their own key."
+  if @game is none { story.invitation(@code) } else { story.paused(@code) }
 }
+
+fn Room.key_notice(self, reader: Seat) -> Text { story.key_notice(@code, @keys.at(reader)) }
 
 pub fn Room.is_empty(self) -> Bool { @players.left is none and @players.right is none }
 
@@ -241,7 +237,7 @@ pub fn Room.enter(edit self, key: Text?, name: Name? = none) -> Seat? {
   if not @is_in_play() { @known_as.at(own) = @names.at(own) }
   if key is none { @game = Game(@first_deal) }
   @tell(own, if @is_full() { story.greeting(@friend_of(own)) } else { @waiting_notice() })
-  if @has_held_name(own) { @tell(own, held_name_notice) }
+  if @has_held_name(own) { @tell(own, story.name_held_back) }
   @tell(own.other(), story.arrival(@known_as.at(own)))
   if @request_of(own.other()) is some(wanted) { @tell(own, story.request(wanted, @friend_of(own))) }
   if key is none {
@@ -250,10 +246,6 @@ pub fn Room.enter(edit self, key: Text?, name: Name? = none) -> Seat? {
 
   if @game is not none { @introduce_game(newcomer: own) }
   own
-}
-
-fn Room.key_notice(self, reader: Seat) -> Text {
-  "Keep this to yourself. If you're cut off, type: join {@code} {@keys.at(reader)}"
 }
 
 fn Room.current_game(self) -> edit Game {
@@ -295,7 +287,7 @@ pub fn Room.leave(edit self, leaver: Seat) {
   }
 
   @players.at(leaver) = none
-  @tell(leaver.other(), "{story.subject(@known_as.at(leaver))} has left.\n{@waiting_notice()}")
+  @tell(leaver.other(), "{story.departure(@known_as.at(leaver))}\n{@waiting_notice()}")
 }
 
 // If the action agrees to the friend's request, this returns the level, and the action is one for
@@ -450,9 +442,7 @@ fn Room.step(edit self, mover: Seat, way: Direction) {
 fn Room.undo(edit self, actor: Seat) {
   @current_game().undo()
   for reader in Seat.all {
-    friend = @friend_of(reader)
-    who = if reader == actor { "You take" } else { "{story.subject(friend)} takes" }
-    @tell(reader, "{who} back the last move.\n{story.scene(@current_game(), reader, friend)}")
+    @tell(reader, story.undoing(@current_game(), reader, @friend_of(reader), actor))
   }
 }
 
@@ -466,8 +456,8 @@ fn Room.say(edit self, sender: Seat, typed: Text?) {
   if flaw_in(message) is some(flaw) { return @tell(sender, story.not_sent(flaw)) }
 
   @current_game().spend_message(sender, message)
-  @tell(sender.other(), "{story.subject(@known_as.at(sender))} says: {message}")
-  @tell(sender, "Sent. {story.messages_left(@current_game(), sender)}")
+  @tell(sender.other(), story.saying(@known_as.at(sender), message))
+  @tell(sender, story.sent(@current_game(), sender))
 }
 
 // Names are free, so passing one on during a game would be a way around the limit on messages. It's
@@ -476,7 +466,7 @@ fn Room.rename(edit self, owner: Seat, chosen: Name) {
   @names.at(owner) = chosen
   @tell(owner, story.naming(chosen))
   if not @is_in_play() { @reveal_name(owner) }
-  if @has_held_name(owner) { @tell(owner, held_name_notice) }
+  if @has_held_name(owner) { @tell(owner, story.name_held_back) }
 }
 
 fn Room.reveal_name(edit self, owner: Seat) {
@@ -504,7 +494,7 @@ fn Room.ask_for_new_game(edit self, asker: Seat, wanted: Level) {
   // Requests are free, so changing one at will would be a way around the limit on messages.
   standing = @request_of(asker)
   if standing is some(asked) and asked != wanted and @current_game().status() is not :escaped {
-    return @tell(asker, "You have already asked for {asked.name} mazes.")
+    return @tell(asker, story.already_asked(asked))
   }
 
   @player(asker).request = wanted
@@ -512,7 +502,7 @@ fn Room.ask_for_new_game(edit self, asker: Seat, wanted: Level) {
     @tell(asker.other(), story.request(wanted, @known_as.at(asker)))
   }
 
-  @tell(asker, `Waiting for your friend to type "again" too.`)
+  @tell(asker, story.awaiting_agreement)
 }
 
 // Queues a line for the player in that seat, if there is one.
@@ -528,7 +518,7 @@ fn Room.tell(edit self, reader: Seat, line: Str) {
 fn Outbox.add(edit self, line: Str) {
   if @is_last { return }
   @is_last = @text.size + line.size > max_outbox_size
-  @text.add(if @is_last { "You fell too far behind. Goodbye." } else { line })
+  @text.add(if @is_last { story.too_far_behind } else { line })
   @text.push('\n')
 }
 

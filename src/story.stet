@@ -23,11 +23,48 @@ pub proof fn words_hide_friend(
   claim opening(one, reader, friend, true) == opening(another, reader, friend, true)
   claim scene(one, reader, friend) == scene(another, reader, friend)
   claim latest_move(one, reader, friend, before) == latest_move(another, reader, friend, before)
-  claim messages_left(one, reader) == messages_left(another, reader)
+  claim every actor: Seat {
+    undoing(one, reader, friend, actor) == undoing(another, reader, friend, actor)
+  }
+
+  claim sent(one, reader) == sent(another, reader)
 }
 
+// Help and mistakes
+
+pub fn correction(mistake: Mistake) -> Text {
+  match mistake {
+    :not_a_command => "That isn't a command. Try \"help\"."
+    :unknown_level => "The levels are easy, normal and hard."
+    :invalid_name => "A name has 1 to {max_name_chars} characters, and no control characters."
+    :non_utf8_name => "A name must be in UTF-8."
+  }
+}
+
+// Coming and going
+
+pub fn key_notice(code: Str, key: Str) -> Text {
+  "Keep this to yourself. If you're cut off, type: join {code} {key}"
+}
+
+pub fn invitation(code: Str) -> Text { "Waiting for your friend, who should type: join {code}" }
+
+pub fn paused(code: Str) -> Text {
+  "Waiting for your friend, who should type \"join {code}\" and their own key."
+}
+
+pub fn greeting(friend: Name?) -> Text { "You have joined {mention(friend)}." }
+
+pub fn arrival(friend: Name?) -> Text { "{subject(friend)} is here." }
+
+pub fn departure(friend: Name?) -> Text { "{subject(friend)} has left." }
+
+pub const too_far_behind = "You fell too far behind. Goodbye."
+
+// Names
+
 // How a sentence about the friend begins.
-pub fn subject(friend: Name?) -> Text { friend else "Your friend" }
+fn subject(friend: Name?) -> Text { friend else "Your friend" }
 
 // How they're spoken of later in a sentence.
 fn mention(friend: Name?) -> Text { friend else "your friend" }
@@ -36,9 +73,9 @@ pub fn naming(own: Name) -> Text { "You are now called {own}." }
 
 pub fn renaming(friend: Name) -> Text { "Your friend is now called {friend}." }
 
-pub fn greeting(friend: Name?) -> Text { "You have joined {mention(friend)}." }
+pub const name_held_back = "Your friend will see your new name once this game is over."
 
-pub fn arrival(friend: Name?) -> Text { "{subject(friend)} is here." }
+// The game
 
 pub fn opening(game: Game, reader: Seat, friend: Name?, with_messages: Bool) -> Text {
   level = game.level()
@@ -52,26 +89,6 @@ pub fn opening(game: Game, reader: Seat, friend: Name?, with_messages: Bool) -> 
       {legend}
       {messages}{scene(game, reader, friend)}
       """
-}
-
-pub fn recap(messages: [Message], reader: Seat, friend: Name?) -> Text {
-  if messages.is_empty() { return "" }
-  var lines = "Messages so far:\n"
-  for message in messages {
-    name = if message.sender == reader { "You" } else { label(friend) }
-    lines.add("  {name}: {message.text}\n")
-  }
-
-  lines
-}
-
-// In the list of messages, the friend's mustn't pass for the reader's own.
-fn label(friend: Name?) -> Text {
-  subject(if friend is some(name) and reads_as_you(name) { none } else { friend })
-}
-
-fn reads_as_you(name: Str) -> Bool {
-  name.cut(':').0.bytes.filter(byte => byte.is_letter()).equals_no_case_ascii("you")
 }
 
 // The reader's maze, and what they can do next.
@@ -89,11 +106,6 @@ fn whose_turn(game: Game, reader: Seat, friend: Name?) -> Text {
   turn = if game.now.turn == reader { "Your turn." } else { "{subject(friend)}'s turn." }
   moves = game.moves_left().with_noun("move", "moves")
   "{moves} left. {messages_left(game, reader)} {turn}"
-}
-
-pub fn messages_left(game: Game, reader: Seat) -> Text {
-  if game.status() is :escaped { return "You can talk freely now." }
-  "You have {game.messages_left(reader).with_noun("message", "messages")}."
 }
 
 fn dead_end(game: Game) -> Text {
@@ -116,17 +128,6 @@ fn verdict(game: Game, reader: Seat) -> Text {
         yours:    {spelled(taken, reader)}
         shortest: {spelled(best, reader)}
       Type "again" for new mazes, or "quit".
-      """
-}
-
-// `start` is the reader's maze as the game began, and `best` is a shortest escape from there.
-pub fn surrender(start: View, best: [Direction], reader: Seat) -> Text {
-  """
-      You gave up. The shortest escape was {best.size} moves.
-      {start.picture()}
-      From your side of the mirror:
-        shortest: {spelled(best, reader)}
-
       """
 }
 
@@ -171,17 +172,9 @@ fn changes(before: View, after: View) -> Text {
   news
 }
 
-pub fn score(record: Record) -> Text {
-  "{tally(record, :easy)}\n{tally(record, :normal)}\n{tally(record, :hard)}"
-}
-
-fn tally(record: Record, level: Level) -> Text {
-  Tally { escaped, given_up, stars } = record.at(level)
-  "{level.name}: {escaped} escaped, {given_up} given up, {stars.with_noun("star", "stars")}"
-}
-
-pub fn request(level: Level, friend: Name?) -> Text {
-  "{subject(friend)} wants new mazes ({level.name}). Type \"again\" to agree."
+pub fn undoing(game: Game, reader: Seat, friend: Name?, actor: Seat) -> Text {
+  who = if reader == actor { "You take" } else { "{subject(friend)} takes" }
+  "{who} back the last move.\n{scene(game, reader, friend)}"
 }
 
 pub fn refusal(reason: Refusal, friend: Name?) -> Text {
@@ -194,6 +187,12 @@ pub fn refusal(reason: Refusal, friend: Name?) -> Text {
   }
 }
 
+// Messages
+
+pub fn saying(friend: Name?, text: Str) -> Text { "{subject(friend)} says: {text}" }
+
+pub fn sent(game: Game, reader: Seat) -> Text { "Sent. {messages_left(game, reader)}" }
+
 pub fn not_sent(flaw: Flaw) -> Text {
   match flaw {
     :not_utf8 => "Not sent: a message must be in UTF-8."
@@ -203,11 +202,57 @@ pub fn not_sent(flaw: Flaw) -> Text {
   }
 }
 
-pub fn correction(mistake: Mistake) -> Text {
-  match mistake {
-    :not_a_command => "That isn't a command. Try \"help\"."
-    :unknown_level => "The levels are easy, normal and hard."
-    :invalid_name => "A name has 1 to {max_name_chars} characters, and no control characters."
-    :non_utf8_name => "A name must be in UTF-8."
+fn messages_left(game: Game, reader: Seat) -> Text {
+  if game.status() is :escaped { return "You can talk freely now." }
+  "You have {game.messages_left(reader).with_noun("message", "messages")}."
+}
+
+pub fn recap(messages: [Message], reader: Seat, friend: Name?) -> Text {
+  if messages.is_empty() { return "" }
+  var lines = "Messages so far:\n"
+  for message in messages {
+    name = if message.sender == reader { "You" } else { label(friend) }
+    lines.add("  {name}: {message.text}\n")
   }
+
+  lines
+}
+
+// In the list of messages, the friend's mustn't pass for the reader's own.
+fn label(friend: Name?) -> Text {
+  subject(if friend is some(name) and reads_as_you(name) { none } else { friend })
+}
+
+fn reads_as_you(name: Str) -> Bool {
+  name.cut(':').0.bytes.filter(byte => byte.is_letter()).equals_no_case_ascii("you")
+}
+
+// New mazes and the record
+
+pub fn request(level: Level, friend: Name?) -> Text {
+  "{subject(friend)} wants new mazes ({level.name}). Type \"again\" to agree."
+}
+
+pub const awaiting_agreement = `Waiting for your friend to type "again" too.`
+
+pub fn already_asked(level: Level) -> Text { "You have already asked for {level.name} mazes." }
+
+// `start` is the reader's maze as the game began, and `best` is a shortest escape from there.
+pub fn surrender(start: View, best: [Direction], reader: Seat) -> Text {
+  """
+      You gave up. The shortest escape was {best.size} moves.
+      {start.picture()}
+      From your side of the mirror:
+        shortest: {spelled(best, reader)}
+
+      """
+}
+
+pub fn score(record: Record) -> Text {
+  "{tally(record, :easy)}\n{tally(record, :normal)}\n{tally(record, :hard)}"
+}
+
+fn tally(record: Record, level: Level) -> Text {
+  Tally { escaped, given_up, stars } = record.at(level)
+  "{level.name}: {escaped} escaped, {given_up} given up, {stars.with_noun("star", "stars")}"
 }
