@@ -10,6 +10,7 @@ import ./level { Level }
 import ./name { Name }
 import ./room { Outbox, Room }
 import ./seat { Both, Seat }
+import ./story
 
 const room_changed = tasks.Notify.new()
 
@@ -183,9 +184,7 @@ pub fn Member.has_output(self) -> Bool {
 
 pub fn Member.take_outbox(self) -> Outbox {
   shared_state.change(Shared, (lobby, _) => {
-    if not lobby.honors(@pass) {
-      return Outbox { text: "Your key was used on another connection. Goodbye.\n", is_last: true }
-    }
+    if not lobby.honors(@pass) { return Outbox { text: "{story.replaced}\n", is_last: true } }
 
     lobby.rooms.at_to_edit(@pass.code).room.take_outbox(@pass.seat)
   })

@@ -1,6 +1,7 @@
-// Puts a game into words for one of its players. `friend` is the name that they know the other by.
+// Every sentence that a player reads. Other modules only choose which is sent, and view.stet draws
+// the pictures. `friend` is the name that the reader knows the other player by.
 import ./command { Mistake }
-import ./game { Game, Message, Refusal }
+import ./game { Game, Message, Refusal, max_extra_moves, max_undos }
 import ./level { Level }
 import ./maze { Direction }
 import ./message { Flaw, max_message_chars }
@@ -32,6 +33,53 @@ pub proof fn words_hide_friend(
 
 // Help and mistakes
 
+pub const welcome = """
+    THE MIRROR ESCAPE
+    You and a friend are trapped in two mazes, and each can see only their own.
+    Type "new" to open a room, "join CODE" to join your friend's, or "help".
+    To pick a level, type "new easy", "new normal" or "new hard".
+    To go by your name, first type "name NAME".
+    """
+
+pub const help: Text = """
+    You and your friend win by standing on both exits at once, within the moves that
+    your level allows. You take turns. A step pulls the other player too, with east
+    and west swapped. A wall stops only the one who meets it, even on their own
+    turn, so bump into walls to get out of step. A door is open while your friend is
+    on its plate.
+
+    {legend}
+
+      Level    Shortest escape   Moves   Messages each
+    {Level.all.map(level => level_row(level)).join("\n")}
+
+    Hard mazes always have a trap near the start. An escape earns 3 stars with no
+    undo and at most {max_extra_moves} moves more than the shortest, or else 2 with at most {max_undos}
+    undos, or else 1. Agreeing to new mazes after a step, but before the escape,
+    gives the game up and shows the way out.
+
+    You're disconnected after an hour of silence, and can come back with your key.
+    An empty room is kept for up to two hours, unless you both left by "quit".
+
+      name NAME     go by a name of up to {max_name_chars} characters. If you give one during a
+                    game, your friend sees it once that game is over
+      new LEVEL     open a room. Without a level, it's normal
+      join CODE     join your friend's room. To come back to a game, add your key
+      n s e w       step north (up), south (down), east (right) or west (left)
+      say TEXT      send one of your messages, of up to {max_message_chars} characters
+      undo          take back a move that made escape impossible
+      look          see your maze
+      score         see the room's escapes, games given up and stars at each level
+      again LEVEL   get new mazes, once you've both asked for the same level
+      again         agree to your friend's level, or else ask for the same again
+      quit          leave
+    """
+
+fn level_row(level: Level) -> Text {
+  shortest = "{level.min_escape} to {level.max_escape}"
+  "  {level.name.pad_end(9)}{shortest.pad_end(18)}{"{level.moves}".pad_end(8)}{level.messages}"
+}
+
 pub fn correction(mistake: Mistake) -> Text {
   match mistake {
     :not_a_command => "That isn't a command. Try \"help\"."
@@ -41,7 +89,19 @@ pub fn correction(mistake: Mistake) -> Text {
   }
 }
 
+pub const line_too_long = "That line is too long."
+pub const not_in_a_room = "First type \"new\", or \"join CODE\"."
+pub const already_in_a_room = "You're in a room already."
+
 // Coming and going
+
+pub const no_seat = """
+    No room with that code has a free seat for you.
+    To come back to a game, type "join CODE KEY", with the key that you were given.
+    """
+
+pub const too_many_wrong_codes = "Too many wrong codes. Try again later."
+pub const server_full = "The server is full. Try again later."
 
 pub fn key_notice(code: Str, key: Str) -> Text {
   "Keep this to yourself. If you're cut off, type: join {code} {key}"
@@ -59,7 +119,11 @@ pub fn arrival(friend: Name?) -> Text { "{subject(friend)} is here." }
 
 pub fn departure(friend: Name?) -> Text { "{subject(friend)} has left." }
 
+pub const goodbye = "Goodbye."
+pub const replaced = "Your key was used on another connection. Goodbye."
+pub const silent_too_long = "You've been silent for too long. Goodbye."
 pub const too_far_behind = "You fell too far behind. Goodbye."
+pub const shutting_down = "The server is shutting down. Goodbye."
 
 // Names
 

@@ -4,67 +4,11 @@ import tasks
 import server/auth_throttle
 import server/listener
 import ./command { Command }
-import ./game { max_extra_moves, max_undos }
-import ./level { Level }
 import ./lobby { Member }
-import ./message { max_message_chars }
-import ./name { Name, max_name_chars }
+import ./name { Name }
 import ./story
-import ./view { legend }
 
 const max_line_size = 1024
-
-const welcome = """
-    THE MIRROR ESCAPE
-    You and a friend are trapped in two mazes, and each can see only their own.
-    Type "new" to open a room, "join CODE" to join your friend's, or "help".
-    To pick a level, type "new easy", "new normal" or "new hard".
-    To go by your name, first type "name NAME".
-    """
-
-const no_seat = """
-    No room with that code has a free seat for you.
-    To come back to a game, type "join CODE KEY", with the key that you were given.
-    """
-
-fn level_row(level: Level) -> Text {
-  shortest = "{level.min_escape} to {level.max_escape}"
-  "  {level.name.pad_end(9)}{shortest.pad_end(18)}{"{level.moves}".pad_end(8)}{level.messages}"
-}
-
-const help: Text = """
-    You and your friend win by standing on both exits at once, within the moves that
-    your level allows. You take turns. A step pulls the other player too, with east
-    and west swapped. A wall stops only the one who meets it, even on their own
-    turn, so bump into walls to get out of step. A door is open while your friend is
-    on its plate.
-
-    {legend}
-
-      Level    Shortest escape   Moves   Messages each
-    {Level.all.map(level => level_row(level)).join("\n")}
-
-    Hard mazes always have a trap near the start. An escape earns 3 stars with no
-    undo and at most {max_extra_moves} moves more than the shortest, or else 2 with at most {max_undos}
-    undos, or else 1. Agreeing to new mazes after a step, but before the escape,
-    gives the game up and shows the way out.
-
-    You're disconnected after an hour of silence, and can come back with your key.
-    An empty room is kept for up to two hours, unless you both left by "quit".
-
-      name NAME     go by a name of up to {max_name_chars} characters. If you give one during a
-                    game, your friend sees it once that game is over
-      new LEVEL     open a room. Without a level, it's normal
-      join CODE     join your friend's room. To come back to a game, add your key
-      n s e w       step north (up), south (down), east (right) or west (left)
-      say TEXT      send one of your messages, of up to {max_message_chars} characters
-      undo          take back a move that made escape impossible
-      look          see your maze
-      score         see the room's escapes, games given up and stars at each level
-      again LEVEL   get new mazes, once you've both asked for the same level
-      again         agree to your friend's level, or else ask for the same again
-      quit          leave
-    """
 
 pub const options: listener.Options = listener.Options {
   idle_timeout: 1h,  // Players wait for each other, and think.
@@ -77,7 +21,7 @@ pub const options: listener.Options = listener.Options {
 }
 
 pub fn handle_connection(edit connection: listener.Connection) {
-  connection.send("{welcome}\n")
+  send_line(edit connection, story.welcome)
   member = find_room(edit connection) else return
   play(edit connection, member)
 }
@@ -100,16 +44,16 @@ fn find_room(edit connection: listener.Connection) -> Member? {
         () => lobby.join(code, key, name),
       ) {
         :valid(member) => return member
-        :invalid => connection.send("{no_seat}\n")
-        :try_later => connection.send("Too many wrong codes. Try again later.\n")
+        :invalid => send_line(edit connection, story.no_seat)
+        :try_later => send_line(edit connection, story.too_many_wrong_codes)
       }
       :act(:name(chosen)) => {
         name = chosen
-        connection.send("{story.naming(chosen)}\n")
+        send_line(edit connection, story.naming(chosen))
       }
-      :act(_) => connection.send("First type \"new\", or \"join CODE\".\n")
+      :act(_) => send_line(edit connection, story.not_in_a_room)
       :quit => {
-        connection.send("Goodbye.\n")
+        send_line(edit connection, story.goodbye)
         return none
       }
     }
@@ -136,10 +80,10 @@ fn play(edit connection: listener.Connection, member: Member) {
     given = interpret(edit connection, line) else continue
     match given {
       :act(action) => member.act(action)
-      :new(_) | :join(_, _) => connection.send("You're in a room already.\n")
+      :new(_) | :join(_, _) => send_line(edit connection, story.already_in_a_room)
       :quit => {
         member.quit()
-        return connection.send("Goodbye.\n")
+        return send_line(edit connection, story.goodbye)
       }
     }
   }
@@ -151,8 +95,8 @@ fn interpret(edit connection: listener.Connection, line: [u8]) -> Command? {
   match take command.classify(line) {
     :command(given) => return given
     :blank => {}
-    :help => connection.send("{help}\n")
-    :mistake(mistake) => connection.send("{story.correction(mistake)}\n")
+    :help => send_line(edit connection, story.help)
+    :mistake(mistake) => send_line(edit connection, story.correction(mistake))
   }
 
   none
@@ -160,15 +104,17 @@ fn interpret(edit connection: listener.Connection, line: [u8]) -> Command? {
 
 fn skip_long_line(edit connection: listener.Connection) {
   connection.skip_line()
-  connection.send("That line is too long.\n")
+  send_line(edit connection, story.line_too_long)
 }
+
+fn send_line(edit connection: listener.Connection, line: Str) { connection.send("{line}\n") }
 
 // The listener calls this whenever a connection ends, unless handle_connection returned normally.
 pub fn send_goodbye(socket: net.Conn, reason: listener.EndReason) {
   match reason {
-    :full => _ = Net.write(socket, "The server is full. Try again later.\n")
-    :idle => _ = Net.write(socket, "You've been silent for too long. Goodbye.\n")
-    :draining => _ = Net.write(socket, "The server is shutting down. Goodbye.\n")
+    :full => _ = Net.write(socket, "{story.server_full}\n")
+    :idle => _ = Net.write(socket, "{story.silent_too_long}\n")
+    :draining => _ = Net.write(socket, "{story.shutting_down}\n")
     :too_long | :stopped(_) | :closed | :aborted => {}
   }
 }
