@@ -128,6 +128,10 @@ pub fn Twins.enter(edit self, key: Text?, other_key: Text?, name: Name?, other_n
 
   prove hides_friend(old self, self) by {
     unfold Room.enter
+    unfold Room.announce_arrival
+    unfold Room.sit_down
+    unfold Room.begin_first_game
+    unfold Room.welcome_back
     unfold Room.introduce_game
   }
 }
@@ -244,6 +248,7 @@ fn Twins.score(edit self, actor: Seat) {
 fn Twins.say(edit self, actor: Seat, message: Text?) {
   @one.act(actor, :say(message))
   @another.act(actor, :say(message))
+  prove hides_friend(old self, self) by { cases actor == @reader }
 }
 
 fn Twins.again(edit self, actor: Seat, named: Level?) {

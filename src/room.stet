@@ -20,8 +20,9 @@ pub data Outbox { text: Text = "", is_last: Bool = false }
 // `request` is the level at which the player has asked for new mazes.
 type Player { outbox: Outbox = Outbox {}, request: Level? = none }
 
-// There is no game until the second player first arrives. Both players know the code, so from then
-// on it takes a seat's own key to sit there. Otherwise one could look at the other's maze.
+// The host is seated as the room opens, and there is no game until the guest first arrives. Both
+// know the code, so once a seat has been taken, only its own key opens it. Otherwise one could look
+// at the other's maze.
 pub type Room {
   code: Text,
   keys: Both<Text>,
@@ -45,7 +46,7 @@ pub type Room {
     @record == old @record
   }
   // Only a name's owner can change it, and `enter` and `act` say how.
-  claim every method except [enter, act, perform, rename, player, current_game] {
+  claim every method except [enter, sit_down, act, perform, rename, player, current_game] {
     @names == old @names
   }
   claim every owner: Seat { @names.at(owner) is not none or @known_as.at(owner) is none }
@@ -170,6 +171,10 @@ fn Room.player(self, taken: Seat) -> edit Player {
   @players.at(taken) else panic("the seat is taken")
 }
 
+fn Room.current_game(self) -> edit Game {
+  @game else panic("the friend has joined, so there's a game")
+}
+
 // Returns the seat that a caller with the room's code and this key is entitled to.
 fn Room.seat_for(self, key: Text?) -> Seat? {
   if key == @keys.left { return :left }
@@ -177,40 +182,34 @@ fn Room.seat_for(self, key: Text?) -> Seat? {
   if is_guest { :right } else { none }
 }
 
-// Seats the invited friend, who has no key yet, or a player who comes back with theirs. Returns
+// Seats the invited guest, who has no key yet, or a player who comes back with theirs. Returns
 // none for anyone else. A key works even if its seat is taken, since a connection can die without
 // the server's knowing.
 pub fn Room.enter(edit self, key: Text?, name: Name? = none) -> Seat? {
-  // Nobody loses their seat to a caller who doesn't have its key.
-  claim if result is some(given) { (old @players).at(given) is none or key == @keys.at(given) }
-
-  // The invited friend needs only the code, and whoever is let in is seated.
+  // From when a seat is first taken, it always opens to its key, and to nothing else. Until then,
+  // the guest needs only the code.
+  claim (result == :left) == (key == @keys.left)
+  claim if old @game is not none { (result == :right) == (key == @keys.right) }
   claim if old @game is none {
     (result == :right) == (key is none and (old @players).right is none)
   }
 
+  // A caller who's refused changes nothing, and one who's let in is seated.
+  claim if result is none { identical(self, old self) }
   claim every place: Seat {
     @is_taken(place) == (result == place or (old self).is_taken(place))
   }
 
-  // From when a seat is first taken, it always opens to its key, and to nothing else.
-  claim (result == :left) == (key == @keys.left)
-  claim if old @game is not none { (result == :right) == (key == @keys.right) }
-
-  // Whoever is seated either brought their key or is sent it.
-  claim if result is some(given) {
-    key == @keys.at(given) or @has_sent(given, @key_notice(given))
-  }
-
-  // A player's own key never gets them their friend's seat.
-  claim if result is some(given) { key != @keys.at(given.other()) }
-  claim if result is none { identical(self, old self) }
-
-  // The friend's first arrival begins the game, whether or not the host is there.
+  // The guest's first arrival begins the game, whether or not the host is there.
   claim if old @game is none and result == :right {
     @game?.level() == @first_deal.level
   } else {
     identical(@game, old @game)
+  }
+
+  // A player who comes back had left, so their request lapses.
+  claim every asker: Seat {
+    @request_of(asker) == if result == asker { none } else { (old self).request_of(asker) }
   }
 
   // A name is brought only to the seat that's given. Without one, the seat keeps the name it had.
@@ -219,37 +218,56 @@ pub fn Room.enter(edit self, key: Text?, name: Name? = none) -> Seat? {
       == if result == owner and name is not none { name } else { (old @names).at(owner) }
   }
 
+  // A name that's brought before the first game isn't held back.
   claim if old @game is none and result is some(given) { @known_as.at(given) == @names.at(given) }
 
-  // A player who comes back had left, so their request lapses.
-  claim every asker: Seat {
-    @request_of(asker) == if result == asker { none } else { (old self).request_of(asker) }
+  // Whoever is seated is sent their key unless they brought it, and all of the game's messages.
+  claim if result is some(given) {
+    key == @keys.at(given) or @has_sent(given, @key_notice(given))
   }
 
-  // They're sent the whole list of the game's messages, unless that would overflow their outbox.
   claim if result is some(given) and old @game is some(resumed) {
     @has_sent(given, story.recap(resumed.messages, given, @friend_of(given)))
   }
 
   own = try @seat_for(key)
-  @players.at(own) = Player {}
-  if name is not none { @names.at(own) = name }
-  if not @is_in_play() { @known_as.at(own) = @names.at(own) }
-  if key is none { @game = Game(@first_deal) }
-  @tell(own, if @is_full() { story.greeting(@friend_of(own)) } else { @waiting_notice() })
-  if @has_held_name(own) { @tell(own, story.name_held_back) }
-  @tell(own.other(), story.arrival(@known_as.at(own)))
-  if @request_of(own.other()) is some(wanted) { @tell(own, story.request(wanted, @friend_of(own))) }
-  if key is none {
-    for reader in Seat.all { @tell(reader, @key_notice(reader)) }
-  }
-
-  if @game is not none { @introduce_game(newcomer: own) }
+  @sit_down(own, name)
+  is_guests_first_arrival = own is :right and @game is none
+  if is_guests_first_arrival { @begin_first_game() } else { @welcome_back(own) }
   own
 }
 
-fn Room.current_game(self) -> edit Game {
-  @game else panic("the friend has joined, so there's a game")
+fn Room.sit_down(edit self, own: Seat, name: Name?) {
+  @players.at(own) = Player {}
+  if name is not none { @names.at(own) = name }
+  if not @is_in_play() { @known_as.at(own) = @names.at(own) }
+}
+
+fn Room.begin_first_game(edit self) {
+  proved require @game is none
+  claim @keeps_seats_of(old self)
+
+  @game = Game(@first_deal)
+  @announce_arrival(:right)
+  @tell(:left, @key_notice(:left))
+  @tell(:right, @key_notice(:right))
+  @introduce_game(newcomer: :right)
+}
+
+fn Room.welcome_back(edit self, own: Seat) {
+  claim @keeps_seats_of(old self)
+
+  @announce_arrival(own)
+  if @game is not none { @introduce_game(newcomer: own) }
+}
+
+fn Room.announce_arrival(edit self, own: Seat) {
+  claim @keeps_seats_of(old self)
+
+  @tell(own, if @is_full() { story.greeting(@friend_of(own)) } else { @waiting_notice() })
+  if @has_held_name(own) { @tell(own, story.name_held_back) }
+  if @request_of(own.other()) is some(wanted) { @tell(own, story.request(wanted, @friend_of(own))) }
+  @tell(own.other(), story.arrival(@known_as.at(own)))
 }
 
 // The server can't know which messages reached a player's last connection, so one who has just been
@@ -263,10 +281,8 @@ fn Room.introduce_game(edit self, newcomer: Seat? = none) {
     }
   }
 
-  claim if newcomer is some(seated)
-      and @game is some(current)
-      and @outbox_of(seated) is some(sent) {
-    sent.is_last or sent.text.contains(story.recap(current.messages, seated, @friend_of(seated)))
+  claim if newcomer is some(seated) and @is_taken(seated) and @game is some(current) {
+    @has_sent(seated, story.recap(current.messages, seated, @friend_of(seated)))
   }
 
   for reader in Seat.all {
@@ -508,7 +524,7 @@ fn Room.ask_for_new_game(edit self, asker: Seat, wanted: Level) {
 // Queues a line for the player in that seat, if there is one.
 fn Room.tell(edit self, reader: Seat, line: Str) {
   claim @has_told(old self, reader, line)
-  claim if @outbox_of(reader) is some(sent) { sent.is_last or sent.text.contains(line) }
+  claim if @is_taken(reader) { @has_sent(reader, line) }
   claim @keeps_seats_of(old self)
 
   edit player = @players.at(reader) else return
