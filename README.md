@@ -182,8 +182,8 @@ agreed deal takes under a second, while other rooms play on or open. The tests i
 simulated network, judged by a referee that knows only the pictures, and 200 games at once on the built
 server.
 
-To check all of this, run `stet prove --thorough` and then `stet test --thorough --scripts`. AGENTS.md says
-where the code and the tests are.
+To check all of this, run `stet prove --thorough` and then `stet test --thorough --scripts`. AGENTS.md
+says where the code and the tests are.
 
 ## Limits
 
